@@ -1,0 +1,50 @@
+// The 48 bits that a sensor sends, with the most significant first:
+//
+//   number (16) | is a leak sensor (1) | battery is low (1) | value (14) | checksum (16)
+//
+// A thermometer's value is in tenths of a degree Celsius, in two's complement. A leak sensor's is 0
+// while it's dry.
+import ./sensor { Celsius, Measure, SensorId }
+
+pub const bit_count = 48
+
+pub type Bits = u64 where it < 1 << bit_count
+
+// Every reading is taken from a Frame, so none can have a wrong checksum.
+pub type Frame { pub readonly bits: Bits }
+  claim has_valid_checksum(@bits)
+
+pub fn Frame.of(bits: Bits) -> Frame? {
+  claim (result is not none) == has_valid_checksum(bits)
+  claim if result is some(frame) { frame.bits == bits }
+
+  if has_valid_checksum(bits) { Frame { bits } } else { none }
+}
+
+pub fn has_valid_checksum(bits: Bits) -> Bool { checksum(u32(bits >> 16)) == u16.wrap(bits) }
+
+// CRC-16/CCITT-FALSE. It starts from all ones, so that a run of zeros isn't a valid frame.
+fn checksum(payload: u32) -> u16 {
+  var crc: u16 = 0xFFFF
+  for place in reverse 0..32 {
+    carry = (crc >> 15) ^ u16((payload >> place) & 1)
+    crc = (crc <<% 1) ^ (carry * 0x1021)
+  }
+
+  crc
+}
+
+pub fn Frame.sensor(self) -> SensorId {
+  is_leak_sensor = ((@bits >> 31) & 1) == 1
+  SensorId { kind: if is_leak_sensor { :leak } else { :thermometer }, number: u16(@bits >> 32) }
+}
+
+pub fn Frame.has_low_battery(self) -> Bool { ((@bits >> 30) & 1) == 1 }
+
+pub fn Frame.measure(self) -> Measure {
+  value = Int((@bits >> 16) & 0x3FFF)
+  match @sensor().kind {
+    :thermometer => :temperature(Celsius.units(if value < 0x2000 { value } else { value - 0x4000 }))
+    :leak => if value == 0 { :dry } else { :wet }
+  }
+}
