@@ -1,0 +1,34 @@
+import ./transmitter { Message, leak_sensor }
+
+const wet: Bits = Message { id: leak_sensor(7), value: 1 }.bits()
+const dry: Bits = Message { id: leak_sensor(7), value: 0 }.bits()
+
+fn agreed(copies: [Bits]) -> Bits? { agreed_frame(copies)?.bits }
+
+expect agreed([]) is none
+expect agreed([wet]) == wet
+expect agreed([wet, wet, wet]) == wet
+
+// One valid copy is enough, even if more copies share the same damage.
+expect agreed([wet ^ 4, wet, wet ^ 4]) == wet
+
+// Valid copies that disagree need a majority.
+expect agreed([dry, wet, wet]) == wet
+expect agreed([dry, wet]) is none
+expect agreed([dry, wet, dry ^ 1]) is none
+
+// Copies that agree still need the checksum.
+expect agreed([wet ^ 4, wet ^ 4, wet ^ 4]) is none
+expect agreed([wet ^ 4, wet ^ 4, wet ^ 8]) is none
+expect agreed([wet ^ 4, wet ^ 8]) is none
+
+type Place = Int where 0 <= it < 16
+
+test "three copies that are damaged in different places are repaired" (
+  message: Message,
+  places: [Place; 3],
+) {
+  sent = message.bits()
+  copies = List<Bits>.filled_by(3, index => sent ^ (1 << (3 * places[index] + index)))
+  expect agreed(copies) == sent
+}
