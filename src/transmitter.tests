@@ -2,6 +2,7 @@
 // decoder.
 import crc
 import ./sensor { SensorId }
+import ./timing { Pulse }
 
 pub type Value = Int where -8192 <= it <= 8191
 
@@ -18,4 +19,25 @@ pub fn Message.bits(self) -> u64 {
   if @has_low_battery { body += 0x4000 }
   payload = (u32(@id.number) << 16) | u32(body)
   (u64(payload) << 16) | u64(ccitt.update_raw(0xFFFF, payload.be_bytes()))
+}
+
+fn pulse(on_units: Int, off_units: Int, unit: Int) -> Pulse {
+  Pulse { on: on_units * unit, off: off_units * unit }
+}
+
+// The pulses of a preamble and these copies, which a test may have damaged.
+pub fn burst_of(copies: [u64], unit: Int = 500) -> List<Pulse> {
+  var pulses = List.filled(8, pulse(1, 1, unit))
+  for bits in copies {
+    pulses.push(pulse(8, 4, unit))
+    for place in reverse 0..48 {
+      pulses.push(if ((bits >> place) & 1) == 1 { pulse(3, 1, unit) } else { pulse(1, 3, unit) })
+    }
+  }
+
+  pulses
+}
+
+pub fn Message.burst(self, copies: Size = 3, unit: Int = 500) -> List<Pulse> {
+  burst_of(List.filled(copies, @bits()), unit)
 }

@@ -1,0 +1,112 @@
+// Finds the bursts in a stream of pulses, and makes at most one reading of each.
+//
+// A burst is a preamble and then some copies of a frame. Many receivers hear noise whenever nobody
+// is sending, so a burst doesn't wait for quiet. It ends at the next preamble, or once copies stop.
+import ./copies
+import ./frame { Bits, Frame, bit_count }
+import ./timing { Microseconds, Pulse, Timing, preamble_pulses }
+
+// `unit` is the speed that the burst was sent at.
+pub data Reading { at: Moment, frame: Frame, unit: Microseconds }
+
+// A copy lasts 204 units, so this lets a burst fade out for three copies and come back.
+const max_units_between_copies = 900
+
+type Burst {
+  began: Moment,
+  timing: Timing,
+  last_copy_began: Moment,
+  arriving: PartialCopy?,
+  copies: List<Bits> = [],
+}
+
+data PartialCopy { bits: u64 = 0, count: Size = 0 }
+
+fn Burst.is_over(self, now: Moment) -> Bool {
+  now - @last_copy_began > max_units_between_copies * @timing.unit * 1us
+}
+
+// A pulse that isn't a bit spoils the copy that it's in, since the bits after it may have slipped.
+fn Burst.hear(edit self, pulse: Pulse, now: Moment) {
+  if @timing.starts_copy(pulse) {
+    @last_copy_began = now
+    @arriving = PartialCopy {}
+    return
+  }
+
+  so_far = @arriving.take() else return
+  is_last = so_far.count == bit_count - 1
+  is_one = @timing.bit(pulse, is_last) else return
+  bits = (so_far.bits << 1) | (if is_one { 1 } else { 0 })
+  if is_last {
+    @copies.push(bits)
+  } else {
+    @arriving = PartialCopy { bits, count: so_far.count + 1 }
+  }
+}
+
+// What the bursts that have ended came to.
+pub data Decoded { readings: List<Reading> = [], unreadable_bursts: Size = 0 }
+
+fn Decoded.add(edit self, burst: Burst) {
+  if copies.agreed_frame(burst.copies) is some(agreed) {
+    @readings.push(Reading { at: burst.began, frame: agreed, unit: burst.timing.unit })
+  } else {
+    @unreadable_bursts += 1
+  }
+}
+
+pub type Decoder {
+  pub readonly now: Moment,
+  recent: [Pulse; preamble_pulses] = [Pulse { on: 0, off: 0 }; preamble_pulses],
+  oldest: RecentIndex = 0,
+  burst: Burst? = none,
+  decoded: Decoded = Decoded {},
+}
+
+type RecentIndex = Int where 0 <= it < preamble_pulses
+
+pub fn Decoder.new(start: Moment) -> Decoder {
+  claim result.burst_count() == 0
+
+  Decoder { now: start }
+}
+
+// Each burst so far is one reading, or is unreadable, or is still arriving.
+pub spec fn Decoder.burst_count(self) -> Int {
+  @decoded.readings.size + @decoded.unreadable_bursts + (if @burst is none { 0 } else { 1 })
+}
+
+// Returns the new burst's timing, if the pulse starts a copy and comes straight after a preamble.
+pub fn Decoder.burst_opened_by(self, pulse: Pulse) -> Timing? {
+  learned = try timing.learn(@recent)
+  if learned.starts_copy(pulse) { learned } else { none }
+}
+
+pub fn Decoder.hear(edit self, pulse: Pulse) {
+  // Only a preamble adds to the count, and by one, however many copies follow it.
+  claim @burst_count()
+    == (old self).burst_count() + (if (old self).burst_opened_by(pulse) is none { 0 } else { 1 })
+
+  opened = @burst_opened_by(pulse)
+  if @burst is some(burst) and (opened is not none or burst.is_over(@now)) {
+    @decoded.add(burst)
+    @burst = none
+  }
+
+  if opened is some(learned) {
+    @burst = Burst { began: @now, timing: learned, last_copy_began: @now, arriving: none }
+  }
+
+  if edit @burst is some(burst) { burst.hear(pulse, @now) }
+  @recent[@oldest] = pulse
+  @oldest = (@oldest + 1) % preamble_pulses
+  @now += pulse.period() * 1us
+}
+
+pub fn Decoder.finish(take self) -> Decoded {
+  claim result.readings.size + result.unreadable_bursts == (old self).burst_count()
+
+  if @burst is some(burst) { @decoded.add(burst) }
+  @decoded
+}

@@ -1,0 +1,112 @@
+import random
+import ./transmitter { Message, burst_of, leak_sensor, thermometer }
+
+const loft = Message { id: thermometer(0x3A7F), value: 125 }
+const cellar = Message { id: leak_sensor(0x0C21), value: 1 }
+
+fn decode(pulses: [Pulse]) -> Decoded {
+  var decoder = Decoder.new(Moment.epoch())
+  for pulse in pulses { decoder.hear(pulse) }
+  decoder.finish()
+}
+
+fn frames(pulses: [Pulse]) -> List<u64> {
+  decode(pulses).readings.map(reading => u64(reading.frame.bits))
+}
+
+fn quiet(length: Duration) -> List<Pulse> { [Pulse { on: 0, off: length.micros() }] }
+
+test "any number of copies make one reading" {
+  expect frames(loft.burst(each(1, 2, 3, 12, 500))) == [loft.bits()]
+}
+
+test "the same message in two bursts is two readings, timed by the lengths before them" {
+  readings = decode(quiet(1h) + loft.burst() + quiet(1m) + loft.burst()).readings
+  expect readings.map(reading => reading.at - Moment.epoch()) == [1h + 8ms, 1h + 1m + 322ms]
+}
+
+test "each burst is read at its own speed, even with no gap between them" {
+  pulses = loft.burst(unit: 1400) + cellar.burst(unit: 180) + loft.burst(unit: 360)
+  expect frames(pulses) == [loft.bits(), cellar.bits(), loft.bits()]
+  expect decode(pulses).readings.map(reading => Int(reading.unit)) == [1400, 180, 360]
+}
+
+test "a burst needs six pulses of its preamble" {
+  expect frames(loft.burst()[2..]) == [loft.bits()]
+  expect frames(loft.burst()[3..]).is_empty()
+}
+
+test "a burst whose copies all have the same wrong bit is counted, and not read" {
+  damaged = loft.bits() ^ (1 << each(0..48))
+  decoded = decode(burst_of([damaged, damaged, damaged]))
+  expect decoded.readings.is_empty() and decoded.unreadable_bursts == 1
+}
+
+test "a lost or an extra pulse spoils only its own copy" {
+  var pulses = loft.burst(2)
+  at = each(9..pulses.size)
+  if each(true, false) {
+    _ = pulses.remove(at)
+  } else {
+    pulses.insert(at, Pulse { on: 40, off: 90 })
+  }
+
+  expect frames(pulses) == [loft.bits()]
+}
+
+test "a burst that fades out and comes back is still one reading" {
+  pulses = loft.burst(1) + quiet(each(1ms, 300ms, 5s)) + loft.burst(2)[8..]
+  expect frames(pulses) == [loft.bits()]
+}
+
+test "a valid copy counts after a fade of three copies" {
+  expect frames(burst_of([loft.bits() ^ 1]) + quiet(306ms) + loft.burst(1)[8..]) == [loft.bits()]
+}
+
+test "later copies whose preamble was lost don't outvote an earlier burst" {
+  expect frames(loft.burst(1) + quiet(1s) + cellar.burst()[8..]) == [loft.bits()]
+}
+
+test "a recording that's cut short gives a reading once it has a whole copy" {
+  size = each(0..loft.burst().size)
+  expect frames(loft.burst()[..size]).size == if size >= 8 + 49 { 1 } else { 0 }
+}
+
+type Unit = Int where 100 <= it <= 5000
+type StretchPercent = Int where -30 <= it <= 30
+type CopyCount = Int where 1 <= it <= 5
+data Transmission { message: Message, unit: Unit, stretch: StretchPercent, copies: CopyCount }
+
+fn noise(edit rng: random.Rng, count: Size) -> List<Pulse> {
+  List.filled_by(count, _ => Pulse { on: 1 + rng.below(3000), off: 1 + rng.below(6000) })
+}
+
+test "bursts are read through noise, stretched pulses and jitter of a tenth of a unit" (
+  sent: List<Transmission>,
+  seed: u32,
+) {
+  var rng = random.new(seed), pulses = List<Pulse>()
+  for one in sent {
+    pulses += quiet(10s) + noise(edit rng, rng.below(30))
+    stretch = one.unit * one.stretch / 100
+    jitter = one.unit / 10
+    for exact in one.message.burst(one.copies, one.unit) {
+      on = exact.on + stretch + rng.between(-jitter, jitter)
+      off = exact.off - stretch + rng.between(-jitter, jitter)
+      pulses.push(Pulse { on, off })
+    }
+
+    pulses += noise(edit rng, rng.below(30))
+  }
+
+  expect frames(pulses) == sent.map(one => one.message.bits())
+}
+
+test "noise alone gives no reading" {
+  var rng = random.new(1)
+  expect frames(noise(edit rng, 200_000)).is_empty()
+}
+
+test "any pulses at all can be heard" (pulses: List<Pulse>) {
+  expect decode(pulses).readings.size <= pulses.size / 49
+}
