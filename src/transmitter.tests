@@ -41,3 +41,20 @@ pub fn burst_of(copies: [u64], unit: Int = 500) -> List<Pulse> {
 pub fn Message.burst(self, copies: Size = 3, unit: Int = 500) -> List<Pulse> {
   burst_of(List.filled(copies, @bits()), unit)
 }
+
+// A message, and how long after the recording's start it's sent.
+pub data Sent { after: Duration, message: Message, unit: Int = 500 }
+
+// The receiver's file for a recording of this length. A burst that would overlap waits its turn.
+pub fn recording_text(sent: [Sent], length: Duration) -> Text {
+  var text = "", elapsed = 0s
+  for one in sent.sorted_by(one => one.after) {
+    wait = Pulse { on: 0, off: max(one.after - elapsed, 0s).micros() }
+    for each_pulse in [wait] + one.message.burst(2, one.unit) {
+      text.add("{each_pulse.on} {each_pulse.off}\n")
+      elapsed += (each_pulse.on + each_pulse.off) * 1us
+    }
+  }
+
+  text + "0 {max(length - elapsed, 0s).micros()}\n"
+}

@@ -1,0 +1,26 @@
+fn read(text: Str) -> Recording {
+  var reader = Reader.new(Moment.epoch())
+  for line in text.lines() { reader.add_line(line) }
+  reader.finish()
+}
+
+test "a recording lasts as long as its lengths add up to" {
+  recording = read("# hall receiver\n0 1000000\n\n  500\t 1500 \n")
+  expect recording.end - recording.start == 1002ms
+  expect recording.damage is none
+}
+
+test "a damaged line is counted and skipped" {
+  damaged = each("x", "5", "-5 5", "5 5 5", "5.0 5", "5 1000000000000001", "5 99999999999999999999")
+  recording = read("1 2\n{damaged}\n3 4\n?\n")
+  expect recording.damage == Damage { first_line: 2, line_count: 2 }
+  expect recording.end - recording.start == 10us
+}
+
+expect read(each("", "1 2\n50", "1 2\n500 ")).damage is none
+
+test "any bytes can be read" (lines: List<List<u8>>) {
+  var reader = Reader.new(Moment.epoch())
+  for line in lines { reader.add_line(line) }
+  expect reader.finish().readings.size <= lines.size / 49
+}
