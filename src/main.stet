@@ -1,18 +1,29 @@
 // The command line. Only this module reads files, the clock or the arguments.
 import cli
 import io
+import system
+import ./house { Room }
+import ./house_file
 import ./recording { Recording }
+import ./sensor { SensorId }
 import ./wording
 
 // Decodes the radio pulses of a house's thermometers and leak sensors.
+data Options {
+  rooms: cli.File?,  // where the rooms are kept, in place of rooms.json
+  command: Command,
+}
+
 type Command =
   | log(recording: cli.FileOrDash, Review)  // print every reading
+  | assign(id: SensorId, room: Room)        // say which room a sensor is in
+  | forget(id: SensorId)                    // stop watching a sensor
 
 data Review {
   start: Moment,  // when the recording began, such as 2027-01-05T18:00:00Z
 }
 
-Command is cli.Cli
+Options is cli.Cli { rooms as "--rooms FILE", command as "COMMAND" }
 Review is cli.Cli { start as "--start TIME" }
 
 table Exit        | code: u8 {
@@ -41,12 +52,14 @@ fn warn_about(heard: Recording) {
 
 fn warn(message: Str) { io.print_error("pulses: {message}") }
 
-fn print_log(file: cli.FileOrDash, review: Review) -> Exit {
+fn print_log(file: cli.FileOrDash, review: Review, rooms: Path) -> Exit {
+  home = house_file.load(rooms)
   heard = read_recording(file, review.start)
   io.with_stdout(print => {
     for reading in heard.readings {
       frame = reading.frame
-      print("{wording.when(reading.at)}  {frame.sensor()}  {wording.reading(frame)}\n")
+      room = home.rooms.get(frame.sensor()) else "(no room)"
+      print("{wording.when(reading.at)}  {frame.sensor()}  {room}  {wording.reading(frame)}\n")
     }
   })
 
@@ -54,14 +67,33 @@ fn print_log(file: cli.FileOrDash, review: Review) -> Exit {
   if heard.damage is none { :fine } else { :needs_attention }
 }
 
-fn run(command: Command) -> Exit {
+fn run(command: Command, rooms: Path) -> Exit {
+  // Only the owner's own commands change the rooms.
+  claim if command is :log(_, _) { io.update never called }
+
   match command {
-    :log(file, review) => print_log(file, review)
+    :log(file, review) => return print_log(file, review, rooms)
+    :assign(id, room) => {
+      house_file.change(rooms, (edit home) => home.assign(id, room))
+      Console.print("{id} is in {room}.")
+    }
+    :forget(id) => {
+      house_file.change(rooms, (edit home) => home.forget(id))
+      Console.print("{id} is forgotten.")
+    }
   }
+
+  :fine
 }
 
+claim never uses files except [files.read, io.update]
+
 fn main() -> u8 {
-  command = cli.read<Command>("pulses") catch e { return cli.report(e) }
-  exit = run(command) catch e { return io.report(Exit.failed.code, "pulses: {e}") }
+  options = cli.read<Options>("pulses") catch e { return cli.report(e) }
+  rooms: Path = if options.rooms is some(file) { file.path() } else { "rooms.json" }
+  exit = run(options.command, rooms) catch e {
+    return io.report(Exit.failed.code, "pulses: {system.unquoted_line("{e}")}")
+  }
+
   exit.code
 }

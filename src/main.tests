@@ -1,5 +1,8 @@
 // These tests run the real main on a simulated machine.
-import server/scenarios { CommandResult, run_command, start_command }
+import server/scenarios {
+  CommandResult, check_all_or_nothing, check_concurrent, read_file, run_command, start_command,
+  write_file,
+}
 import ./transmitter { Message, Sent, leak_sensor, recording_text, thermometer }
 
 const loft = thermometer(0x3A7F)
@@ -24,10 +27,10 @@ fn with_tool(scene: fn()) {
 }
 
 const night_log = """
-  2027-01-05T00:01:00Z  T-3A7F  6.1 °C
-  2027-01-05T00:02:00Z  L-0C21  dry
-  2027-01-05T00:11:00Z  T-3A7F  -0.4 °C, battery low
-  2027-01-05T00:12:00Z  L-0C21  WET
+  2027-01-05T00:01:00Z  T-3A7F  (no room)  6.1 °C
+  2027-01-05T00:02:00Z  L-0C21  (no room)  dry
+  2027-01-05T00:11:00Z  T-3A7F  (no room)  -0.4 °C, battery low
+  2027-01-05T00:12:00Z  L-0C21  (no room)  WET
 
   """
 
@@ -64,5 +67,66 @@ test "a reader that goes away ends the tool with 141" with scenarios {
     process = start_command("log night {start}")
     process.close_output()
     expect process.wait_for_exit(1m) == 141
+  })
+}
+
+fn succeed(arguments: Str) { expect run_command(arguments).exit_code == 0 }
+
+fn refused(message: Str) -> CommandResult {
+  CommandResult { exit_code: 2, stderr: "pulses: {message}\n" }
+}
+
+test "a sensor is in a room from when it's assigned until it's forgotten" with scenarios {
+  with_tool(() => {
+    expect run_command("assign t-3a7f 'North loft'")
+      == CommandResult { stdout: "T-3A7F is in North loft.\n" }
+    expect run_command("log night {start}").stdout
+      == night_log.replace("T-3A7F  (no room)", "T-3A7F  North loft")
+    expect run_command("log night {start} --rooms other.json").stdout == night_log
+
+    expect run_command("assign T-3A7F Hall")
+      == refused("T-3A7F is already in North loft; forget it first")
+    expect run_command("forget T-3A7F") == CommandResult { stdout: "T-3A7F is forgotten.\n" }
+    expect run_command("forget T-3A7F") == refused("T-3A7F isn't assigned to a room")
+    expect run_command("log night {start}").stdout == night_log
+  })
+}
+
+test "a bad identifier or room is refused" with scenarios {
+  with_tool(() => {
+    arguments = each("3A7F Loft", "T-3A7F ' '", "T-3A7F 'Loft\nHall'", "T-3A7F")
+    expect run_command("assign {arguments}").exit_code == 2
+    expect read_file("rooms.json") is none
+  })
+}
+
+test "a damaged file of rooms is neither used nor overwritten" with scenarios {
+  with_tool(() => {
+    damaged = each("", `{"rooms":{"3A7F":"Loft"}}`, `{"name":"some other file"}`)
+    write_file("rooms.json", damaged)
+    outcome = run_command(each("assign L-0C21 Cellar", "log night {start}"))
+    expect outcome.exit_code == 2 and outcome.stderr.contains("the file of rooms is damaged")
+    expect read_file("rooms.json") == damaged
+  })
+}
+
+// These run in a house that has the loft's thermometer.
+table Change     | arguments: Str {
+  assign_cellar  | "assign L-0C21 Cellar"
+  assign_kitchen | "assign L-0C21 Kitchen"
+  forget_loft    | "forget T-3A7F"
+}
+
+test "two commands at once act as if one ran after the other" with scenarios {
+  with_tool(() => {
+    succeed("assign T-3A7F Loft")
+    check_concurrent(each(Change.all).arguments, each(Change.all).arguments)
+  })
+}
+
+test "whatever fails, the rooms are the old ones or the new ones" with scenarios {
+  with_tool(() => {
+    succeed("assign T-3A7F Loft")
+    check_all_or_nothing(each(Change.all).arguments)
   })
 }

@@ -1,0 +1,54 @@
+// Which sensor is in which room. All of it comes from the owner, and none from the radio.
+import json { Json }
+import unicode
+import ./sensor { SensorId }
+
+pub type Room = Text where is_room_name(it), "must be a name on one line"
+
+fn is_room_name(name: Str) -> Bool {
+  not unicode.trim(name).is_empty() and name.chars.all(char => not char.is_unsafe_to_print())
+}
+
+pub type House { pub readonly rooms: Map<SensorId, Room> = Map() }
+
+pub House is Json { is_saved = true }
+
+pub fn House.new() -> House {
+  claim result.rooms.is_empty()
+
+  House {}
+}
+
+pub type Refusal = has_room(SensorId, Room) | has_no_room(SensorId)
+
+pub Refusal is Shown {
+  fn text(self) -> Text {
+    match self {
+      :has_room(id, room) => "{id} is already in {room}; forget it first"
+      :has_no_room(id) => "{id} isn't assigned to a room"
+    }
+  }
+}
+
+// Moving a sensor takes two steps, so that a mistyped identifier can't leave a room unwatched.
+pub fn House.assign(edit self, id: SensorId, room: Room) {
+  claim fails == ((old @rooms).get(id) is some(other) and other != room)
+  claim if succeeds { @rooms.get(id) == room } else { identical(self, old self) }
+  claim every other: SensorId {
+    if other != id { @rooms.get(other) == (old @rooms).get(other) }
+  }
+
+  if @rooms.get(id) is some(other) and other != room { fail Refusal.has_room(id, other) }
+  @rooms[id] = room
+}
+
+pub fn House.forget(edit self, id: SensorId) {
+  claim fails == not (old @rooms).has(id)
+  claim not @rooms.has(id)
+  claim every other: SensorId {
+    if other != id { @rooms.get(other) == (old @rooms).get(other) }
+  }
+
+  if not @rooms.has(id) { fail Refusal.has_no_room(id) }
+  @rooms.retain((other, _) => other != id)
+}
