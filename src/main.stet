@@ -5,7 +5,7 @@ import system
 import ./house { Room }
 import ./house_file
 import ./recording { Recording }
-import ./sensor { SensorId }
+import ./sensor { Celsius, SensorId }
 import ./wording
 
 // Decodes the radio pulses of a house's thermometers and leak sensors.
@@ -20,11 +20,15 @@ type Command =
   | forget(id: SensorId)                    // stop watching a sensor
 
 data Review {
-  start: Moment,  // when the recording began, such as 2027-01-05T18:00:00Z
+  start: Moment,              // when the recording began, such as 2027-01-05T18:00:00Z
+  cold_below: Celsius = 5.0,  // a room below this many °C is cold
 }
 
 Options is cli.Cli { rooms as "--rooms FILE", command as "COMMAND" }
-Review is cli.Cli { start as "--start TIME" }
+
+Review is cli.Cli {
+  start as "--start TIME", cold_below as "--cold-below DEGREES"
+}
 
 table Exit        | code: u8 {
   fine            | 0
@@ -59,7 +63,9 @@ fn print_log(file: cli.FileOrDash, review: Review, rooms: Path) -> Exit {
     for reading in heard.readings {
       frame = reading.frame
       room = home.rooms.get(frame.sensor()) else "(no room)"
-      print("{wording.when(reading.at)}  {frame.sensor()}  {room}  {wording.reading(frame)}\n")
+      print(
+        "{wording.when(reading.at)}  {frame.sensor()}  {room}  {wording.reading(frame, review.cold_below)}\n"
+      )
     }
   })
 

@@ -27,9 +27,9 @@ fn with_tool(scene: fn()) {
 }
 
 const night_log = """
-  2027-01-05T00:01:00Z  T-3A7F  (no room)  6.1 °C
+  2027-01-05T00:01:00Z  T-3A7F  (no room)  warm, 6.1 °C
   2027-01-05T00:02:00Z  L-0C21  (no room)  dry
-  2027-01-05T00:11:00Z  T-3A7F  (no room)  -0.4 °C, battery low
+  2027-01-05T00:11:00Z  T-3A7F  (no room)  FREEZING, -0.4 °C, battery low
   2027-01-05T00:12:00Z  L-0C21  (no room)  WET
 
   """
@@ -38,6 +38,13 @@ test "log prints each reading, from a file or from standard input" with scenario
   with_tool(() => {
     expect run_command("log night {start}") == CommandResult { stdout: night_log }
     expect run_command("log - {start}", input: bad_night()) == CommandResult { stdout: night_log }
+  })
+}
+
+test "the owner chooses what counts as cold" with scenarios {
+  with_tool(() => {
+    expect run_command("log night {start} --cold-below 6.2").stdout
+      == night_log.replace("warm", "COLD")
   })
 }
 
