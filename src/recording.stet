@@ -1,6 +1,7 @@
 // Reads the receiver's file, which has a line for each pulse: how long the signal was on, and then
 // how long it was off, in microseconds. Adding those up is the only clock that we have.
 import ./decoder { Decoder, Reading }
+import ./sensor { SensorId }
 import ./timing { Microseconds, Pulse }
 
 pub data Recording {
@@ -12,6 +13,17 @@ pub data Recording {
 }
 
 pub data Damage { first_line: Size, line_count: Size }
+
+pub spec fn Recording.readings_of(self, id: SensorId) -> [Reading] {
+  @readings.filter(reading => reading.frame.sensor() == id)
+}
+
+// Each sensor's readings, oldest first.
+pub fn Recording.tracks(self) -> Map<SensorId, List<Reading>> {
+  claim every id: SensorId { (result.get(id) else []) == @readings_of(id) }
+
+  @readings.group_by(reading => reading.frame.sensor())
+}
 
 pub type Reader {
   start: Moment,

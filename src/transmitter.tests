@@ -1,6 +1,9 @@
 // A sensor for tests. It's written from the format's description, and shares no code with the
 // decoder.
 import crc
+import ./decoder { Reading }
+import ./frame { Frame }
+import ./recording { Recording }
 import ./sensor { SensorId }
 import ./timing { Pulse }
 
@@ -57,4 +60,16 @@ pub fn recording_text(sent: [Sent], length: Duration) -> Text {
   }
 
   text + "0 {max(length - elapsed, 0s).micros()}\n"
+}
+
+// What the decoder should make of that file, if it starts at the epoch.
+pub fn recording_of(sent: [Sent], length: Duration) -> Recording {
+  readings = sent.sorted_by(one => one.after).map(one => Reading {
+    at: Moment.epoch() + one.after,
+    frame: Frame.of(one.message.bits()) else panic("a wrong checksum"),
+    unit: one.unit,
+  })
+
+  start = Moment.epoch()
+  Recording { start, end: start + length, readings, unreadable_bursts: 0, damage: none }
 }

@@ -1,0 +1,90 @@
+// How each sensor is doing now.
+import ./condition { Condition }
+import ./decoder { Reading }
+import ./house { House, Room }
+import ./recording { Recording }
+import ./sensor { Celsius, SensorId }
+
+// What a recording is judged by.
+pub data Standards { now: Moment, silent_after: Duration, cold_below: Celsius }
+
+pub fn Standards.is_silence(self, from: Moment, until: Moment) -> Bool {
+  until - from > @silent_after
+}
+
+pub fn Standards.is_alarm(self, reading: Reading) -> Bool {
+  Condition.of(reading.frame.measure(), @cold_below).is_alarm
+}
+
+// A silent sensor's state holds no reading, so there's nothing to show it as dry or warm by.
+pub type State = never_heard | silent(since: Moment) | reporting(Reading)
+
+// `last_alarm` is kept because a pipe that froze and thawed may have burst.
+pub data Row { id: SensorId, room: Room?, state: State, last_alarm: Reading? }
+
+// `track` is one sensor's readings, oldest first.
+fn state_of(track: [Reading], standards: Standards) -> State {
+  last = track.last() else return :never_heard
+  if standards.is_silence(last.at, standards.now) { :silent(last.at) } else { :reporting(last) }
+}
+
+spec fn is_true_of(state: State, last: Reading?, standards: Standards) -> Bool {
+  match state {
+    :never_heard => last is none
+    :silent(since) => last is some(reading)
+      and since == reading.at
+      and standards.now - since > standards.silent_after
+    :reporting(reading) => last == reading and standards.now - reading.at <= standards.silent_after
+  }
+}
+
+// Returns a row for each sensor that has a room, and then for each other one that was heard.
+pub fn survey(heard: Recording, home: House, standards: Standards) -> List<Row> {
+  // No room is left out, and none is made up.
+  claim every id, _ in home.rooms { result.any(row => row.id == id) }
+  claim every row in result { row.room == home.rooms.get(row.id) }
+
+  // A sensor is shown by its own last reading if that's recent, and otherwise by none.
+  claim every row in result {
+    is_true_of(row.state, heard.readings_of(row.id).last(), standards)
+  }
+
+  tracks = heard.tracks()
+  ids = home.rooms.keys() + tracks.keys().filter(id => not home.rooms.has(id))
+  ids.map(id => {
+    track: [Reading] = tracks.get(id) else []
+    Row {
+      id,
+      room: home.rooms.get(id),
+      state: state_of(track, standards),
+      last_alarm: track.last_where(reading => standards.is_alarm(reading)),
+    }
+  })
+}
+
+// A sensor with no room may be a neighbor's outdoor thermometer, so only water makes it urgent.
+pub fn Row.needs_attention(self, standards: Standards) -> Bool {
+  :reporting(reading) = @state else return @room is not none
+  if @room is none { return reading.frame.measure() == :wet }
+  standards.is_alarm(reading) or reading.frame.has_low_battery()
+}
+
+// With no rooms nothing is being watched, which isn't good news.
+pub fn all_is_well(rows: [Row], standards: Standards) -> Bool {
+  rows.any(row => row.room is not none) and not rows.any(row => row.needs_attention(standards))
+}
+
+// The harm that the rules above exist to prevent, stated on the readings themselves.
+pub proof fn good_news_is_true(heard: Recording, home: House, standards: Standards, id: SensorId) {
+  require home.rooms.has(id)
+
+  claim if all_is_well(survey(heard, home, standards), standards) {
+    heard.readings_of(id).last() is some(last)
+      and standards.now - last.at <= standards.silent_after
+      and match last.frame.measure() {
+        :temperature(degrees) => degrees > 0 and degrees >= standards.cold_below
+        :wet => false
+        :dry => true
+      }
+  }
+}
