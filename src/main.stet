@@ -6,6 +6,8 @@ import ./house { Room }
 import ./house_file
 import ./recording { Recording }
 import ./sensor { Celsius, SensorId }
+import ./status { Standards }
+import ./status_page
 import ./wording
 
 // Decodes the radio pulses of a house's thermometers and leak sensors.
@@ -15,19 +17,24 @@ data Options {
 }
 
 type Command =
-  | log(recording: cli.FileOrDash, Review)  // print every reading
-  | assign(id: SensorId, room: Room)        // say which room a sensor is in
-  | forget(id: SensorId)                    // stop watching a sensor
+  | status(recording: cli.FileOrDash, Review)  // show how each room is doing now
+  | log(recording: cli.FileOrDash, Review)     // print every reading
+  | assign(id: SensorId, room: Room)           // say which room a sensor is in
+  | forget(id: SensorId)                       // stop watching a sensor
 
 data Review {
-  start: Moment,              // when the recording began, such as 2027-01-05T18:00:00Z
-  cold_below: Celsius = 5.0,  // a room below this many °C is cold
+  start: Moment,                 // when the recording began, such as 2027-01-05T18:00:00Z
+  now: Moment?,                  // judge silence as if it were this time
+  silent_after: Patience = 30m,  // a sensor that's unheard for longer than this is silent
+  cold_below: Celsius = 5.0,     // a room below this many °C is cold
 }
+
+type Patience = Duration where it > 0s, "must be more than 0s"
 
 Options is cli.Cli { rooms as "--rooms FILE", command as "COMMAND" }
 
 Review is cli.Cli {
-  start as "--start TIME", cold_below as "--cold-below DEGREES"
+  start as "--start TIME", now as "--now TIME", cold_below as "--cold-below DEGREES"
 }
 
 table Exit        | code: u8 {
@@ -40,6 +47,27 @@ fn read_recording(file: cli.FileOrDash, start: Moment) -> Recording {
   var reader = recording.Reader.new(start)
   io.reader_or_stdin(file.path()).each_line(line => reader.add_line(line))
   reader.finish()
+}
+
+data InTheFuture { ahead: Duration }
+
+InTheFuture is Shown {
+  fn text(self) -> Text {
+    "the recording ends {wording.span(@ahead)} in the future; check --start and its lengths"
+  }
+}
+
+// Silence is judged by the clock, since a dead receiver's file ends with good news. A receiver
+// whose clock runs fast gets a little ahead, and then we go by its time. If it's far ahead, old
+// readings would pass for new ones.
+fn standards_for(heard: Recording, review: Review) -> Standards {
+  now = review.now else Clock.now()
+  if heard.end - now > review.silent_after { fail InTheFuture { ahead: heard.end - now } }
+  Standards {
+    now: max(now, heard.end),
+    silent_after: review.silent_after,
+    cold_below: review.cold_below,
+  }
 }
 
 // Says on standard error what couldn't be decoded.
@@ -56,13 +84,27 @@ fn warn_about(heard: Recording) {
 
 fn warn(message: Str) { io.print_error("pulses: {message}") }
 
+fn print_status(file: cli.FileOrDash, review: Review, rooms: Path) -> Exit {
+  home = house_file.load(rooms)
+  heard = read_recording(file, review.start)
+  standards = standards_for(heard, review)
+  rows = status.survey(heard, home, standards)
+  io.with_stdout(print => print(status_page.render(rows, heard.end, standards)))
+  warn_about(heard)
+  if status.all_is_well(rows, standards) and heard.damage is none {
+    :fine
+  } else {
+    :needs_attention
+  }
+}
+
 fn print_log(file: cli.FileOrDash, review: Review, rooms: Path) -> Exit {
   home = house_file.load(rooms)
   heard = read_recording(file, review.start)
   io.with_stdout(print => {
     for reading in heard.readings {
       frame = reading.frame
-      room = home.rooms.get(frame.sensor()) else "(no room)"
+      room = home.rooms.get(frame.sensor()) else wording.no_room
       print(
         "{wording.when(reading.at)}  {frame.sensor()}  {room}  {wording.reading(frame, review.cold_below)}\n"
       )
@@ -75,9 +117,10 @@ fn print_log(file: cli.FileOrDash, review: Review, rooms: Path) -> Exit {
 
 fn run(command: Command, rooms: Path) -> Exit {
   // Only the owner's own commands change the rooms.
-  claim if command is :log(_, _) { io.update never called }
+  claim if command is :status(_, _) | :log(_, _) { io.update never called }
 
   match command {
+    :status(file, review) => return print_status(file, review, rooms)
     :log(file, review) => return print_log(file, review, rooms)
     :assign(id, room) => {
       house_file.change(rooms, (edit home) => home.assign(id, room))

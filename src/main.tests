@@ -1,4 +1,5 @@
 // These tests run the real main on a simulated machine.
+import tasks
 import server/scenarios {
   CommandResult, check_all_or_nothing, check_concurrent, read_file, run_command, start_command,
   write_file,
@@ -20,6 +21,7 @@ fn bad_night() -> Text {
 }
 
 const start = "--start 2027-01-05T00:00:00Z"
+const times = start + " --now 2027-01-05T00:20:00Z"
 
 fn with_tool(scene: fn()) {
   night = bad_night()
@@ -36,14 +38,14 @@ const night_log = """
 
 test "log prints each reading, from a file or from standard input" with scenarios {
   with_tool(() => {
-    expect run_command("log night {start}") == CommandResult { stdout: night_log }
-    expect run_command("log - {start}", input: bad_night()) == CommandResult { stdout: night_log }
+    expect run_command("log night {times}") == CommandResult { stdout: night_log }
+    expect run_command("log - {times}", input: bad_night()) == CommandResult { stdout: night_log }
   })
 }
 
 test "the owner chooses what counts as cold" with scenarios {
   with_tool(() => {
-    expect run_command("log night {start} --cold-below 6.2").stdout
+    expect run_command("log night {times} --cold-below 6.2").stdout
       == night_log.replace("warm", "COLD")
   })
 }
@@ -52,7 +54,7 @@ test "log reports what it couldn't decode, and carries on" with scenarios {
   with_tool(() => {
     var garbled = ""
     for pulse in transmitter.burst_of([1, 1]) { garbled += "{pulse.on} {pulse.off}\n" }
-    expect run_command("log - {start}", input: "oops\n{bad_night()}{garbled}") == CommandResult {
+    expect run_command("log - {times}", input: "oops\n{bad_night()}{garbled}") == CommandResult {
       exit_code: 1,
       stdout: night_log,
       stderr: "pulses: 1 burst gave no valid reading\n"
@@ -63,7 +65,7 @@ test "log reports what it couldn't decode, and carries on" with scenarios {
 
 test "a missing file or start is refused" with scenarios {
   with_tool(() => {
-    expect run_command("log x {start}")
+    expect run_command("log x {times}")
       == CommandResult { exit_code: 2, stderr: "pulses: \"x\": no such file or folder\n" }
     expect run_command("log night").exit_code == 2
   })
@@ -71,7 +73,7 @@ test "a missing file or start is refused" with scenarios {
 
 test "a reader that goes away ends the tool with 141" with scenarios {
   with_tool(() => {
-    process = start_command("log night {start}")
+    process = start_command("log night {times}")
     process.close_output()
     expect process.wait_for_exit(1m) == 141
   })
@@ -87,15 +89,15 @@ test "a sensor is in a room from when it's assigned until it's forgotten" with s
   with_tool(() => {
     expect run_command("assign t-3a7f 'North loft'")
       == CommandResult { stdout: "T-3A7F is in North loft.\n" }
-    expect run_command("log night {start}").stdout
+    expect run_command("log night {times}").stdout
       == night_log.replace("T-3A7F  (no room)", "T-3A7F  North loft")
-    expect run_command("log night {start} --rooms other.json").stdout == night_log
+    expect run_command("log night {times} --rooms other.json").stdout == night_log
 
     expect run_command("assign T-3A7F Hall")
       == refused("T-3A7F is already in North loft; forget it first")
     expect run_command("forget T-3A7F") == CommandResult { stdout: "T-3A7F is forgotten.\n" }
     expect run_command("forget T-3A7F") == refused("T-3A7F isn't assigned to a room")
-    expect run_command("log night {start}").stdout == night_log
+    expect run_command("log night {times}").stdout == night_log
   })
 }
 
@@ -111,7 +113,7 @@ test "a damaged file of rooms is neither used nor overwritten" with scenarios {
   with_tool(() => {
     damaged = each("", `{"rooms":{"3A7F":"Loft"}}`, `{"name":"some other file"}`)
     write_file("rooms.json", damaged)
-    outcome = run_command(each("assign L-0C21 Cellar", "log night {start}"))
+    outcome = run_command(each("assign L-0C21 Cellar", "log night {times}"))
     expect outcome.exit_code == 2 and outcome.stderr.contains("the file of rooms is damaged")
     expect read_file("rooms.json") == damaged
   })
@@ -135,5 +137,84 @@ test "whatever fails, the rooms are the old ones or the new ones" with scenarios
   with_tool(() => {
     succeed("assign T-3A7F Loft")
     check_all_or_nothing(each(Change.all).arguments)
+  })
+}
+
+fn assign_rooms() {
+  succeed("assign T-3A7F Loft")
+  succeed("assign L-0C21 Cellar")
+}
+
+fn calm_night() -> Text {
+  sent = [
+    Sent { after: 1m, message: Message { id: loft, value: 120 } },
+    Sent { after: 2m, message: Message { id: cellar, value: 0 } },
+  ]
+  recording_text(sent, 3m)
+}
+
+test "status shows each room's last reading, and who needs attention" with scenarios {
+  with_tool(() => {
+    assign_rooms()
+    succeed("assign L-FFFF Küche")
+    stdout = """
+      Status at 2027-01-05T00:20:00Z
+
+      ROOM    SENSOR  STATE                           LAST HEARD            NOTE
+      Loft    T-3A7F  FREEZING, -0.4 °C, battery low  2027-01-05T00:11:00Z
+      Cellar  L-0C21  WET                             2027-01-05T00:12:00Z
+      Küche   L-FFFF  SILENT                          never
+
+      NEEDS ATTENTION: Loft (T-3A7F), Cellar (L-0C21), Küche (L-FFFF)
+
+      """
+    expect run_command("status night {times}") == CommandResult { exit_code: 1, stdout }
+  })
+}
+
+test "a sensor that goes silent keeps its last alarm" with scenarios {
+  with_tool(() => {
+    assign_rooms()
+    stdout = run_command("status night {times} --silent-after 5m").stdout
+    expect stdout.contains(
+      "SILENT for 7m 59s  2027-01-05T00:12:00Z  at 2027-01-05T00:12:00Z it was WET"
+    )
+  })
+}
+
+test "when the receiver dies, good news turns to silence by the clock" with scenarios {
+  with_tool(() => {
+    assign_rooms()
+    command = "status - --start {Clock.now() - 3m}"
+    fresh = run_command(command, input: calm_night())
+    expect fresh.exit_code == 0 and fresh.stdout.ends_with("All is well now.\n")
+    expect fresh.stdout.contains("warm") and fresh.stdout.contains("dry")
+
+    expect tasks.sleep(31m) == :woke
+    stale = run_command(command, input: calm_night())
+    expect stale.exit_code == 1 and stale.stdout.count("SILENT") == 2
+    expect not stale.stdout.contains(each("warm", "dry", "12.0"))
+    expect stale.stdout.contains("Check the receiver")
+  })
+}
+
+test "all isn't well with no rooms, or with a damaged recording" with scenarios {
+  with_tool(() => {
+    outcome = run_command("status - {times}", input: each("", calm_night()))
+    expect outcome.exit_code == 1 and outcome.stdout.contains("No sensor has a room yet")
+    assign_rooms()
+    expect run_command("status - {times}", input: "oops\n" + calm_night()).exit_code == 1
+  })
+}
+
+test "a recording that runs into the future can't make old readings look new" with scenarios {
+  with_tool(() => {
+    assign_rooms()
+    command = "status - {start} --now 2027-01-05T00:03:00Z"
+    a_little = run_command(command, input: calm_night() + "0 {30m.micros()}\n")
+    expect a_little.stdout.count("SILENT") == 2
+
+    expect run_command(command, input: calm_night() + "0 {2h.micros()}\n")
+      == refused("the recording ends 2h 0m in the future; check --start and its lengths")
   })
 }

@@ -4,8 +4,17 @@ import ./condition { Condition }
 import ./frame { Frame }
 import ./sensor { Celsius }
 
+pub const no_room = "(no room)"
+
 // In UTC, to the second.
 pub fn when(at: Moment) -> Text { time.Timestamp.of(at).format_fixed(0) }
+
+// In the two largest units, rounded down.
+pub fn span(length: Duration) -> Text {
+  if length >= 24h { return "{length / 24h}d {length % 24h / 1h}h" }
+  if length >= 1h { return "{length / 1h}h {length % 1h / 1m}m" }
+  "{length / 1m}m {length % 1m / 1s}s"
+}
 
 pub fn reading(frame: Frame, cold_below: Celsius) -> Text {
   var text = "{Condition.of(frame.measure(), cold_below).word}"
@@ -15,3 +24,4 @@ pub fn reading(frame: Frame, cold_below: Celsius) -> Text {
 }
 
 expect when(Moment.epoch() + 61.9s) == "1970-01-01T00:01:01Z"
+expect [span(59.9s), span(1h), span(24h - 1s), span(49h)] == ["0m 59s", "1h 0m", "23h 59m", "2d 1h"]
