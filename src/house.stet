@@ -9,7 +9,11 @@ fn is_room_name(name: Str) -> Bool {
   not unicode.trim(name).is_empty() and name.chars.all(char => not char.is_unsafe_to_print())
 }
 
-pub type House { pub readonly rooms: Map<SensorId, Room> = Map() }
+pub type House {
+  pub readonly rooms: Map<SensorId, Room> = Map(),
+  // For each identifier that a sensor used to have, the one that it has now.
+  pub readonly replaced_by: Map<SensorId, SensorId> = Map(),
+}
 
 pub House is Json { is_saved = true }
 
@@ -19,13 +23,14 @@ pub fn House.new() -> House {
   House {}
 }
 
-pub type Refusal = has_room(SensorId, Room) | has_no_room(SensorId)
+pub type Refusal = has_room(SensorId, Room) | has_no_room(SensorId) | other_kind(SensorId, SensorId)
 
 pub Refusal is Shown {
   fn text(self) -> Text {
     match self {
       :has_room(id, room) => "{id} is already in {room}; forget it first"
       :has_no_room(id) => "{id} isn't assigned to a room"
+      :other_kind(id, former) => "{id} is a {id.kind.noun}, but {former} is a {former.kind.noun}"
     }
   }
 }
@@ -40,6 +45,32 @@ pub fn House.assign(edit self, id: SensorId, room: Room) {
 
   if @rooms.get(id) is some(other) and other != room { fail Refusal.has_room(id, other) }
   @rooms[id] = room
+  @replaced_by.retain((former, _) => former != id)
+}
+
+// The owner says that the sensor that was `former` is now `id`, so its room goes with it.
+pub fn House.confirm(edit self, id: SensorId, former: SensorId) {
+  claim succeeds
+    == ((old @rooms).has(former) and not (old @rooms).has(id) and id.kind == former.kind)
+  claim if fails { identical(self, old self) }
+  claim if succeeds {
+    @rooms.get(id) == (old @rooms).get(former) and not @rooms.has(former)
+  }
+
+  claim every other: SensorId {
+    if other != id and other != former { @rooms.get(other) == (old @rooms).get(other) }
+  }
+
+  room = @rooms.get(former) else fail Refusal.has_no_room(former)
+  if @rooms.get(id) is some(other) { fail Refusal.has_room(id, other) }
+  if id.kind != former.kind { fail Refusal.other_kind(id, former) }
+
+  @assign(id, room)
+  @rooms.retain((other, _) => other != former)
+  @replaced_by[former] = id
+  for _, edit current in @replaced_by {
+    if current == former { current = id }
+  }
 }
 
 pub fn House.forget(edit self, id: SensorId) {
@@ -51,4 +82,7 @@ pub fn House.forget(edit self, id: SensorId) {
 
   if not @rooms.has(id) { fail Refusal.has_no_room(id) }
   @rooms.retain((other, _) => other != id)
+  @replaced_by.retain((_, current) => current != id)
 }
+
+pub fn House.former_room(self, id: SensorId) -> Room? { @rooms.get(try @replaced_by.get(id)) }

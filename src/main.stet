@@ -20,6 +20,7 @@ type Command =
   | status(recording: cli.FileOrDash, Review)  // show how each room is doing now
   | log(recording: cli.FileOrDash, Review)     // print every reading
   | assign(id: SensorId, room: Room)           // say which room a sensor is in
+  | confirm(id: SensorId, Confirm)             // say that a new identifier is a known sensor
   | forget(id: SensorId)                       // stop watching a sensor
 
 data Review {
@@ -29,9 +30,15 @@ data Review {
   cold_below: Celsius = 5.0,     // a room below this many °C is cold
 }
 
+data Confirm {
+  replaces: SensorId,  // the identifier that it had before
+}
+
 type Patience = Duration where it > 0s, "must be more than 0s"
 
 Options is cli.Cli { rooms as "--rooms FILE", command as "COMMAND" }
+
+Confirm is cli.Cli { replaces as "--replaces ID" }
 
 Review is cli.Cli {
   start as "--start TIME", now as "--now TIME", cold_below as "--cold-below DEGREES"
@@ -89,7 +96,7 @@ fn print_status(file: cli.FileOrDash, review: Review, rooms: Path) -> Exit {
   heard = read_recording(file, review.start)
   standards = standards_for(heard, review)
   rows = status.survey(heard, home, standards)
-  io.with_stdout(print => print(status_page.render(rows, heard.end, standards)))
+  io.with_stdout(print => print(status_page.render(rows, home, heard.end, standards)))
   warn_about(heard)
   if status.all_is_well(rows, standards) and heard.damage is none {
     :fine
@@ -104,7 +111,7 @@ fn print_log(file: cli.FileOrDash, review: Review, rooms: Path) -> Exit {
   io.with_stdout(print => {
     for reading in heard.readings {
       frame = reading.frame
-      room = home.rooms.get(frame.sensor()) else wording.no_room
+      room = wording.room(home, frame.sensor())
       print(
         "{wording.when(reading.at)}  {frame.sensor()}  {room}  {wording.reading(frame, review.cold_below)}\n"
       )
@@ -125,6 +132,10 @@ fn run(command: Command, rooms: Path) -> Exit {
     :assign(id, room) => {
       house_file.change(rooms, (edit home) => home.assign(id, room))
       Console.print("{id} is in {room}.")
+    }
+    :confirm(id, confirm) => {
+      house_file.change(rooms, (edit home) => home.confirm(id, confirm.replaces))
+      Console.print("{id} has taken the place of {confirm.replaces}.")
     }
     :forget(id) => {
       house_file.change(rooms, (edit home) => home.forget(id))

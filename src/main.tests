@@ -123,6 +123,7 @@ test "a damaged file of rooms is neither used nor overwritten" with scenarios {
 table Change     | arguments: Str {
   assign_cellar  | "assign L-0C21 Cellar"
   assign_kitchen | "assign L-0C21 Kitchen"
+  confirm_loft   | "confirm T-91C2 --replaces T-3A7F"
   forget_loft    | "forget T-3A7F"
 }
 
@@ -216,5 +217,52 @@ test "a recording that runs into the future can't make old readings look new" wi
 
     expect run_command(command, input: calm_night() + "0 {2h.micros()}\n")
       == refused("the recording ends 2h 0m in the future; check --start and its lengths")
+  })
+}
+
+// The loft's thermometer runs down, and comes back an hour later as T-91C2.
+fn battery_change() -> Text {
+  before = Message { id: loft, value: 120, has_low_battery: true }
+  after = Message { id: thermometer(0x91C2), value: 125 }
+  sent = [
+    Sent { after: 1m, message: before },
+    Sent { after: 6m, message: before },
+    Sent { after: 70m, message: after },
+    Sent { after: 75m, message: after },
+  ]
+  recording_text(sent, 80m)
+}
+
+const later = start + " --now 2027-01-05T01:20:00Z"
+
+test "a room follows its sensor's new identifier once the owner confirms it" with scenarios {
+  with_tool(() => {
+    succeed("assign T-3A7F Loft")
+    expect run_command("confirm L-91C2 --replaces T-3A7F")
+      == refused("L-91C2 is a leak sensor, but T-3A7F is a thermometer")
+    expect run_command("confirm T-91C2 --replaces T-3A7F")
+      == CommandResult { stdout: "T-91C2 has taken the place of T-3A7F.\n" }
+
+    stdout = """
+      Status at 2027-01-05T01:20:00Z
+
+      ROOM  SENSOR  STATE          LAST HEARD            NOTE
+      Loft  T-91C2  warm, 12.5 °C  2027-01-05T01:15:00Z
+
+      All is well now.
+
+      """
+    expect run_command("status - {later}", input: battery_change()) == CommandResult { stdout }
+  })
+}
+
+test "a replaced identifier no longer speaks for its room" with scenarios {
+  with_tool(() => {
+    assign_rooms()
+    succeed("confirm L-0001 --replaces L-0C21")
+    outcome = run_command("status - {times}", input: calm_night())
+    expect outcome.exit_code == 1
+    expect outcome.stdout.contains("Cellar        L-0001  SILENT")
+    expect outcome.stdout.contains("(was Cellar)  L-0C21  dry")
   })
 }

@@ -1,13 +1,16 @@
 // What the status command prints.
 import unicode
+import ./house { House }
 import ./status { Row, Standards }
 import ./wording
 
-pub fn render(rows: [Row], end: Moment, standards: Standards) -> Text {
+pub fn render(rows: [Row], home: House, end: Moment, standards: Standards) -> Text {
   var page = "Status at {wording.when(standards.now)}\n\n"
-  if not rows.is_empty() {
+  shown = rows.filter(row => not is_history(row, home))
+  if not shown.is_empty() {
     heading: List<Text> = ["ROOM", "SENSOR", "STATE", "LAST HEARD", "NOTE"]
-    page += unicode.format_table([heading] + rows.map(row => cells(row, standards)), []) + "\n"
+    page += unicode.format_table([heading] + shown.map(row => cells(row, home, standards)), [])
+      + "\n"
   }
 
   if standards.is_silence(end, standards.now) {
@@ -17,14 +20,22 @@ pub fn render(rows: [Row], end: Moment, standards: Standards) -> Text {
   page + verdict(rows, standards) + "\n"
 }
 
-fn cells(row: Row, standards: Standards) -> List<Text> {
+// An identifier that has been replaced is meant to be silent, but its alarms still matter.
+fn is_history(row: Row, home: House) -> Bool {
+  row.room is none
+    and home.replaced_by.has(row.id)
+    and row.state is :silent(_)
+    and row.last_alarm is none
+}
+
+fn cells(row: Row, home: House, standards: Standards) -> List<Text> {
   (state, last_heard): (Text, Text) = match row.state {
     :never_heard => ("SILENT", "never")
     :silent(since) => ("SILENT for {wording.span(standards.now - since)}", wording.when(since))
     :reporting(last) => (wording.reading(last.frame, standards.cold_below), wording.when(last.at))
   }
 
-  [row.room else wording.no_room, "{row.id}", state, last_heard, past_alarm(row, standards)]
+  [wording.room(home, row.id), "{row.id}", state, last_heard, past_alarm(row, standards)]
 }
 
 fn past_alarm(row: Row, standards: Standards) -> Text {

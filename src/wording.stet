@@ -2,9 +2,14 @@
 import time
 import ./condition { Condition }
 import ./frame { Frame }
-import ./sensor { Celsius }
+import ./house { House }
+import ./sensor { Celsius, SensorId }
 
-pub const no_room = "(no room)"
+// An identifier that was given up may be picked by another sensor, so it only "was" in its room.
+pub fn room(home: House, id: SensorId) -> Text {
+  if home.rooms.get(id) is some(name) { return name }
+  if home.former_room(id) is some(name) { "(was {name})" } else { "(no room)" }
+}
 
 // In UTC, to the second.
 pub fn when(at: Moment) -> Text { time.Timestamp.of(at).format_fixed(0) }
