@@ -86,3 +86,18 @@ pub fn House.forget(edit self, id: SensorId) {
 }
 
 pub fn House.former_room(self, id: SensorId) -> Room? { @rooms.get(try @replaced_by.get(id)) }
+
+pub fn House.is_replaced(self, id: SensorId) -> Bool {
+  not @rooms.has(id) and @former_room(id) is not none
+}
+
+// Returns every identifier that this sensor has had, or nothing if it isn't one of the house's.
+pub fn House.aliases(self, id: SensorId) -> List<SensorId> {
+  current = if @rooms.has(id) { id } else { @replaced_by.get(id) else return [] }
+  @replaced_by.keys().filter(former => @replaced_by.get(former) == current) + [current]
+}
+
+// Returns the sensors that have rooms, and then those of `others` that don't.
+pub fn House.own_sensors_and(self, others: [SensorId]) -> List<SensorId> {
+  @rooms.keys() + others.filter(id => not @rooms.has(id))
+}

@@ -4,6 +4,7 @@ import io
 import system
 import ./house { Room }
 import ./house_file
+import ./log_page
 import ./recording { Recording }
 import ./sensor { Celsius, SensorId }
 import ./status { Standards }
@@ -18,7 +19,7 @@ data Options {
 
 type Command =
   | status(recording: cli.FileOrDash, Review)  // show how each room is doing now
-  | log(recording: cli.FileOrDash, Review)     // print every reading
+  | log(recording: cli.FileOrDash, Review)     // print every reading and silent period
   | assign(id: SensorId, room: Room)           // say which room a sensor is in
   | confirm(id: SensorId, Confirm)             // say that a new identifier is a known sensor
   | forget(id: SensorId)                       // stop watching a sensor
@@ -108,16 +109,8 @@ fn print_status(file: cli.FileOrDash, review: Review, rooms: Path) -> Exit {
 fn print_log(file: cli.FileOrDash, review: Review, rooms: Path) -> Exit {
   home = house_file.load(rooms)
   heard = read_recording(file, review.start)
-  io.with_stdout(print => {
-    for reading in heard.readings {
-      frame = reading.frame
-      room = wording.room(home, frame.sensor())
-      print(
-        "{wording.when(reading.at)}  {frame.sensor()}  {room}  {wording.reading(frame, review.cold_below)}\n"
-      )
-    }
-  })
-
+  standards = standards_for(heard, review)
+  io.with_stdout(print => log_page.each_line(heard, home, standards, line => print(line)))
   warn_about(heard)
   if heard.damage is none { :fine } else { :needs_attention }
 }

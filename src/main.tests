@@ -266,3 +266,20 @@ test "a replaced identifier no longer speaks for its room" with scenarios {
     expect outcome.stdout.contains("(was Cellar)  L-0C21  dry")
   })
 }
+
+test "log shows silent periods, and follows a sensor across its identifiers" with scenarios {
+  with_tool(() => {
+    assign_rooms()
+    succeed("confirm T-91C2 --replaces T-3A7F")
+    stdout = """
+      2027-01-05T00:01:00Z  T-3A7F  (was Loft)  warm, 12.0 °C, battery low
+      2027-01-05T00:06:00Z  T-3A7F  (was Loft)  warm, 12.0 °C, battery low
+      2027-01-05T01:10:00Z  T-91C2  Loft  was SILENT for 1h 4m, since 2027-01-05T00:06:00Z
+      2027-01-05T01:10:00Z  T-91C2  Loft  warm, 12.5 °C
+      2027-01-05T01:15:00Z  T-91C2  Loft  warm, 12.5 °C
+      2027-01-05T01:20:00Z  L-0C21  Cellar  still SILENT for 1h 20m, since 2027-01-05T00:00:00Z
+
+      """
+    expect run_command("log - {later}", input: battery_change()) == CommandResult { stdout }
+  })
+}

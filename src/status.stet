@@ -50,8 +50,7 @@ pub fn survey(heard: Recording, home: House, standards: Standards) -> List<Row> 
   }
 
   tracks = heard.tracks()
-  ids = home.rooms.keys() + tracks.keys().filter(id => not home.rooms.has(id))
-  ids.map(id => {
+  home.own_sensors_and(tracks.keys()).map(id => {
     track: [Reading] = tracks.get(id) else []
     Row {
       id,

@@ -22,10 +22,7 @@ pub fn render(rows: [Row], home: House, end: Moment, standards: Standards) -> Te
 
 // An identifier that has been replaced is meant to be silent, but its alarms still matter.
 fn is_history(row: Row, home: House) -> Bool {
-  row.room is none
-    and home.replaced_by.has(row.id)
-    and row.state is :silent(_)
-    and row.last_alarm is none
+  home.is_replaced(row.id) and row.state is :silent(_) and row.last_alarm is none
 }
 
 fn cells(row: Row, home: House, standards: Standards) -> List<Text> {

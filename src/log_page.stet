@@ -1,0 +1,39 @@
+// What the log command prints.
+import ./house { House }
+import ./recording { Recording }
+import ./sensor { SensorId }
+import ./silence { Silence }
+import ./status { Standards }
+import ./wording
+
+// A silence is listed where it ends, so the log's last word on a silent sensor is that it's silent.
+pub fn each_line<E>(heard: Recording, home: House, standards: Standards, print: fn(Str) fails E) {
+  silences = silence.find_all(heard, home, standards)
+  var next = 0
+  for reading in heard.readings {
+    while silences.get(next) is some(ended) and not ended.is_ongoing and ended.until <= reading.at {
+      print(silence_line(ended, home))
+      next += 1
+    }
+
+    frame = reading.frame
+    print(line(reading.at, frame.sensor(), home, wording.reading(frame, standards.cold_below)))
+  }
+
+  for ongoing in silences[next..] { print(silence_line(ongoing, home)) }
+}
+
+fn silence_line(period: Silence, home: House) -> Text {
+  tense = if period.is_ongoing { "still" } else { "was" }
+  length = wording.span(period.until - period.from)
+  line(
+    period.until,
+    period.id,
+    home,
+    "{tense} SILENT for {length}, since {wording.when(period.from)}",
+  )
+}
+
+fn line(at: Moment, id: SensorId, home: House, event: Str) -> Text {
+  "{wording.when(at)}  {id}  {wording.room(home, id)}  {event}\n"
+}

@@ -1,0 +1,54 @@
+// The periods in which a sensor went unheard for too long.
+import ./decoder { Reading }
+import ./house { House }
+import ./recording { Recording }
+import ./sensor { SensorId }
+import ./status { Standards }
+
+pub data Silence { id: SensorId, from: Moment, until: Moment, is_ongoing: Bool }
+
+// Returns them in the order that they ended, so those that haven't are last.
+pub fn find_all(heard: Recording, home: House, standards: Standards) -> List<Silence> {
+  tracks = heard.tracks()
+  var found = List<Silence>()
+  for id in home.own_sensors_and(tracks.keys()) {
+    var times = (tracks.get(id) else []).map(reading => reading.at)
+    first_heard = times.first() else standards.now
+    if awaited_since(id, first_heard, heard.start, tracks, home) is some(since) {
+      times.insert(0, since)
+    }
+
+    for index in 1..times.size {
+      (from, until) = (times[index - 1], times[index])
+      if standards.is_silence(from, until) {
+        found.push(Silence { id, from, until, is_ongoing: false })
+      }
+    }
+
+    // The silence after a replaced identifier is listed under its successor.
+    if home.is_replaced(id) { continue }
+    if times.last() is some(last) and standards.is_silence(last, standards.now) {
+      found.push(Silence { id, from: last, until: standards.now, is_ongoing: true })
+    }
+  }
+
+  found.sorted_by(silence => (silence.until, silence.is_ongoing))
+}
+
+// A room waits for its sensor from the recording's start, or from when it was last heard under
+// another identifier. Nobody waits for a stranger.
+fn awaited_since(
+  id: SensorId,
+  first_heard: Moment,
+  start: Moment,
+  tracks: Map<SensorId, List<Reading>>,
+  home: House,
+) -> Moment? {
+  aliases = home.aliases(id)
+  if aliases.is_empty() { return none }
+  earlier = aliases.filter_map(alias => {
+    (try tracks.get(alias)).last_where(reading => reading.at < first_heard)?.at
+  })
+
+  earlier.max() else start
+}
