@@ -97,7 +97,7 @@ fn print_status(file: cli.FileOrDash, review: Review, rooms: Path) -> Exit {
   heard = read_recording(file, review.start)
   standards = standards_for(heard, review)
   rows = status.survey(heard, home, standards)
-  io.with_stdout(print => print(status_page.render(rows, home, heard.end, standards)))
+  io.with_stdout(print => print(status_page.render(rows, heard, home, standards)))
   warn_about(heard)
   if status.all_is_well(rows, standards) and heard.damage is none {
     :fine

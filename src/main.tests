@@ -235,6 +235,30 @@ fn battery_change() -> Text {
 
 const later = start + " --now 2027-01-05T01:20:00Z"
 
+test "a new identifier is suggested, and its room stays silent meanwhile" with scenarios {
+  with_tool(() => {
+    succeed("assign T-3A7F Loft")
+    saved = read_file("rooms.json")
+    stdout = """
+      Status at 2027-01-05T01:20:00Z
+
+      ROOM       SENSOR  STATE              LAST HEARD            NOTE
+      Loft       T-3A7F  SILENT for 1h 13m  2027-01-05T00:06:00Z
+      (no room)  T-91C2  warm, 12.5 °C      2027-01-05T01:15:00Z
+
+      T-91C2 is probably Loft (T-3A7F) after a battery change.
+        Clues: old battery was low, same pulse speed, same time between readings, similar temperature.
+        If it is, run: pulses confirm T-91C2 --replaces T-3A7F
+
+      NEEDS ATTENTION: Loft (T-3A7F)
+
+      """
+    expect run_command("status - {later}", input: battery_change())
+      == CommandResult { exit_code: 1, stdout }
+    expect read_file("rooms.json") == saved
+  })
+}
+
 test "a room follows its sensor's new identifier once the owner confirms it" with scenarios {
   with_tool(() => {
     succeed("assign T-3A7F Loft")

@@ -23,7 +23,7 @@ pub type State = never_heard | silent(since: Moment) | reporting(Reading)
 pub data Row { id: SensorId, room: Room?, state: State, last_alarm: Reading? }
 
 // `track` is one sensor's readings, oldest first.
-fn state_of(track: [Reading], standards: Standards) -> State {
+pub fn state_of(track: [Reading], standards: Standards) -> State {
   last = track.last() else return :never_heard
   if standards.is_silence(last.at, standards.now) { :silent(last.at) } else { :reporting(last) }
 }

@@ -1,10 +1,12 @@
 // What the status command prints.
 import unicode
 import ./house { House }
+import ./recording { Recording }
 import ./status { Row, Standards }
+import ./suggestion { Suggestion }
 import ./wording
 
-pub fn render(rows: [Row], home: House, end: Moment, standards: Standards) -> Text {
+pub fn render(rows: [Row], heard: Recording, home: House, standards: Standards) -> Text {
   var page = "Status at {wording.when(standards.now)}\n\n"
   shown = rows.filter(row => not is_history(row, home))
   if not shown.is_empty() {
@@ -13,8 +15,10 @@ pub fn render(rows: [Row], home: House, end: Moment, standards: Standards) -> Te
       + "\n"
   }
 
-  if standards.is_silence(end, standards.now) {
-    page += "The recording stops at {wording.when(end)}. Check the receiver, and --start.\n"
+  for one in suggestion.suggest(heard, home, standards) { page += advice(one) }
+
+  if standards.is_silence(heard.end, standards.now) {
+    page += "The recording stops at {wording.when(heard.end)}. Check the receiver, and --start.\n"
   }
 
   page + verdict(rows, standards) + "\n"
@@ -39,6 +43,19 @@ fn past_alarm(row: Row, standards: Standards) -> Text {
   alarm = row.last_alarm else return ""
   if row.state == :reporting(alarm) { return "" }
   "at {wording.when(alarm.at)} it was {wording.reading(alarm.frame, standards.cold_below)}"
+}
+
+fn advice(one: Suggestion) -> Text {
+  pair = one.pair
+  likelihood = if one.is_probable { "probably" } else { "possibly" }
+  clues = pair.clues.map(clue => clue.phrase).join(", ")
+  """
+    {pair.id} is {likelihood} {pair.room} ({pair.former}) after a battery change.
+      Clues: {clues}.
+      If it is, run: pulses confirm {pair.id} --replaces {pair.former}
+
+
+    """
 }
 
 fn verdict(rows: [Row], standards: Standards) -> Text {
