@@ -18,7 +18,33 @@ expect_text() {
   grep -qF -- "$2" "$1" || { echo "expected '$2' in $1, but got: $(cat "$1")"; exit 1; }
 }
 
-expect_exit 2 "$PROGRAM" log missing --start 2027-01-05T00:00:00Z
+# Half a year of pulses, or about 240 MB, from a transmitter that shares no code with the program.
+python3 "$(dirname "$0")/../examples/make_recording.py" 180 > winter.txt
+times='--start 2026-07-10T00:00:00Z --now 2027-01-06T00:00:00Z'
+
+expect_exit 0 "$PROGRAM" assign T-3A7F Loft
+expect_exit 0 "$PROGRAM" assign T-51D0 Kitchen
+expect_exit 0 "$PROGRAM" assign L-0C21 Cellar
+expect_exit 0 "$PROGRAM" assign L-77E4 Bathroom
+
+expect_exit 1 "$PROGRAM" status winter.txt $times
+expect_text out 'Loft       T-3A7F  FREEZING, -1.5 °C  2027-01-05T23:55:05Z'
+expect_text out 'Kitchen    T-51D0  SILENT for 10h 3m'
+expect_text out 'Cellar     L-0C21  WET'
+expect_text out 'Bathroom   L-77E4  SILENT for 5h 9m'
+expect_text out 'T-91C2 is probably Kitchen (T-51D0)'
+
+expect_exit 0 "$PROGRAM" confirm T-91C2 --replaces T-51D0
+expect_exit 0 "$PROGRAM" log - $times < winter.txt
+expect_text out 'T-91C2  Kitchen  was SILENT for 2h 4m'
+expect_text out 'L-77E4  Bathroom  still SILENT for 5h 9m'
+
+# A line for each burst, at 936 on a calm day and 876 on the last, and one for each silence.
+[ "$(wc -l < out)" -eq $((179 * 936 + 876 + 2)) ]
+[ ! -s err ]
+rm winter.txt
+
+expect_exit 2 "$PROGRAM" log missing $times
 expect_text err 'no such file or folder'
 
 expect_exit 0 "$PROGRAM" --help
