@@ -18,3 +18,39 @@
 4. A sensor that has gone silent is never shown as dry or warm, even if it's the receiver that died.
 5. I'm never told that all is well while one of my rooms is wet, cold or unheard.
 6. A crash, or two commands at once, never loses the rooms that I've confirmed.
+
+## Other rules
+
+Decoding
+- A burst needs the last six pulses of its preamble. It ends at the next preamble, or when no copy
+  has begun for 900 units. Its reading's time is when its first copy began.
+- One valid copy is enough. Valid copies that disagree need a strict majority. If none is valid, the
+  copies vote on each bit, and the result has to pass the checksum.
+- Bursts that give no reading are counted on standard error, and don't change the exit code.
+- A damaged line is skipped, and its time is lost. A lone number on the last line isn't damage,
+  since the receiver may be writing it. A length over 10^15 µs is damage.
+
+Time
+- A recording that ends in the future is judged at its own end, which can delay the news of a dead
+  receiver by that much. If it's further ahead than `--silent-after`, it's refused.
+- The log lists a silent period where it ends. A room's sensor can be silent from the recording's
+  start, and any other only once it has been heard.
+
+Rooms
+- A room may have several sensors. A sensor has to be forgotten before it can go to another room.
+- `confirm` needs a new identifier that has no room, and is of the same kind as the old one.
+- A replaced identifier is labeled `(was Room)`, and no longer counts for the room. Status hides it
+  once it's silent, unless it raised an alarm in this recording.
+- A low battery needs attention, and so does having no rooms at all. A sensor with no room may be a
+  neighbor's, so it needs attention only while it's wet.
+- An alarm that has passed is noted in status, but doesn't need attention.
+- A damaged file of rooms is an error, and is never overwritten.
+
+Suggestions
+- The new identifier has to be reporting, of the same kind, and first heard after the last reading of
+  a room's sensor that's now silent. Both have to be in the same recording.
+- The clues are: it appeared within an hour, the old battery was low, the speed or the time between
+  readings is within 3%, and the temperature is within 3 °C. The last three compare the medians of
+  nine readings on each side.
+- Two clues make a match "possibly", and three "probably" unless a rival for either sensor has as
+  many. A match is left out while a rival has more.
