@@ -38,6 +38,7 @@ Time
 
 Rooms
 - A room may have several sensors. A sensor has to be forgotten before it can go to another room.
+- Two sensors of one kind that pick the same number are taken for one. Refit a battery to part them.
 - `confirm` needs a new identifier that has no room, and is of the same kind as the old one.
 - A replaced identifier is labeled `(was Room)`, and no longer counts for the room. Status hides it
   once it's silent, unless it raised an alarm in this recording.

@@ -1,4 +1,4 @@
-// The command line. Only this module reads files, the clock or the arguments.
+// The command line. Only this module and house_file touch files, and only this one the clock.
 import cli
 import io
 import system

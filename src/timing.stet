@@ -51,13 +51,13 @@ fn is_near(length: Int, expected: Int, tolerance: Int) -> Bool {
 
 // Whatever a sensor's speed, and however the receiver stretches its pulses by up to half a unit, an
 // exact preamble teaches just that, and each exact pulse after it is read as it was meant.
-pub proof fn any_speed_is_learned(unit: Int, stretch: Int) {
+pub proof fn any_speed_is_learned(unit: Int, stretch: Int, is_last: Bool) {
   require 1 <= unit <= 1_000_000 and -unit <= 2 * stretch <= unit
 
   spec timing = Timing { unit, stretch }
   spec square = Pulse { on: unit + stretch, off: unit - stretch }
   claim learn([square, square, square, square, square, square]) == timing
   claim timing.starts_copy(Pulse { on: 8 * unit + stretch, off: 4 * unit - stretch })
-  claim timing.bit(Pulse { on: unit + stretch, off: 3 * unit - stretch }, false) == false
-  claim timing.bit(Pulse { on: 3 * unit + stretch, off: unit - stretch }, false) == true
+  claim timing.bit(Pulse { on: unit + stretch, off: 3 * unit - stretch }, is_last) == false
+  claim timing.bit(Pulse { on: 3 * unit + stretch, off: unit - stretch }, is_last) == true
 }
