@@ -44,6 +44,8 @@ Rooms
   once it's silent, unless it raised an alarm in this recording.
 - A low battery needs attention, and so does having no rooms at all. A sensor with no room may be a
   neighbor's, so it needs attention only while it's wet.
+- Status never says that all is well of a recording with a damaged line, however old the line is. If
+  no sensor needs attention, its last line names the damage.
 - An alarm that has passed is noted in status, but doesn't need attention.
 - A damaged file of rooms is an error, and is never overwritten.
 

@@ -99,11 +99,7 @@ fn print_status(file: cli.FileOrDash, review: Review, rooms: Path) -> Exit {
   rows = status.survey(heard, home, standards)
   io.with_stdout(print => print(status_page.render(rows, heard, home, standards)))
   warn_about(heard)
-  if status.all_is_well(rows, standards) and heard.damage is none {
-    :fine
-  } else {
-    :needs_attention
-  }
+  if status.judge(rows, heard, standards) == :all_is_well { :fine } else { :needs_attention }
 }
 
 fn print_log(file: cli.FileOrDash, review: Review, rooms: Path) -> Exit {

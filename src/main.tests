@@ -204,7 +204,30 @@ test "all isn't well with no rooms, or with a damaged recording" with scenarios 
     outcome = run_command("status - {times}", input: each("", calm_night()))
     expect outcome.exit_code == 1 and outcome.stdout.contains("No sensor has a room yet")
     assign_rooms()
-    expect run_command("status - {times}", input: "oops\n" + calm_night()).exit_code == 1
+    stdout = """
+      Status at 2027-01-05T00:20:00Z
+
+      ROOM    SENSOR  STATE          LAST HEARD            NOTE
+      Loft    T-3A7F  warm, 12.0 °C  2027-01-05T00:01:00Z
+      Cellar  L-0C21  dry            2027-01-05T00:02:00Z
+
+      NEEDS ATTENTION: the recording has damaged lines, so an alarm may be missing.
+
+      """
+    expect run_command("status - {times}", input: "oops\n" + calm_night()) == CommandResult {
+      exit_code: 1,
+      stdout,
+      stderr: "pulses: skipped 1 damaged line, starting at line 1, so later times may be too early\n",
+    }
+  })
+}
+
+test "a damaged recording doesn't hide which rooms need attention" with scenarios {
+  with_tool(() => {
+    assign_rooms()
+    outcome = run_command("status - {times}", input: "oops\n" + bad_night())
+    expect outcome.exit_code == 1
+    expect outcome.stdout.ends_with("\nNEEDS ATTENTION: Loft (T-3A7F), Cellar (L-0C21)\n")
   })
 }
 

@@ -68,17 +68,23 @@ pub fn Row.needs_attention(self, standards: Standards) -> Bool {
   standards.is_alarm(reading) or reading.frame.has_low_battery()
 }
 
-// With no rooms nothing is being watched, which isn't good news.
-pub fn all_is_well(rows: [Row], standards: Standards) -> Bool {
-  rows.any(row => row.room is not none) and not rows.any(row => row.needs_attention(standards))
+// The page's last line and the exit code both come from this, so that they can't disagree.
+pub type Verdict = all_is_well | urgent | no_rooms | damaged_recording
+
+// With no rooms nothing is being watched, and a damaged line may have been part of an alarm.
+pub fn judge(rows: [Row], heard: Recording, standards: Standards) -> Verdict {
+  if rows.any(row => row.needs_attention(standards)) { return :urgent }
+  if not rows.any(row => row.room is not none) { return :no_rooms }
+  if heard.damage is none { :all_is_well } else { :damaged_recording }
 }
 
 // The harm that the rules above exist to prevent, stated on the readings themselves.
 pub proof fn good_news_is_true(heard: Recording, home: House, standards: Standards, id: SensorId) {
   require home.rooms.has(id)
 
-  claim if all_is_well(survey(heard, home, standards), standards) {
-    heard.readings_of(id).last() is some(last)
+  claim if judge(survey(heard, home, standards), heard, standards) == :all_is_well {
+    heard.damage is none
+      and heard.readings_of(id).last() is some(last)
       and standards.now - last.at <= standards.silent_after
       and match last.frame.measure() {
         :temperature(degrees) => degrees > 0 and degrees >= standards.cold_below

@@ -15,7 +15,9 @@ fn rows(messages: [Sent]) -> List<Row> {
   survey(recording_of(messages, 1h), home, standards)
 }
 
-fn is_well(messages: [Sent]) -> Bool { all_is_well(rows(messages), standards) }
+fn is_well(messages: [Sent]) -> Bool {
+  judge(rows(messages), recording_of(messages, 1h), standards) == :all_is_well
+}
 
 const calm: List<Sent> = [sent(50m, loft, 80), sent(51m, cellar, 0)]
 
@@ -24,7 +26,11 @@ expect not is_well(calm[..1])
 expect not is_well(calm + [sent(55m, loft, 49)])
 expect not is_well(calm + [sent(55m, loft, 80, has_low_battery: true)])
 expect not is_well(calm + [sent(55m, cellar, 1)])
-expect not all_is_well(survey(recording_of(calm, 1h), House.new(), standards), standards)
+
+test "all isn't well with no rooms" {
+  heard = recording_of(calm, 1h)
+  expect judge(survey(heard, House.new(), standards), heard, standards) == :no_rooms
+}
 
 // Of the sensors that have no room, only one that's wet now matters.
 expect is_well(calm + [sent(55m, thermometer(9), -100), sent(5m, leak_sensor(9), 1)])

@@ -21,7 +21,7 @@ pub fn render(rows: [Row], heard: Recording, home: House, standards: Standards) 
     page += "The recording stops at {wording.when(heard.end)}. Check the receiver, and --start.\n"
   }
 
-  page + verdict(rows, standards) + "\n"
+  page + last_line(rows, heard, standards) + "\n"
 }
 
 // An identifier that has been replaced is meant to be silent, but its alarms still matter.
@@ -58,13 +58,19 @@ fn advice(one: Suggestion) -> Text {
     """
 }
 
-fn verdict(rows: [Row], standards: Standards) -> Text {
-  if status.all_is_well(rows, standards) { return "All is well now." }
-  urgent = rows.filter(row => row.needs_attention(standards))
-  if urgent.is_empty() {
-    return "No sensor has a room yet. Run: pulses assign SENSOR ROOM"
+fn last_line(rows: [Row], heard: Recording, standards: Standards) -> Text {
+  match status.judge(rows, heard, standards) {
+    :all_is_well => "All is well now."
+    :urgent => "NEEDS ATTENTION: {urgent_names(rows, standards)}"
+    :no_rooms => "No sensor has a room yet. Run: pulses assign SENSOR ROOM"
+    :damaged_recording =>
+      "NEEDS ATTENTION: the recording has damaged lines, so an alarm may be missing."
   }
+}
 
-  names = urgent.map(row => if row.room is some(room) { "{room} ({row.id})" } else { "{row.id}" })
-  "NEEDS ATTENTION: {names.join(", ")}"
+fn urgent_names(rows: [Row], standards: Standards) -> Text {
+  urgent = rows.filter(row => row.needs_attention(standards))
+  urgent
+    .map(row => if row.room is some(room) { "{room} ({row.id})" } else { "{row.id}" })
+    .join(", ")
 }
