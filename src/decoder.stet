@@ -9,6 +9,15 @@ import ./timing { Microseconds, Pulse, Timing, preamble_pulses }
 // `unit` is the speed that the burst was sent at.
 pub data Reading { at: Moment, frame: Frame, unit: Microseconds }
 
+// The oldest is first, and none is from outside the period.
+pub spec fn are_in_order(readings: [Reading], from: Moment, until: Moment) -> Bool {
+  from <= until
+    and (every reading in readings { from <= reading.at <= until })
+    and every later in 0..readings.size {
+      every earlier in 0..later { readings[earlier].at <= readings[later].at }
+    }
+}
+
 // A copy lasts 204 units, so this lets a burst fade out for three copies and come back.
 const max_units_between_copies = 900
 
@@ -57,19 +66,34 @@ fn Decoded.add(edit self, burst: Burst) {
 }
 
 pub type Decoder {
+  pub readonly start: Moment,
   pub readonly now: Moment,
   recent: [Pulse; preamble_pulses] = [Pulse { on: 0, off: 0 }; preamble_pulses],
   oldest: RecentIndex = 0,
   burst: Burst? = none,
   decoded: Decoded = Decoded {},
 }
+  claim are_in_order(@decoded.readings, @start, @arriving_since() else @now)
+  claim (@arriving_since() else @now) <= @now
 
 type RecentIndex = Int where 0 <= it < preamble_pulses
 
 pub fn Decoder.new(start: Moment) -> Decoder {
   claim result.burst_count() == 0
+  claim result.start == start and result.now == start
 
-  Decoder { now: start }
+  Decoder { start, now: start }
+}
+
+// When the burst that's still arriving began, if there is one.
+spec fn Decoder.arriving_since(self) -> Moment? { @burst?.began }
+
+// The readings are the ones that there were, and perhaps one of the burst that was arriving, timed
+// by when that began. So no later pulse, however long, can make a reading look newer.
+spec fn Decoder.leads_to(self, readings: [Reading]) -> Bool {
+  had = @decoded.readings
+  readings == had
+    or (readings.last() is some(last) and readings == had + [last] and last.at == @arriving_since())
 }
 
 // Each burst so far is one reading, or is unreadable, or is still arriving.
@@ -87,6 +111,17 @@ pub fn Decoder.hear(edit self, pulse: Pulse) {
   // Only a preamble adds to the count, and by one, however many copies follow it.
   claim @burst_count()
     == (old self).burst_count() + (if (old self).burst_opened_by(pulse) is none { 0 } else { 1 })
+
+  // The time is the start plus the lengths so far. A burst's time is what that was just before its
+  // first copy, and it never changes.
+  claim @start == old @start and @now == old @now + (pulse.on + pulse.off) * 1us
+  claim if (old self).burst_opened_by(pulse) is not none {
+    @arriving_since() == old @now
+  } else {
+    @arriving_since() is none or @arriving_since() == (old self).arriving_since()
+  }
+
+  claim (old self).leads_to(@decoded.readings)
 
   opened = @burst_opened_by(pulse)
   if @burst is some(burst) and (opened is not none or burst.is_over(@now)) {
@@ -106,6 +141,8 @@ pub fn Decoder.hear(edit self, pulse: Pulse) {
 
 pub fn Decoder.finish(take self) -> Decoded {
   claim result.readings.size + result.unreadable_bursts == (old self).burst_count()
+  claim (old self).leads_to(result.readings)
+  claim are_in_order(result.readings, old @start, old @now)
 
   if @burst is some(burst) { @decoded.add(burst) }
   @decoded

@@ -1,21 +1,49 @@
 // Reads the receiver's file, which has a line for each pulse: how long the signal was on, and then
 // how long it was off, in microseconds. Adding those up is the only clock that we have.
-import ./decoder { Decoder, Reading }
+import ./decoder { Decoded, Decoder, Reading, are_in_order }
 import ./sensor { SensorId }
 import ./timing { Microseconds, Pulse }
 
-pub data Recording {
+pub type Recording {
+  pub readonly start: Moment,
+  pub readonly end: Moment,
+  pub readonly readings: List<Reading>,
+  pub readonly unreadable_bursts: Size,
+  pub readonly damage: Damage?,
+}
+  // Status goes by a sensor's last reading in the list, so that has to be its latest.
+  claim are_in_order(@readings, @start, @end)
+
+pub fn Recording.of(
   start: Moment,
   end: Moment,
-  readings: List<Reading>,  // The oldest is first.
-  unreadable_bursts: Size,
+  take decoded: Decoded,
   damage: Damage?,
+) -> Recording {
+  proved require are_in_order(decoded.readings, start, end)
+
+  Recording {
+    start,
+    end,
+    readings: decoded.readings,
+    unreadable_bursts: decoded.unreadable_bursts,
+    damage,
+  }
 }
 
 pub data Damage { first_line: Size, line_count: Size }
 
 pub spec fn Recording.readings_of(self, id: SensorId) -> [Reading] {
   @readings.filter(reading => reading.frame.sensor() == id)
+}
+
+// So a sensor's old good news is never taken over its newer bad news.
+pub proof fn last_reading_is_latest(heard: Recording, id: SensorId) {
+  claim every reading in heard.readings {
+    if reading.frame.sensor() == id {
+      heard.readings_of(id).last() is some(last) and reading.at <= last.at
+    }
+  }
 }
 
 // Each sensor's readings, oldest first.
@@ -26,18 +54,34 @@ pub fn Recording.tracks(self) -> Map<SensorId, List<Reading>> {
 }
 
 pub type Reader {
-  start: Moment,
   decoder: Decoder,
   line_number: Size = 0,
   damage: Damage? = none,
   is_mid_line: Bool = false,
 }
 
-pub fn Reader.new(start: Moment) -> Reader { Reader { start, decoder: Decoder.new(start) } }
+pub fn Reader.new(start: Moment) -> Reader {
+  claim result.decoder.start == start and result.decoder.now == start and result.damage is none
+
+  Reader { decoder: Decoder.new(start) }
+}
 
 // A damaged line is skipped. The time that it stood for is lost, so later readings look older than
 // they are, which errs toward silence.
 pub fn Reader.add_line(edit self, line: [u8]) {
+  // Only a line's own lengths move the time on.
+  claim @decoder.start == old @decoder.start
+  claim if parse_pulse(line.trim()) is some(pulse) {
+    @decoder.now == old @decoder.now + (pulse.on + pulse.off) * 1us
+  } else {
+    identical(@decoder, old @decoder)
+  }
+
+  // No other line goes unnoticed, unless it's blank, a comment or a lone number at the very end.
+  claim (@damage is not none)
+    == (old @damage is not none or old @is_mid_line or is_garbled(line.trim()))
+  claim @is_mid_line == (parse_length(line.trim()) is not none)
+
   // A receiver that's still running may have written only half of its last line, so a lone number
   // isn't damage until another line follows it.
   if @is_mid_line { @note_damage() }
@@ -55,21 +99,24 @@ pub fn Reader.add_line(edit self, line: [u8]) {
   }
 }
 
+spec fn is_garbled(content: [u8]) -> Bool {
+  not content.is_empty()
+    and content[0] != '#'
+    and parse_pulse(content) is none
+    and parse_length(content) is none
+}
+
 fn Reader.note_damage(edit self) {
   so_far = @damage else Damage { first_line: @line_number, line_count: 0 }
   @damage = Damage { ..so_far, line_count: so_far.line_count + 1 }
 }
 
 pub fn Reader.finish(take self) -> Recording {
-  end = @decoder.now
-  decoded = @decoder.finish()
-  Recording {
-    start: @start,
-    end,
-    readings: decoded.readings,
-    unreadable_bursts: decoded.unreadable_bursts,
-    damage: @damage,
-  }
+  claim result.start == old @decoder.start and result.end == old @decoder.now
+  claim result.damage == old @damage
+
+  (start, end) = (@decoder.start, @decoder.now)
+  Recording.of(start, end, @decoder.finish(), @damage)
 }
 
 const blanks = ascii_set(" \t")

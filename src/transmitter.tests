@@ -1,7 +1,7 @@
 // A sensor for tests. It's written from the format's description, and shares no code with the
 // decoder.
 import crc
-import ./decoder { Reading }
+import ./decoder { Decoded, Reading }
 import ./frame { Frame }
 import ./recording { Recording }
 import ./sensor { SensorId }
@@ -71,5 +71,5 @@ pub fn recording_of(sent: [Sent], length: Duration) -> Recording {
   })
 
   start = Moment.epoch()
-  Recording { start, end: start + length, readings, unreadable_bursts: 0, damage: none }
+  Recording.of(start, start + length, Decoded { readings }, none)
 }
