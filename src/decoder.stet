@@ -35,6 +35,13 @@ fn Burst.is_over(self, now: Moment) -> Bool {
   now - @last_copy_began > max_units_between_copies * @timing.unit * 1us
 }
 
+// Six zeros are a square wave too, so the end of one copy and the start of the next can look like a
+// slower burst's opening. One pulse is let off, since a copy's last bit may run into a pause.
+fn Burst.goes_on_with(self, recent: [Pulse; preamble_pulses], next: Pulse) -> Bool {
+  @timing.starts_copy(next)
+    and recent.count(pulse => @timing.bit(pulse, is_last: false) is none) <= 1
+}
+
 // A pulse that isn't a bit spoils the copy that it's in, since the bits after it may have slipped.
 fn Burst.hear(edit self, pulse: Pulse, now: Moment) {
   if @timing.starts_copy(pulse) {
@@ -104,7 +111,8 @@ pub spec fn Decoder.burst_count(self) -> Int {
 // Returns the new burst's timing, if the pulse starts a copy and comes straight after a preamble.
 pub fn Decoder.burst_opened_by(self, pulse: Pulse) -> Timing? {
   learned = try timing.learn(@recent)
-  if learned.starts_copy(pulse) { learned } else { none }
+  if not learned.starts_copy(pulse) { return none }
+  if @burst is some(burst) and burst.goes_on_with(@recent, pulse) { none } else { learned }
 }
 
 pub fn Decoder.hear(edit self, pulse: Pulse) {

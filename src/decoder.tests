@@ -54,6 +54,33 @@ test "a lost or an extra pulse spoils only its own copy" {
   expect frames(pulses) == [loft.bits()]
 }
 
+// Six zeros are a square wave at half speed, so this frame seems to end in a preamble.
+fn ending_in_zeros() -> Message {
+  messages = List.filled_by(1000, value => Message { ..loft, value })
+  messages.first_where(message => (message.bits() & 0x3F) == 0) else panic("no such checksum")
+}
+
+test "a copy that ends in six zeros isn't the next one's preamble" {
+  message = ending_in_zeros()
+  expect frames(message.burst()) == [message.bits()]
+}
+
+test "nor is it if its zeros are hurried and the next copy is slow" {
+  message = ending_in_zeros()
+  var pulses = message.burst(2)
+  second_start = 8 + 49
+  for edit zero in pulses[second_start - 6..second_start] { zero.off -= 500 }
+  pulses[second_start] = Pulse { on: 4500, off: 2500 }
+  for edit bit in pulses[second_start + 1..] { bit.off += 400 }
+
+  expect frames(pulses) == [message.bits()]
+}
+
+test "a burst that cuts into a copy is read, even if its preamble passes for bits" {
+  slower = cellar.burst(unit: each(500, 750, 1000, 1250))
+  expect frames(loft.burst(2)[..each(57, 58, 80, 100)] + slower) == [loft.bits(), cellar.bits()]
+}
+
 test "a burst that fades out and comes back is still one reading" {
   pulses = loft.burst(1) + quiet(each(1ms, 300ms, 5s)) + loft.burst(2)[8..]
   expect frames(pulses) == [loft.bits()]
