@@ -2,6 +2,8 @@
 //
 // A burst is a preamble and then some copies of a frame. Many receivers hear noise whenever nobody
 // is sending, so a burst doesn't wait for quiet. It ends at the next preamble, or once copies stop.
+part one_burst
+
 import ./copies
 import ./frame { Bits, Frame, bit_count }
 import ./timing { Microseconds, Pulse, Timing, preamble_pulses }
@@ -108,6 +110,11 @@ pub spec fn Decoder.burst_count(self) -> Int {
   @decoded.readings.size + @decoded.unreadable_bursts + (if @burst is none { 0 } else { 1 })
 }
 
+// The newest pulse's age is 0.
+spec fn Decoder.recent_pulse(self, age: RecentIndex) -> Pulse {
+  @recent[if age < @oldest { @oldest - 1 - age } else { @oldest + preamble_pulses - 1 - age }]
+}
+
 // Returns the new burst's timing, if the pulse starts a copy and comes straight after a preamble.
 pub fn Decoder.burst_opened_by(self, pulse: Pulse) -> Timing? {
   learned = try timing.learn(@recent)
@@ -130,6 +137,10 @@ pub fn Decoder.hear(edit self, pulse: Pulse) {
   }
 
   claim (old self).leads_to(@decoded.readings)
+
+  // A preamble is looked for in just the last six pulses.
+  claim @recent_pulse(0) == pulse
+  claim every age in 1..preamble_pulses { @recent_pulse(age) == (old self).recent_pulse(age - 1) }
 
   opened = @burst_opened_by(pulse)
   if @burst is some(burst) and (opened is not none or burst.is_over(@now)) {

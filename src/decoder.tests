@@ -70,6 +70,7 @@ test "nor is it if its zeros are hurried and the next copy is slow" {
   var pulses = message.burst(2)
   second_start = 8 + 49
   for edit zero in pulses[second_start - 6..second_start] { zero.off -= 500 }
+  pulses[second_start - 1].off -= each(0, 200)  // The last zero needn't be as long as a bit.
   pulses[second_start] = Pulse { on: 4500, off: 2500 }
   for edit bit in pulses[second_start + 1..] { bit.off += 400 }
 

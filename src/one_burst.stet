@@ -1,0 +1,58 @@
+// Proves that a burst's copies can't be split into two bursts, whatever their bits are. The program
+// calls none of this.
+part of decoder
+
+// A sensor as its receiver hears it. This describes the format, and calls none of the decoder.
+pub data Sender { unit: Int, stretch: Int }
+  where 1 <= unit <= 1_000_000 and -unit <= 2 * stretch <= unit
+
+// Each length may be out by a quarter of a unit, and a pause of any length may follow.
+spec fn Sender.sends(self, pulse: Pulse, on_units: Int, off_units: Int) -> Bool {
+  -@unit <= 4 * (pulse.on - on_units * @unit - @stretch) <= @unit
+    and -@unit <= 4 * (pulse.off - off_units * @unit + @stretch)
+}
+
+// A start, a zero, a one, or a fade that's at least as long as a bit.
+spec fn Sender.sends_in_copy(self, pulse: Pulse) -> Bool {
+  @sends(pulse, 8, 4)
+    or @sends(pulse, 1, 3)
+    or @sends(pulse, 3, 1)
+    or (pulse.on == 0 and pulse.off >= 4 * @unit)
+}
+
+// Six zeros do pass as a square wave, but then no pulse of the copy is long enough to be its start.
+proof fn copies_hold_no_opening(sender: Sender, recent: [Pulse; preamble_pulses], next: Pulse) {
+  require sender.sends_in_copy(next)
+  require (any pulse in recent { sender.sends(pulse, 8, 4) })
+    or (every pulse in recent { sender.sends_in_copy(pulse) })
+
+  claim if timing.learn(recent) is some(learned) { not learned.starts_copy(next) }
+}
+
+// Whatever the decoder has heard before, the copies in a burst add at most one to its count, and so
+// give at most one reading. `rest` is what follows their first start pulse. It can be in any order,
+// so bits may be wrong or lost too.
+pub fn copies_make_one_burst(
+  take decoder: Decoder,
+  sender: Sender,
+  first: Pulse,
+  rest: [Pulse],
+) -> ProofOnly<Bool> {
+  proved require sender.sends(first, 8, 4) and every pulse in rest { sender.sends_in_copy(pulse) }
+  claim result
+
+  spec before = decoder.burst_count()
+  decoder.hear(first)
+  for heard, pulse in rest {
+    invariant decoder.burst_count() <= before + 1
+    invariant if heard < preamble_pulses { decoder.recent_pulse(heard) == first }
+    invariant every age in 0..min(heard, preamble_pulses) {
+      decoder.recent_pulse(age) == rest[heard - 1 - age]
+    }
+
+    proof copies_hold_no_opening(sender, decoder.recent, pulse)
+    decoder.hear(pulse)
+  }
+
+  proof_only(decoder.burst_count() <= before + 1)
+}
