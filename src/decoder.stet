@@ -2,7 +2,7 @@
 //
 // A burst is a preamble and then some copies of a frame. Many receivers hear noise whenever nobody
 // is sending, so a burst doesn't wait for quiet. It ends at the next preamble, or once copies stop.
-part one_burst
+part one_burst, whole_burst
 
 import ./copies
 import ./frame { Bits, Frame, bit_count }

@@ -29,6 +29,27 @@ proof fn copies_hold_no_opening(sender: Sender, recent: [Pulse; preamble_pulses]
   claim if timing.learn(recent) is some(learned) { not learned.starts_copy(next) }
 }
 
+// Each of the recent pulses is part of a copy, unless a copy has started since.
+spec fn Decoder.is_among_copies(self, sender: Sender) -> Bool {
+  every age in 0..preamble_pulses {
+    sender.sends_in_copy(@recent_pulse(age))
+      or any newer in 0..age { sender.sends(@recent_pulse(newer), 8, 4) }
+  }
+}
+
+proof fn no_burst_opens(decoder: Decoder, sender: Sender, next: Pulse) {
+  require decoder.is_among_copies(sender) and sender.sends_in_copy(next)
+
+  claim decoder.burst_opened_by(next) is none
+
+  prove every index in 0..preamble_pulses {
+    decoder.recent[index]
+      == decoder.recent_pulse((decoder.oldest + preamble_pulses - 1 - index) % preamble_pulses)
+  }
+
+  copies_hold_no_opening(sender, decoder.recent, next)
+}
+
 // Whatever the decoder has heard before, the copies in a burst add at most one to its count, and so
 // give at most one reading. `rest` is what follows their first start pulse. It can be in any order,
 // so bits may be wrong or lost too.
@@ -43,14 +64,10 @@ pub fn copies_make_one_burst(
 
   spec before = decoder.burst_count()
   decoder.hear(first)
-  for heard, pulse in rest {
-    invariant decoder.burst_count() <= before + 1
-    invariant if heard < preamble_pulses { decoder.recent_pulse(heard) == first }
-    invariant every age in 0..min(heard, preamble_pulses) {
-      decoder.recent_pulse(age) == rest[heard - 1 - age]
-    }
+  for pulse in rest {
+    invariant decoder.burst_count() <= before + 1 and decoder.is_among_copies(sender)
 
-    proof copies_hold_no_opening(sender, decoder.recent, pulse)
+    proof no_burst_opens(decoder, sender, pulse)
     decoder.hear(pulse)
   }
 

@@ -1,0 +1,158 @@
+// Proves that a burst which arrives whole is read. If an alarm were dropped, the good news before
+// it would stand. The program calls none of this.
+part of decoder
+
+// Each length may be out by a tenth of a unit.
+spec fn Sender.sends_well(self, pulse: Pulse, on_units: Int, off_units: Int) -> Bool {
+  -@unit <= 10 * (pulse.on - on_units * @unit - @stretch) <= @unit
+    and -@unit <= 10 * (pulse.off - off_units * @unit + @stretch) <= @unit
+}
+
+spec fn Sender.is_well_received(self) -> Bool {
+  @unit >= 100 and -3 * @unit <= 10 * @stretch <= 3 * @unit
+}
+
+spec fn Sender.sends_bit(self, pulse: Pulse, is_one: Bool) -> Bool {
+  if is_one { @sends_well(pulse, 3, 1) } else { @sends_well(pulse, 1, 3) }
+}
+
+spec fn Sender.is_close_to(self, learned: Timing) -> Bool {
+  -@unit - 10 <= 10 * (learned.unit - @unit) <= @unit
+    and -@unit - 10 <= 10 * (learned.stretch - @stretch) <= @unit + 10
+}
+
+proof fn preamble_is_learned(sender: Sender, recent: [Pulse; preamble_pulses]) {
+  require sender.is_well_received() and every pulse in recent { sender.sends_well(pulse, 1, 1) }
+
+  claim timing.learn(recent) is some(learned) and sender.is_close_to(learned)
+}
+
+pub data SentCopy { start: Pulse, bits: [Pulse; bit_count] }
+
+spec fn Sender.sends_copy(self, sent: SentCopy, frame: Frame) -> Bool {
+  @sends_well(sent.start, 8, 4) and every index in 0..bit_count {
+    @sends_bit(sent.bits[index], ((frame.bits >> (bit_count - 1 - index)) & 1) == 1)
+  }
+}
+
+fn hear_preamble(edit decoder: Decoder, sender: Sender, preamble: [Pulse; preamble_pulses]) {
+  proved require every pulse in preamble { sender.sends_well(pulse, 1, 1) }
+  claim every pulse in decoder.recent { sender.sends_well(pulse, 1, 1) }
+
+  for heard, pulse in preamble {
+    invariant every age in 0..heard { decoder.recent_pulse(age) == preamble[heard - 1 - age] }
+
+    decoder.hear(pulse)
+  }
+}
+
+proof fn preamble_opens(decoder: Decoder, sender: Sender, start: Pulse) {
+  require sender.is_well_received() and sender.sends_well(start, 8, 4)
+  require every pulse in decoder.recent { sender.sends_well(pulse, 1, 1) }
+  claim decoder.burst_opened_by(start) is some(learned) and sender.is_close_to(learned)
+
+  preamble_is_learned(sender, decoder.recent)
+}
+
+// The burst that's arriving has the sender's timing, `count` copies of the frame, and `heard` bits
+// of the next. A bit lasts less than five units, so it hasn't been given up.
+spec fn Decoder.is_following(self, sender: Sender, frame: Frame, count: Int, heard: Int) -> Bool {
+  @is_among_copies(sender)
+    and @burst is some(burst)
+    and sender.is_close_to(burst.timing)
+    and (@now - burst.last_copy_began).micros() <= (13 + 5 * heard) * sender.unit
+    and (every bits in burst.copies { bits == frame.bits })
+    and if heard == bit_count {
+      burst.copies.size == count + 1
+    } else {
+      0 <= heard < bit_count
+        and burst.copies.size == count
+        and burst.arriving is some(so_far)
+        and so_far.count == heard
+        and so_far.bits == frame.bits >> (bit_count - heard)
+    }
+}
+
+spec fn Decoder.awaits_copy(self, sender: Sender, frame: Frame, count: Int) -> Bool {
+  if count == 0 {
+    every pulse in @recent { sender.sends_well(pulse, 1, 1) }
+  } else {
+    @is_following(sender, frame, count - 1, bit_count)
+  }
+}
+
+fn hear_start(edit decoder: Decoder, sender: Sender, frame: Frame, count: Size, pulse: Pulse) {
+  proved require sender.is_well_received() and sender.sends_well(pulse, 8, 4)
+  proved require decoder.awaits_copy(sender, frame, count)
+  claim decoder.is_following(sender, frame, count, 0)
+
+  proof if count == 0 {
+    preamble_opens(decoder, sender, pulse)
+  } else {
+    no_burst_opens(decoder, sender, pulse)
+  }
+
+  decoder.hear(pulse)
+}
+
+fn hear_bit(
+  edit decoder: Decoder,
+  sender: Sender,
+  frame: Frame,
+  count: Size,
+  heard: Size,
+  pulse: Pulse,
+) {
+  proved require sender.is_well_received() and heard < bit_count
+  proved require sender.sends_bit(pulse, ((frame.bits >> (bit_count - 1 - heard)) & 1) == 1)
+  proved require decoder.is_following(sender, frame, count, heard)
+  claim decoder.is_following(sender, frame, count, heard + 1)
+
+  proof no_burst_opens(decoder, sender, pulse)
+  prove frame.bits >> (bit_count - 1 - heard)
+    == ((frame.bits >> (bit_count - heard)) << 1)
+      | ((frame.bits >> (bit_count - 1 - heard)) & 1) by bits
+  decoder.hear(pulse)
+}
+
+// Whatever the decoder has heard before, a preamble and any number of copies give their frame,
+// however long it's quiet after them.
+pub fn whole_burst_is_read(
+  take decoder: Decoder,
+  sender: Sender,
+  frame: Frame,
+  preamble: [Pulse; preamble_pulses],
+  sent: [SentCopy],
+  quiet: [Microseconds],
+) -> Decoded {
+  proved require sender.is_well_received() and not sent.is_empty()
+  proved require every pulse in preamble { sender.sends_well(pulse, 1, 1) }
+  proved require every one in sent { sender.sends_copy(one, frame) }
+  claim result.readings.last() is some(last) and last.frame == frame
+
+  hear_preamble(edit decoder, sender, preamble)
+  for count, one in sent {
+    invariant decoder.awaits_copy(sender, frame, count)
+
+    hear_start(edit decoder, sender, frame, count, one.start)
+    for heard, pulse in one.bits {
+      invariant decoder.is_following(sender, frame, count, heard)
+
+      hear_bit(edit decoder, sender, frame, count, heard, pulse)
+    }
+  }
+
+  for off in quiet {
+    invariant if decoder.burst is some(burst) {
+      not burst.copies.is_empty()
+        and sender.is_close_to(burst.timing)
+        and every bits in burst.copies { bits == frame.bits }
+    } else {
+      decoder.decoded.readings.last()?.frame == frame
+    }
+
+    decoder.hear(Pulse { on: 0, off })
+  }
+
+  decoder.finish()
+}
