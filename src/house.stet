@@ -18,7 +18,7 @@ pub type House {
 pub House is Json { is_saved = true }
 
 pub fn House.new() -> House {
-  claim result.rooms.is_empty()
+  claim result.rooms.is_empty() and result.replaced_by.is_empty()
 
   House {}
 }
@@ -43,6 +43,12 @@ pub fn House.assign(edit self, id: SensorId, room: Room) {
     if other != id { @rooms.get(other) == (old @rooms).get(other) }
   }
 
+  claim if succeeds {
+    every other: SensorId {
+      @replaced_by.get(other) == (old self).successor_after(:assign(id, room), other)
+    }
+  }
+
   if @rooms.get(id) is some(other) and other != room { fail Refusal.has_room(id, other) }
   @rooms[id] = room
   @replaced_by.retain((former, _) => former != id)
@@ -59,6 +65,12 @@ pub fn House.confirm(edit self, id: SensorId, former: SensorId) {
 
   claim every other: SensorId {
     if other != id and other != former { @rooms.get(other) == (old @rooms).get(other) }
+  }
+
+  claim if succeeds {
+    every other: SensorId {
+      @replaced_by.get(other) == (old self).successor_after(:confirm(id, former), other)
+    }
   }
 
   room = @rooms.get(former) else fail Refusal.has_no_room(former)
@@ -83,6 +95,56 @@ pub fn House.forget(edit self, id: SensorId) {
   if not @rooms.has(id) { fail Refusal.has_no_room(id) }
   @rooms.retain((other, _) => other != id)
   @replaced_by.retain((_, current) => current != id)
+}
+
+// What the owner can ask for.
+pub type Change = assign(SensorId, Room) | confirm(SensorId, former: SensorId) | forget(SensorId)
+
+pub fn House.apply(edit self, change: Change) {
+  claim succeeds == (old self).allows(change)
+  claim if succeeds { (old self).becomes(self, change) }
+
+  match change {
+    :assign(id, room) => @assign(id, room)
+    :confirm(id, former) => @confirm(id, former)
+    :forget(id) => @forget(id)
+  }
+}
+
+pub spec fn House.allows(self, change: Change) -> Bool {
+  match change {
+    :assign(id, room) => not @rooms.has(id) or @rooms.get(id) == room
+    :confirm(id, former) => @rooms.has(former) and not @rooms.has(id) and id.kind == former.kind
+    :forget(id) => @rooms.has(id)
+  }
+}
+
+// The two houses differ by this change, and by nothing else.
+pub spec fn House.becomes(self, after: House, change: Change) -> Bool {
+  every id: SensorId {
+    after.rooms.get(id) == @room_after(change, id)
+      and after.replaced_by.get(id) == @successor_after(change, id)
+  }
+}
+
+spec fn House.room_after(self, change: Change, id: SensorId) -> Room? {
+  match change {
+    :assign(named, room) if id == named => room
+    :confirm(named, former) if id == named => @rooms.get(former)
+    :confirm(_, former) if id == former => none
+    :forget(named) if id == named => none
+    else => @rooms.get(id)
+  }
+}
+
+spec fn House.successor_after(self, change: Change, id: SensorId) -> SensorId? {
+  had = @replaced_by.get(id)
+  match change {
+    :assign(named, _) | :confirm(named, _) if id == named => none
+    :confirm(named, former) if id == former or had == former => named
+    :forget(named) if had == named => none
+    else => had
+  }
 }
 
 pub fn House.former_room(self, id: SensorId) -> Room? { @rooms.get(try @replaced_by.get(id)) }

@@ -115,19 +115,23 @@ fn run(command: Command, rooms: Path) -> Exit {
   // Only the owner's own commands change the rooms.
   claim if command is :status(_, _) | :log(_, _) { io.update never called }
 
+  // The owner isn't told of a change until it's saved.
+  claim before Console.print(_) { house_file.save_change returned _ }
+  claim if succeeds and command.change() is not none { house_file.save_change returned _ }
+
   match command {
     :status(file, review) => return print_status(file, review, rooms)
     :log(file, review) => return print_log(file, review, rooms)
     :assign(id, room) => {
-      house_file.change(rooms, (edit home) => home.assign(id, room))
+      house_file.save_change(rooms, :assign(id, room))
       Console.print("{id} is in {room}.")
     }
     :confirm(id, confirm) => {
-      house_file.change(rooms, (edit home) => home.confirm(id, confirm.replaces))
+      house_file.save_change(rooms, :confirm(id, confirm.replaces))
       Console.print("{id} has taken the place of {confirm.replaces}.")
     }
     :forget(id) => {
-      house_file.change(rooms, (edit home) => home.forget(id))
+      house_file.save_change(rooms, :forget(id))
       Console.print("{id} is forgotten.")
     }
   }
@@ -135,12 +139,32 @@ fn run(command: Command, rooms: Path) -> Exit {
   :fine
 }
 
+spec fn Command.change(self) -> house.Change? {
+  match self {
+    :status(_, _) | :log(_, _) => none
+    :assign(id, room) => :assign(id, room)
+    :confirm(id, confirm) => :confirm(id, confirm.replaces)
+    :forget(id) => :forget(id)
+  }
+}
+
+fn Options.rooms_path(self) -> Path {
+  if @rooms is some(file) { file.path() } else { "rooms.json" }
+}
+
+// All that's ever saved is the change that the owner typed, once, to the file of rooms.
 claim never uses files except [files.read, io.update]
+claim never uses io.update except [house_file.save_change]
+
+claim before house_file.save_change(path, change) {
+  house_file.save_change never called and any cli.read<Options>(_, _, _, _, _) returned options {
+    change == options.command.change() and path == options.rooms_path()
+  }
+}
 
 fn main() -> u8 {
   options = cli.read<Options>("pulses") catch e { return cli.report(e) }
-  rooms: Path = if options.rooms is some(file) { file.path() } else { "rooms.json" }
-  exit = run(options.command, rooms) catch e {
+  exit = run(options.command, options.rooms_path()) catch e {
     return io.report(Exit.failed.code, "pulses: {system.unquoted_line("{e}")}")
   }
 

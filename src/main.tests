@@ -101,6 +101,26 @@ test "a sensor is in a room from when it's assigned until it's forgotten" with s
   })
 }
 
+fn saved_in(file: Str) -> Text? { (try read_file(file)).words().list().join("") }
+
+test "each command saves just its own change, in just the file that's named" with scenarios {
+  with_tool(() => {
+    succeed("assign T-3A7F Loft")
+    succeed("assign L-0C21 Cellar")
+    succeed("confirm T-91C2 --replaces T-3A7F")
+    expected = `{"rooms":{"L-0C21":"Cellar","T-91C2":"Loft"},"replaced_by":{"T-3A7F":"T-91C2"}}`
+    expect saved_in("rooms.json") == expected
+
+    expect run_command("confirm T-0001 --replaces T-3A7F").exit_code == 2
+    succeed("assign T-0001 Hall --rooms other.json")
+    expect saved_in("other.json") == `{"rooms":{"T-0001":"Hall"},"replaced_by":{}}`
+    expect saved_in("rooms.json") == expected
+
+    succeed("forget T-91C2")
+    expect saved_in("rooms.json") == `{"rooms":{"L-0C21":"Cellar"},"replaced_by":{}}`
+  })
+}
+
 test "a bad identifier or room is refused" with scenarios {
   with_tool(() => {
     arguments = each("3A7F Loft", "T-3A7F ' '", "T-3A7F 'Loft\nHall'", "T-3A7F")
@@ -111,7 +131,8 @@ test "a bad identifier or room is refused" with scenarios {
 
 test "a damaged file of rooms is neither used nor overwritten" with scenarios {
   with_tool(() => {
-    damaged = each("", `{"rooms":{"3A7F":"Loft"}}`, `{"name":"some other file"}`)
+    twice = `{"rooms":{"T-3A7F":"Loft","t-3a7f":"Hall"}}`
+    damaged = each("", `{"rooms":{"3A7F":"Loft"}}`, `{"name":"some other file"}`, twice)
     write_file("rooms.json", damaged)
     outcome = run_command(each("assign L-0C21 Cellar", "log night {times}"))
     expect outcome.exit_code == 2 and outcome.stderr.contains("the file of rooms is damaged")

@@ -10,7 +10,12 @@ pub table Kind | letter: Str | noun: Str {
 pub data SensorId { kind: Kind, number: u16 }
 
 pub SensorId is Shown {
-  fn text(self) -> Text { "{@kind.letter}-{@number.hex(4).upper_ascii()}" }
+  fn text(self) -> Text {
+    // The file of rooms keeps an identifier as its text.
+    claim SensorId.read(result) == self
+
+    "{@kind.letter}-{@number.hex(4).upper_ascii()}"
+  }
 }
 
 pub SensorId is FromText {
