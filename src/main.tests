@@ -194,6 +194,13 @@ test "status shows each room's last reading, and who needs attention" with scena
   })
 }
 
+test "water needs attention even where there's no room" with scenarios {
+  with_tool(() => {
+    outcome = run_command("status night {times}")
+    expect outcome.exit_code == 1 and outcome.stdout.ends_with("\nNEEDS ATTENTION: L-0C21\n")
+  })
+}
+
 test "a sensor that goes silent keeps its last alarm" with scenarios {
   with_tool(() => {
     assign_rooms()

@@ -49,6 +49,13 @@ pub fn survey(heard: Recording, home: House, standards: Standards) -> List<Row> 
     is_true_of(row.state, heard.readings_of(row.id).last(), standards)
   }
 
+  // The only older reading that a row keeps is an alarm of its own sensor's.
+  claim every row in result {
+    if row.last_alarm is some(alarm) {
+      standards.is_alarm(alarm) and heard.readings_of(row.id).has(alarm)
+    }
+  }
+
   tracks = heard.tracks()
   home.own_sensors_and(tracks.keys()).map(id => {
     track: [Reading] = tracks.get(id) else []
@@ -92,4 +99,18 @@ pub proof fn good_news_is_true(heard: Recording, home: House, standards: Standar
         :dry => true
       }
   }
+}
+
+// Status doesn't cry wolf either.
+pub proof fn calm_is_good_news(heard: Recording, home: House, standards: Standards) {
+  require heard.damage is none and not home.rooms.is_empty()
+  require every reading in heard.readings { reading.frame.measure() != :wet }
+  require every id, _ in home.rooms {
+    heard.readings_of(id).last() is some(last)
+      and standards.now - last.at <= standards.silent_after
+      and not last.frame.has_low_battery()
+      and not standards.is_alarm(last)
+  }
+
+  claim judge(survey(heard, home, standards), heard, standards) == :all_is_well
 }

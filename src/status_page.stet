@@ -2,19 +2,17 @@
 import unicode
 import ./house { House }
 import ./recording { Recording }
+import ./sensor { SensorId }
 import ./status { Row, Standards }
 import ./suggestion { Suggestion }
 import ./wording
 
 pub fn render(rows: [Row], heard: Recording, home: House, standards: Standards) -> Text {
-  var page = "Status at {wording.when(standards.now)}\n\n"
-  shown = rows.filter(row => not is_history(row, home))
-  if not shown.is_empty() {
-    heading: List<Text> = ["ROOM", "SENSOR", "STATE", "LAST HEARD", "NOTE"]
-    page += unicode.format_table([heading] + shown.map(row => cells(row, home, standards)), [])
-      + "\n"
-  }
+  claim result.starts_with(title(standards) + table_of(lines_for(rows, home, standards)))
+  claim result.ends_with("All is well now.\n")
+    == (status.judge(rows, heard, standards) == :all_is_well)
 
+  var page = title(standards) + table_of(lines_for(rows, home, standards))
   for one in suggestion.suggest(heard, home, standards) { page += advice(one) }
 
   if standards.is_silence(heard.end, standards.now) {
@@ -24,12 +22,80 @@ pub fn render(rows: [Row], heard: Recording, home: House, standards: Standards) 
   page + last_line(rows, heard, standards) + "\n"
 }
 
+fn title(standards: Standards) -> Text { "Status at {wording.when(standards.now)}\n\n" }
+
+const heading: List<Text> = ["ROOM", "SENSOR", "STATE", "LAST HEARD", "NOTE"]
+
+fn table_of(lines: [List<Text>]) -> Text {
+  claim if not lines.is_empty() { result == unicode.format_table([heading] + lines, []) + "\n" }
+
+  if lines.is_empty() { "" } else { unicode.format_table([heading] + lines, []) + "\n" }
+}
+
+fn lines_for(rows: [Row], home: House, standards: Standards) -> List<List<Text>> {
+  // Every line is true of a row, and a room's row is never hidden.
+  claim every line in result {
+    any row in rows { shows(line, row, home, standards) }
+  }
+
+  claim every row in rows {
+    if home.rooms.has(row.id) {
+      any line in result { shows(line, row, home, standards) }
+    }
+  }
+
+  rows.filter(row => not is_history(row, home)).map(row => cells(row, home, standards))
+}
+
+// A silent sensor's state is only ever SILENT, and its note only ever a past alarm.
+spec fn shows(line: [Text], row: Row, home: House, standards: Standards) -> Bool {
+  [room, sensor, state, _, note] = line else return false
+  room == wording.room(home, row.id)
+    and sensor == row.id.text()
+    and match row.state {
+      :never_heard => state == "SILENT"
+      :silent(since) => state == "SILENT for {wording.span(standards.now - since)}"
+      :reporting(last) =>
+        state.starts_with(wording.word_for(last.frame.measure(), standards.cold_below))
+    }
+    and (note == ""
+      or row.last_alarm is some(alarm)
+        and note.starts_with(
+          "at {wording.when(alarm.at)} it was {wording.word_for(alarm.frame.measure(), standards.cold_below)}"
+        ))
+}
+
+// The harm, stated on the readings and the words themselves.
+pub proof fn silence_is_never_good_news(
+  heard: Recording,
+  home: House,
+  standards: Standards,
+  id: SensorId,
+) {
+  require every reading in heard.readings_of(id) {
+    standards.now - reading.at > standards.silent_after
+  }
+
+  claim every line in lines_for(status.survey(heard, home, standards), home, standards) {
+    if line[1] == id.text() {
+      line[2].starts_with("SILENT")
+        and (line[4] == "" or any alarm in heard.readings_of(id) {
+          line[4].starts_with("at {wording.when(alarm.at)} it was COLD")
+            or line[4].starts_with("at {wording.when(alarm.at)} it was FREEZING")
+            or line[4].starts_with("at {wording.when(alarm.at)} it was WET")
+        })
+    }
+  }
+}
+
 // An identifier that has been replaced is meant to be silent, but its alarms still matter.
 fn is_history(row: Row, home: House) -> Bool {
   home.is_replaced(row.id) and row.state is :silent(_) and row.last_alarm is none
 }
 
 fn cells(row: Row, home: House, standards: Standards) -> List<Text> {
+  claim shows(result, row, home, standards)
+
   (state, last_heard): (Text, Text) = match row.state {
     :never_heard => ("SILENT", "never")
     :silent(since) => ("SILENT for {wording.span(standards.now - since)}", wording.when(since))
@@ -59,6 +125,13 @@ fn advice(one: Suggestion) -> Text {
 }
 
 fn last_line(rows: [Row], heard: Recording, standards: Standards) -> Text {
+  claim if status.judge(rows, heard, standards) == :all_is_well {
+    result == "All is well now."
+  } else {
+    (result.starts_with("NEEDS ATTENTION: ") or result.starts_with("No sensor has a room"))
+      and not result.ends_with("now.")
+  }
+
   match status.judge(rows, heard, standards) {
     :all_is_well => "All is well now."
     :urgent => "NEEDS ATTENTION: {urgent_names(rows, standards)}"
@@ -69,8 +142,14 @@ fn last_line(rows: [Row], heard: Recording, standards: Standards) -> Text {
 }
 
 fn urgent_names(rows: [Row], standards: Standards) -> Text {
-  urgent = rows.filter(row => row.needs_attention(standards))
-  urgent
-    .map(row => if row.room is some(room) { "{room} ({row.id})" } else { "{row.id}" })
-    .join(", ")
+  claim not result.ends_with(".")
+
+  rows.filter(row => row.needs_attention(standards)).map(row => name_of(row)).join(", ")
+}
+
+// The identifier comes last, so that no name of a room can make the page end as good news does.
+fn name_of(row: Row) -> Text {
+  claim not result.is_empty() and not result.ends_with(".")
+
+  if row.room is some(room) { "{room} ({row.id})" } else { "{row.id}" }
 }

@@ -3,10 +3,16 @@ import time
 import ./condition { Condition }
 import ./frame { Frame }
 import ./house { House }
-import ./sensor { Celsius, SensorId }
+import ./sensor { Celsius, Measure, SensorId }
 
 // An identifier that was given up may be picked by another sensor, so it only "was" in its room.
 pub fn room(home: House, id: SensorId) -> Text {
+  claim if home.rooms.get(id) is some(name) {
+    result == name
+  } else {
+    result == "(no room)" or result.starts_with("(was ")
+  }
+
   if home.rooms.get(id) is some(name) { return name }
   if home.former_room(id) is some(name) { "(was {name})" } else { "(no room)" }
 }
@@ -21,7 +27,18 @@ pub fn span(length: Duration) -> Text {
   "{length / 1m}m {length % 1m / 1s}s"
 }
 
+pub spec fn word_for(measure: Measure, cold_below: Celsius) -> Str {
+  match measure {
+    :temperature(degrees) if degrees > 0 and degrees >= cold_below => "warm"
+    :temperature(degrees) => if degrees > 0 { "COLD" } else { "FREEZING" }
+    :dry => "dry"
+    :wet => "WET"
+  }
+}
+
 pub fn reading(frame: Frame, cold_below: Celsius) -> Text {
+  claim result.starts_with(word_for(frame.measure(), cold_below))
+
   var text = "{Condition.of(frame.measure(), cold_below).word}"
   if frame.measure() is :temperature(degrees) { text += ", {degrees} °C" }
   if frame.has_low_battery() { text += ", battery low" }
