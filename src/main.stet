@@ -52,6 +52,8 @@ table Exit        | code: u8 {
 }
 
 fn read_recording(file: cli.FileOrDash, start: Moment) -> Recording {
+  claim if succeeds { result.start == start }
+
   var reader = recording.Reader.new(start)
   io.reader_or_stdin(file.path()).each_line(line => reader.add_line(line))
   reader.finish()
@@ -69,6 +71,16 @@ InTheFuture is Shown {
 // whose clock runs fast gets a little ahead, and then we go by its time. If it's far ahead, old
 // readings would pass for new ones.
 fn standards_for(heard: Recording, review: Review) -> Standards {
+  claim if succeeds {
+    result.silent_after == review.silent_after
+      and result.cold_below == review.cold_below
+      and if review.now is some(now) {
+        is_fair_time(result.now, now, heard, review)
+      } else {
+        last Clock.now returned now and is_fair_time(result.now, now, heard, review)
+      }
+  }
+
   now = review.now else Clock.now()
   if heard.end - now > review.silent_after { fail InTheFuture { ahead: heard.end - now } }
   Standards {
@@ -76,6 +88,14 @@ fn standards_for(heard: Recording, review: Review) -> Standards {
     silent_after: review.silent_after,
     cold_below: review.cold_below,
   }
+}
+
+// It's never before the clock or any reading, and only ahead of the clock to meet the recording's
+// end.
+spec fn is_fair_time(judged_at: Moment, clock: Moment, heard: Recording, review: Review) -> Bool {
+  judged_at >= clock
+    and (every reading in heard.readings { reading.at <= judged_at })
+    and (judged_at == clock or judged_at == heard.end and heard.end - clock <= review.silent_after)
 }
 
 // Says on standard error what couldn't be decoded.
@@ -93,6 +113,20 @@ fn warn_about(heard: Recording) {
 fn warn(message: Str) { io.print_error("pulses: {message}") }
 
 fn print_status(file: cli.FileOrDash, review: Review, rooms: Path) -> Exit {
+  // A recording may be slow to arrive, so the clock is read after it.
+  claim before Clock.now() { read_recording returned _ }
+
+  // It prints just the page for these rooms and this recording, and ends well only if that does.
+  claim if succeeds {
+    last house_file.load(rooms) returned home
+      and last read_recording(file, review.start) returned heard
+      and last standards_for(heard, review) returned standards
+      and io.printed() is some(page)
+      and page == status_page.render(status.survey(heard, home, standards), heard, home, standards)
+      and result
+        == if page.ends_with("All is well now.\n") { Exit.fine } else { Exit.needs_attention }
+  }
+
   home = house_file.load(rooms)
   heard = read_recording(file, review.start)
   standards = standards_for(heard, review)
@@ -118,6 +152,11 @@ fn run(command: Command, rooms: Path) -> Exit {
   // The owner isn't told of a change until it's saved.
   claim before Console.print(_) { house_file.save_change returned _ }
   claim if succeeds and command.change() is not none { house_file.save_change returned _ }
+
+  // Status is given what was typed, and its outcome is passed on.
+  claim if succeeds and command is :status(file, review) {
+    last print_status(file, review, rooms) returned exit and exit == result
+  }
 
   match command {
     :status(file, review) => return print_status(file, review, rooms)
@@ -163,6 +202,13 @@ claim before house_file.save_change(path, change) {
 }
 
 fn main() -> u8 {
+  // The exit code is 0 only if the command that was typed ended well.
+  claim if result == 0 {
+    any cli.read<Options>(_, _, _, _, _) returned options {
+      run(options.command, options.rooms_path()) returned :fine
+    }
+  }
+
   options = cli.read<Options>("pulses") catch e { return cli.report(e) }
   exit = run(options.command, options.rooms_path()) catch e {
     return io.report(Exit.failed.code, "pulses: {system.unquoted_line("{e}")}")
