@@ -271,6 +271,56 @@ test "a recording that runs into the future can't make old readings look new" wi
   })
 }
 
+table Event | message: Message                 | words: Str {
+  warm      | Message { id: loft, value: 50 }  | "warm, 5.0 °C"
+  cold      | Message { id: loft, value: 49 }  | "COLD, 4.9 °C"
+  freezing  | Message { id: loft, value: 0 }   | "FREEZING, 0.0 °C"
+  dry       | Message { id: cellar, value: 0 } | "dry"
+  wet       | Message { id: cellar, value: 1 } | "WET"
+}
+
+type Minutes = Int where 1 <= it <= 40
+type Events = List<(Event, Minutes)> where it.size <= 6
+
+// Each event is followed by some quiet minutes. Then the receiver dies, `dead_for` minutes before
+// now.
+test "status and log agree with a plain list of events" (events: Events, dead_for: Minutes)
+    with scenarios {
+  var sent = List<Sent>(), length = 0s, latest = Map<SensorId, (Event, Duration)>()
+  for (event, minutes) in [(Event.warm, 1), (Event.dry, 1)] + events {
+    sent.push(Sent { after: length, message: event.message })
+    latest[event.message.id] = (event, length)
+    length += minutes * 1m
+  }
+
+  age = length + dead_for * 1m
+  arguments = "- --start {Moment.epoch()} --now {Moment.epoch() + age}"
+  with_tool(() => {
+    assign_rooms()
+    page = run_command("status {arguments}", input: recording_text(sent, length))
+    log = run_command("log {arguments}", input: recording_text(sent, length))
+    var is_well = true
+    for id, (event, at) in latest {
+      row = page.stdout.lines().first_where(line => line.contains("  {id}  ")) else ""
+      last_word = log.stdout.lines().last_where(line => line.contains("  {id}  ")) else ""
+      is_silent = age - at > 30m
+      if is_silent {
+        expect row.contains("{id}  SILENT for ") and last_word.contains("  still SILENT for ")
+        expect not ["warm", "dry"].any(word => row.contains(word) or last_word.contains(word))
+      } else {
+        expect row.contains("{id}  {event.words}  ") and last_word.ends_with("  {event.words}")
+      }
+
+      is_fine = not is_silent and event is :warm | :dry
+      expect page.stdout.contains("({id})") == not is_fine
+      if not is_fine { is_well = false }
+    }
+
+    expect page.stdout.contains("All is well") == is_well
+    expect page.exit_code == (if is_well { 0 } else { 1 }) and log.exit_code == 0
+  })
+}
+
 // The loft's thermometer runs down, and comes back an hour later as T-91C2.
 fn battery_change() -> Text {
   before = Message { id: loft, value: 120, has_low_battery: true }
