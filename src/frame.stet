@@ -48,3 +48,20 @@ pub fn Frame.measure(self) -> Measure {
     :leak => if value == 0 { :dry } else { :wet }
   }
 }
+
+// The claims about status go by these three methods, so here they're held to the format above.
+pub proof fn fields_are_read(frame: Frame, id: SensorId, is_low: Bool, value: Int) {
+  require -0x2000 <= value < 0x2000
+  require frame.bits / 0x10000
+    == id.number * 0x10000
+      + (if id.kind == :leak { 0x8000 } else { 0 })
+      + (if is_low { 0x4000 } else { 0 })
+      + value.floor_mod(0x4000)
+
+  claim frame.sensor() == id and frame.has_low_battery() == is_low
+  claim match frame.measure() {
+    :temperature(degrees) => id.kind == :thermometer and degrees.units == value
+    :dry => id.kind == :leak and value == 0
+    :wet => id.kind == :leak and value != 0
+  }
+}
