@@ -99,7 +99,7 @@ spec fn Decoder.arriving_since(self) -> Moment? { @burst?.began }
 
 // The readings are the ones that there were, and perhaps one of the burst that was arriving, timed
 // by when that began. So no later pulse, however long, can make a reading look newer.
-spec fn Decoder.leads_to(self, readings: [Reading]) -> Bool {
+pub spec fn Decoder.leads_to(self, readings: [Reading]) -> Bool {
   had = @decoded.readings
   readings == had
     or (readings.last() is some(last) and readings == had + [last] and last.at == @arriving_since())

@@ -114,6 +114,8 @@ fn Reader.note_damage(edit self) {
 pub fn Reader.finish(take self) -> Recording {
   claim result.start == old @decoder.start and result.end == old @decoder.now
   claim result.damage == old @damage
+  claim (old @decoder).leads_to(result.readings)
+  claim result.readings.size + result.unreadable_bursts == (old @decoder).burst_count()
 
   (start, end) = (@decoder.start, @decoder.now)
   Recording.of(start, end, @decoder.finish(), @damage)
