@@ -211,6 +211,19 @@ test "a sensor that goes silent keeps its last alarm" with scenarios {
   })
 }
 
+test "a room that froze and thawed is noted as having frozen" with scenarios {
+  with_tool(() => {
+    succeed("assign T-3A7F Loft")
+    sent = [
+      Sent { after: 1m, message: Message { id: loft, value: -30 } },
+      Sent { after: 6m, message: Message { id: loft, value: 20 } },
+      Sent { after: 11m, message: Message { id: loft, value: each(70, 40) } },
+    ]
+    stdout = run_command("status - {times}", input: recording_text(sent, 20m)).stdout
+    expect stdout.contains("  at 2027-01-05T00:01:00Z it was FREEZING, -3.0 °C\n")
+  })
+}
+
 test "when the receiver dies, good news turns to silence by the clock" with scenarios {
   with_tool(() => {
     assign_rooms()
