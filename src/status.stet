@@ -38,6 +38,14 @@ spec fn is_true_of(state: State, last: Reading?, standards: Standards) -> Bool {
   }
 }
 
+pub spec fn is_frost_or_water(reading: Reading) -> Bool {
+  match reading.frame.measure() {
+    :temperature(degrees) => degrees <= 0
+    :wet => true
+    :dry => false
+  }
+}
+
 // Returns a row for each sensor that has a room, and then for each other one that was heard.
 pub fn survey(heard: Recording, home: House, standards: Standards) -> List<Row> {
   // No room is left out, and none is made up.
@@ -53,6 +61,17 @@ pub fn survey(heard: Recording, home: House, standards: Standards) -> List<Row> 
   claim every row in result {
     if row.last_alarm is some(alarm) {
       standards.is_alarm(alarm) and heard.readings_of(row.id).has(alarm)
+    }
+  }
+
+  // Frost or water is never forgotten for a milder alarm, whichever sensor reported it.
+  claim every reading in heard.readings {
+    if is_frost_or_water(reading) {
+      any row in result {
+        row.id == reading.frame.sensor()
+          and row.last_alarm is some(alarm)
+          and is_frost_or_water(alarm)
+      }
     }
   }
 

@@ -1,5 +1,6 @@
 // What the status command prints.
 import unicode
+import ./decoder { Reading }
 import ./house { House }
 import ./recording { Recording }
 import ./sensor { SensorId }
@@ -33,13 +34,13 @@ fn table_of(lines: [List<Text>]) -> Text {
 }
 
 fn lines_for(rows: [Row], home: House, standards: Standards) -> List<List<Text>> {
-  // Every line is true of a row, and a room's row is never hidden.
+  // Every line is true of a row, and a row that has a room or an alarm is never hidden.
   claim every line in result {
     any row in rows { shows(line, row, home, standards) }
   }
 
   claim every row in rows {
-    if home.rooms.has(row.id) {
+    if home.rooms.has(row.id) or row.last_alarm is not none {
       any line in result { shows(line, row, home, standards) }
     }
   }
@@ -47,7 +48,8 @@ fn lines_for(rows: [Row], home: House, standards: Standards) -> List<List<Text>>
   rows.filter(row => not is_history(row, home)).map(row => cells(row, home, standards))
 }
 
-// A silent sensor's state is only ever SILENT, and its note only ever a past alarm.
+// A silent sensor's state is only ever SILENT, and its note only ever a past alarm. The note is
+// left out only if there's no alarm, or the state shows it.
 spec fn shows(line: [Text], row: Row, home: House, standards: Standards) -> Bool {
   [room, sensor, state, _, note] = line else return false
   room == wording.room(home, row.id)
@@ -58,11 +60,13 @@ spec fn shows(line: [Text], row: Row, home: House, standards: Standards) -> Bool
       :reporting(last) =>
         state.starts_with(wording.word_for(last.frame.measure(), standards.cold_below))
     }
-    and (note == ""
-      or row.last_alarm is some(alarm)
-        and note.starts_with(
-          "at {wording.when(alarm.at)} it was {wording.word_for(alarm.frame.measure(), standards.cold_below)}"
-        ))
+    and if row.last_alarm is some(alarm) and row.state != :reporting(alarm) {
+      note.starts_with(
+        "at {wording.when(alarm.at)} it was {wording.word_for(alarm.frame.measure(), standards.cold_below)}"
+      )
+    } else {
+      note == ""
+    }
 }
 
 // The harm, stated on the readings and the words themselves.
@@ -85,6 +89,25 @@ pub proof fn silence_is_never_good_news(
             or line[4].starts_with("at {wording.when(alarm.at)} it was WET")
         })
     }
+  }
+}
+
+// A pipe that froze may have burst, so a sensor's line says so, whatever it has reported since.
+pub proof fn frost_and_water_are_never_hidden(
+  heard: Recording,
+  home: House,
+  standards: Standards,
+  reading: Reading,
+) {
+  require heard.readings.has(reading) and status.is_frost_or_water(reading)
+
+  spec id = reading.frame.sensor()
+  spec word = wording.word_for(reading.frame.measure(), standards.cold_below)
+  claim any line in lines_for(status.survey(heard, home, standards), home, standards) {
+    line[1] == id.text()
+      and (line[2].starts_with(word) or any alarm in heard.readings_of(id) {
+        line[4].starts_with("at {wording.when(alarm.at)} it was {word}")
+      })
   }
 }
 
