@@ -47,7 +47,8 @@ Rooms
   neighbor's, so it needs attention only while it's wet.
 - Status never says that all is well of a recording with a damaged line, however old the line is. If
   no sensor needs attention, its last line names the damage.
-- An alarm that has passed is noted in status, but doesn't need attention.
+- An alarm that has passed is noted in status, but doesn't need attention. The note is of the last
+  time that the sensor was FREEZING or WET in this recording, or failing that, COLD.
 - A damaged file of rooms is an error, and is never overwritten.
 
 Suggestions

@@ -12,15 +12,17 @@ pub fn Standards.is_silence(self, from: Moment, until: Moment) -> Bool {
   until - from > @silent_after
 }
 
-pub fn Standards.is_alarm(self, reading: Reading) -> Bool {
-  Condition.of(reading.frame.measure(), @cold_below).is_alarm
+fn Standards.condition(self, reading: Reading) -> Condition {
+  Condition.of(reading.frame.measure(), @cold_below)
 }
+
+pub fn Standards.is_alarm(self, reading: Reading) -> Bool { @condition(reading).is_alarm }
 
 // A silent sensor's state holds no reading, so there's nothing to show it as dry or warm by.
 pub type State = never_heard | silent(since: Moment) | reporting(Reading)
 
-// `last_alarm` is kept because a pipe that froze and thawed may have burst.
-pub data Row { id: SensorId, room: Room?, state: State, last_alarm: Reading? }
+// `worst_alarm` is kept because a pipe that froze and thawed may have burst.
+pub data Row { id: SensorId, room: Room?, state: State, worst_alarm: Reading? }
 
 // `track` is one sensor's readings, oldest first.
 pub fn state_of(track: [Reading], standards: Standards) -> State {
@@ -59,32 +61,52 @@ pub fn survey(heard: Recording, home: House, standards: Standards) -> List<Row> 
 
   // The only older reading that a row keeps is an alarm of its own sensor's.
   claim every row in result {
-    if row.last_alarm is some(alarm) {
+    if row.worst_alarm is some(alarm) {
       standards.is_alarm(alarm) and heard.readings_of(row.id).has(alarm)
     }
   }
 
   // Frost or water is never forgotten for a milder alarm, whichever sensor reported it.
-  claim every reading in heard.readings {
-    if is_frost_or_water(reading) {
-      any row in result {
-        row.id == reading.frame.sensor()
-          and row.last_alarm is some(alarm)
-          and is_frost_or_water(alarm)
-      }
+  claim every id: SensorId {
+    if not heard.readings_of(id).is_empty() { result.any(row => row.id == id) }
+  }
+
+  claim every row in result {
+    every reading in heard.readings_of(row.id) {
+      if is_frost_or_water(reading) { row.worst_alarm is some(alarm) and is_frost_or_water(alarm) }
     }
   }
 
   tracks = heard.tracks()
-  home.own_sensors_and(tracks.keys()).map(id => {
+  ids = home.own_sensors_and(tracks.keys())
+  prove every id: SensorId {
+    if not heard.readings_of(id).is_empty() { tracks.has(id) }
+  }
+
+  prove every id: SensorId {
+    if tracks.has(id) { ids.has(id) }
+  }
+
+  ids.map(id => {
     track: [Reading] = tracks.get(id) else []
     Row {
       id,
       room: home.rooms.get(id),
       state: state_of(track, standards),
-      last_alarm: track.last_where(reading => standards.is_alarm(reading)),
+      worst_alarm: worst_alarm(track, standards),
     }
   })
+}
+
+// The latest of the worst kind. A room is COLD while it thaws, which mustn't hide that it froze.
+fn worst_alarm(track: [Reading], standards: Standards) -> Reading? {
+  claim if result is some(alarm) { standards.is_alarm(alarm) and track.has(alarm) }
+  claim every reading in track {
+    if is_frost_or_water(reading) { result is some(alarm) and is_frost_or_water(alarm) }
+  }
+
+  track.last_where(reading => standards.condition(reading) is :freezing | :wet)
+    else track.last_where(reading => standards.is_alarm(reading))
 }
 
 // A sensor with no room may be a neighbor's outdoor thermometer, so only water makes it urgent.
@@ -132,4 +154,20 @@ pub proof fn calm_is_good_news(heard: Recording, home: House, standards: Standar
   }
 
   claim judge(survey(heard, home, standards), heard, standards) == :all_is_well
+
+  spec rows = survey(heard, home, standards)
+  prove every row in rows {
+    if row.state is :reporting(last) { heard.readings.has(last) }
+  }
+
+  prove every row in rows {
+    if row.room is none { not row.needs_attention(standards) }
+  }
+
+  prove every row in rows {
+    if row.room is not none { not row.needs_attention(standards) }
+  }
+
+  prove home.rooms.keys().first() is some(id) and home.rooms.has(id)
+  prove rows.any(row => row.room is not none)
 }

@@ -44,6 +44,13 @@ expect rows([sent(55m, thermometer(2), 80)])[1].state == :never_heard
 
 test "an alarm that has passed is remembered, but isn't urgent" {
   messages = [sent(5m, cellar, 1), sent(10m, cellar, 1)] + calm
-  expect rows(messages)[1].last_alarm?.at == Moment.epoch() + 10m
+  expect rows(messages)[1].worst_alarm?.at == Moment.epoch() + 10m
   expect is_well(messages)
+}
+
+test "a room's note is of its last frost, or failing that its last cold reading" {
+  chills = [sent(15m, loft, 30), sent(20m, loft, 40)] + calm
+  expect rows(chills)[0].worst_alarm?.at == Moment.epoch() + 20m
+  frosts = [sent(5m, loft, -50), sent(10m, loft, 0)]
+  expect rows(frosts + chills)[0].worst_alarm?.at == Moment.epoch() + 10m
 }

@@ -40,7 +40,7 @@ fn lines_for(rows: [Row], home: House, standards: Standards) -> List<List<Text>>
   }
 
   claim every row in rows {
-    if home.rooms.has(row.id) or row.last_alarm is not none {
+    if home.rooms.has(row.id) or row.worst_alarm is not none {
       any line in result { shows(line, row, home, standards) }
     }
   }
@@ -60,7 +60,7 @@ spec fn shows(line: [Text], row: Row, home: House, standards: Standards) -> Bool
       :reporting(last) =>
         state.starts_with(wording.word_for(last.frame.measure(), standards.cold_below))
     }
-    and if row.last_alarm is some(alarm) and row.state != :reporting(alarm) {
+    and if row.worst_alarm is some(alarm) and row.state != :reporting(alarm) {
       note.starts_with(
         "at {wording.when(alarm.at)} it was {wording.word_for(alarm.frame.measure(), standards.cold_below)}"
       )
@@ -109,11 +109,25 @@ pub proof fn frost_and_water_are_never_hidden(
         line[4].starts_with("at {wording.when(alarm.at)} it was {word}")
       })
   }
+
+  prove heard.readings_of(id).has(reading)
+  spec rows = status.survey(heard, home, standards)
+  prove rows.any(row => row.id == id)
+  if rows.first_where(row => row.id == id) is some(row) {
+    prove row.worst_alarm is some(alarm)
+      and status.is_frost_or_water(alarm)
+      and heard.readings_of(id).has(alarm)
+    if row.worst_alarm is some(alarm) {
+      prove alarm.frame.sensor() == id
+      prove wording.word_for(alarm.frame.measure(), standards.cold_below) == word
+      prove any line in lines_for(rows, home, standards) { shows(line, row, home, standards) }
+    }
+  }
 }
 
 // An identifier that has been replaced is meant to be silent, but its alarms still matter.
 fn is_history(row: Row, home: House) -> Bool {
-  home.is_replaced(row.id) and row.state is :silent(_) and row.last_alarm is none
+  home.is_replaced(row.id) and row.state is :silent(_) and row.worst_alarm is none
 }
 
 fn cells(row: Row, home: House, standards: Standards) -> List<Text> {
@@ -129,7 +143,7 @@ fn cells(row: Row, home: House, standards: Standards) -> List<Text> {
 }
 
 fn past_alarm(row: Row, standards: Standards) -> Text {
-  alarm = row.last_alarm else return ""
+  alarm = row.worst_alarm else return ""
   if row.state == :reporting(alarm) { return "" }
   "at {wording.when(alarm.at)} it was {wording.reading(alarm.frame, standards.cold_below)}"
 }
