@@ -40,6 +40,10 @@ expect silences([(1, 10)], loft_with([1, 2])) == ["2: 10-"]
 // Another sensor that picks the old number doesn't hide the loft's silence.
 expect silences([(2, 10), (1, 30), (1, 190)], loft_with([1, 2])) == ["1: 30-190", "2: 10-"]
 
+test "nor does it if the loft's own sensor is never heard" {
+  expect silences([(1, 170), (1, 190)], loft_with([1, 2])) == ["1: 0-170", "2: 0-"]
+}
+
 test "a room's silences match a walk through the minutes" (minutes: List<Minute>) {
   var expected = List<Text>(), last = 0
   for minute in 0..200 {
