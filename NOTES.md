@@ -35,7 +35,9 @@ Time
 - A recording that ends in the future is judged at its own end, which can delay the news of a dead
   receiver by that much. If it's further ahead than `--silent-after`, it's refused.
 - The log lists a silent period where it ends. A room's sensor can be silent from the recording's
-  start, and any other only once it has been heard.
+  start, and any other only once it has been heard. After a `confirm`, the new identifier's first
+  silence begins at the old one's last reading, unless only the old one is heard and it's still
+  reporting.
 
 Rooms
 - A room may have several sensors. A sensor has to be forgotten before it can go to another room.

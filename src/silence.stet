@@ -13,8 +13,7 @@ pub fn find_all(heard: Recording, home: House, standards: Standards) -> List<Sil
   var found = List<Silence>()
   for id in home.own_sensors_and(tracks.keys()) {
     var times = (tracks.get(id) else []).map(reading => reading.at)
-    first_heard = times.first() else standards.now
-    if awaited_since(id, first_heard, heard.start, tracks, home) is some(since) {
+    if awaited_since(id, times.first(), heard.start, tracks, home, standards) is some(since) {
       times.insert(0, since)
     }
 
@@ -39,15 +38,20 @@ pub fn find_all(heard: Recording, home: House, standards: Standards) -> List<Sil
 // another identifier. Nobody waits for a stranger.
 fn awaited_since(
   id: SensorId,
-  first_heard: Moment,
+  first_heard: Moment?,
   start: Moment,
   tracks: Map<SensorId, List<Reading>>,
   home: House,
+  standards: Standards,
 ) -> Moment? {
   aliases = home.aliases(id)
   if aliases.is_empty() { return none }
   earlier = aliases.filter_map(alias => {
-    (try tracks.get(alias)).last_where(reading => reading.at < first_heard)?.at
+    track = try tracks.get(alias)
+    if first_heard is some(first) { return track.last_where(reading => reading.at < first)?.at }
+
+    // An identifier that's still reporting may be a neighbor's, and can't stand in for this one.
+    if status.state_of(track, standards) is :silent(stopped) { stopped } else { none }
   })
 
   earlier.max() else start
