@@ -95,6 +95,11 @@ test "later copies whose preamble was lost don't outvote an earlier burst" {
   expect frames(loft.burst(1) + quiet(1s) + cellar.burst()[8..]) == [loft.bits()]
 }
 
+test "nor do they if they follow it at once" {
+  collided = loft.burst(each(2, 3))[8..]
+  expect frames(cellar.burst(2) + quiet(50ms) + collided) == [cellar.bits()]
+}
+
 test "a recording that's cut short gives a reading once it has a whole copy" {
   size = each(0..loft.burst().size)
   expect frames(loft.burst()[..size]).size == if size >= 8 + 49 { 1 } else { 0 }
