@@ -135,6 +135,22 @@ test "bursts are read through noise, stretched pulses and jitter of a tenth of a
   expect frames(pulses) == sent.map(one => one.message.bits())
 }
 
+type SpeedPercent = Int where 75 <= it <= 125
+
+// The second sensor may be at any point of its own burst when the first one is no longer heard.
+test "a whole copy is read, whatever part of another sensor's burst comes after it" (
+  first: Transmission,
+  second: Transmission,
+  speed: SpeedPercent,
+  lost: u8,
+  gap_units: u8,
+) {
+  if second.message.id == first.message.id { return }
+  rest = second.message.burst(second.copies, first.unit * speed / 100)
+  pulses = first.message.burst(first.copies, first.unit) + quiet(gap_units * first.unit * 1us)
+  expect frames(pulses + rest[lost % rest.size..]).first() == first.message.bits()
+}
+
 test "noise alone gives no reading" {
   var rng = random.new(1)
   expect frames(noise(edit rng, 200_000)).is_empty()
