@@ -1,22 +1,37 @@
 // Turns the repeated copies in one burst into at most one frame.
-import ./frame { Bits, Frame, bit_count, has_valid_checksum }
+import ./frame { Bits, Frame, bit_count, has_valid_checksum, sensor_of }
 
-// Returns the frame that most of the valid copies agree on. If every copy is damaged, it tries to
-// repair them, and the checksum judges the repair too.
+// Returns the frame that most of the sender's valid copies agree on. If every copy is damaged, it
+// tries to repair them, and the checksum judges the repair too.
 pub fn agreed_frame(copies: [Bits]) -> Frame? {
-  spec valid_copies = copies.filter(bits => has_valid_checksum(bits))
+  spec own_copies = senders_copies(copies)
 
-  // Damaged copies can't outvote valid ones, and valid ones that are evenly split give nothing.
-  claim if result is some(chosen) and not valid_copies.is_empty() {
-    is_majority(chosen.bits, valid_copies)
+  // No other copies can outvote those, and if they're evenly split they give nothing.
+  claim if result is some(chosen) and not own_copies.is_empty() {
+    is_majority(chosen.bits, own_copies)
   }
 
   // A frame that has such a majority is never thrown away.
-  claim if valid_copies.any(bits => is_majority(bits, valid_copies)) { result is not none }
+  claim if own_copies.any(bits => is_majority(bits, own_copies)) { result is not none }
 
-  valid = copies.filter(bits => has_valid_checksum(bits))
-  if valid.is_empty() { return Frame.of(try vote_on_each_bit(copies)) }
-  Frame.of(try valid.first_where(bits => 2 * valid.count(other => other == bits) > valid.size))
+  // Valid copies that agree with each other are read, whatever another sensor adds to them.
+  claim if copies.first_where(bits => has_valid_checksum(bits)) is some(first)
+      and copies.all(
+        bits => bits == first or not has_valid_checksum(bits) or sensor_of(bits) != sensor_of(first)
+      ) {
+    result?.bits == first
+  }
+
+  own = senders_copies(copies)
+  if own.is_empty() { return Frame.of(try vote_on_each_bit(copies)) }
+  Frame.of(try own.first_where(bits => 2 * own.count(other => other == bits) > own.size))
+}
+
+// The first valid copy says whose burst it is. A second sensor that starts before this one has
+// finished loses its preamble, so its copies arrive as if they were more of these.
+fn senders_copies(copies: [Bits]) -> List<Bits> {
+  first = copies.first_where(bits => has_valid_checksum(bits)) else return []
+  copies.filter(bits => has_valid_checksum(bits) and sensor_of(bits) == sensor_of(first))
 }
 
 spec fn is_majority(bits: Bits, copies: [Bits]) -> Bool {

@@ -17,6 +17,12 @@ expect agreed([dry, wet, wet]) == wet
 expect agreed([dry, wet]) is none
 expect agreed([dry, wet, dry ^ 1]) is none
 
+// Another sensor's copies have no say.
+const stranger: Bits = Message { id: leak_sensor(8), value: 0 }.bits()
+
+expect agreed([wet ^ 4, wet, stranger, stranger]) == wet
+expect agreed([dry, stranger, wet, wet, stranger]) == wet
+
 // Copies that agree still need the checksum.
 expect agreed([wet ^ 4, wet ^ 4, wet ^ 4]) is none
 expect agreed([wet ^ 4, wet ^ 4, wet ^ 8]) is none

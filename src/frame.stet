@@ -34,10 +34,12 @@ fn checksum(payload: u32) -> u16 {
   crc
 }
 
-pub fn Frame.sensor(self) -> SensorId {
-  is_leak_sensor = ((@bits >> 31) & 1) == 1
-  SensorId { kind: if is_leak_sensor { :leak } else { :thermometer }, number: u16(@bits >> 32) }
+pub fn sensor_of(bits: Bits) -> SensorId {
+  is_leak_sensor = ((bits >> 31) & 1) == 1
+  SensorId { kind: if is_leak_sensor { :leak } else { :thermometer }, number: u16(bits >> 32) }
 }
+
+pub fn Frame.sensor(self) -> SensorId { sensor_of(@bits) }
 
 pub fn Frame.has_low_battery(self) -> Bool { ((@bits >> 30) & 1) == 1 }
 
