@@ -38,3 +38,9 @@ test "three copies that are damaged in different places are repaired" (
   copies = List<Bits>.filled_by(3, index => sent ^ (1 << (3 * places[index] + index)))
   expect agreed(copies) == sent
 }
+
+// A stuck transmitter sends ten copies a second, and its value moves on as the hours pass.
+test "a day of copies with no majority is judged within the time limit" {
+  other = Message { id: leak_sensor(7), value: 2 }.bits()
+  expect agreed([dry, wet, other].flat_map(bits => List<Bits>.filled(300_000, bits))) is none
+}
