@@ -1,4 +1,5 @@
 // Turns the repeated copies in one burst into at most one frame.
+import cost
 import ./frame { Bits, Frame, bit_count, has_valid_checksum, sensor_of }
 
 // Returns the frame that most of the sender's valid copies agree on. If every copy is damaged, it
@@ -21,6 +22,9 @@ pub fn agreed_frame(copies: [Bits]) -> Frame? {
       ) {
     result?.bits == first
   }
+
+  // A transmitter that's stuck on can send any number of copies.
+  claim cost.steps() <= 1000 * (copies.size + 1)
 
   own = senders_copies(copies)
   if own.is_empty() { return Frame.of(try vote_on_each_bit(copies)) }
