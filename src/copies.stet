@@ -28,7 +28,8 @@ pub fn agreed_frame(copies: [Bits]) -> Frame? {
 
   own = senders_copies(copies)
   if own.is_empty() { return Frame.of(try vote_on_each_bit(copies)) }
-  Frame.of(try own.first_where(bits => 2 * own.count(other => other == bits) > own.size))
+  leader = only_candidate(own)
+  if 2 * own.count(bits => bits == leader) > own.size { Frame.of(leader) } else { none }
 }
 
 // The first valid copy says whose burst it is. A second sensor that starts before this one has
@@ -40,6 +41,27 @@ fn senders_copies(copies: [Bits]) -> List<Bits> {
 
 spec fn is_majority(bits: Bits, copies: [Bits]) -> Bool {
   2 * copies.count(other => other == bits) > copies.size
+}
+
+// Boyer and Moore's vote: copies that differ cancel in pairs, and only a majority is sure to be
+// left.
+fn only_candidate(copies: [Bits]) -> Bits {
+  claim every bits: Bits {
+    if is_majority(bits, copies) { bits == result }
+  }
+
+  var leader: Bits = 0, lead = 0
+  for seen, next in copies {
+    invariant 0 <= lead <= seen and every bits: Bits {
+      2 * copies[..seen].count(other => other == bits)
+        <= seen + (if bits == leader { lead } else { -lead })
+    }
+
+    if lead == 0 { leader = next }
+    lead += if next == leader { 1 } else { -1 }
+  }
+
+  leader
 }
 
 // Returns none if the vote on any bit is a tie.
