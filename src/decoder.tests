@@ -54,6 +54,12 @@ test "a lost or an extra pulse spoils only its own copy" {
   expect frames(pulses) == [loft.bits()]
 }
 
+test "a glitch in the first start pulse spoils only the first copy" {
+  pulses = cellar.burst()
+  split = [Pulse { on: 1900, off: 200 }, Pulse { on: 1900, off: 2000 }]
+  expect frames(pulses[..8] + split + pulses[9..]) == [cellar.bits()]
+}
+
 // Six zeros are a square wave at half speed, so this frame seems to end in a preamble.
 fn ending_in_zeros() -> Message {
   messages = List.filled_by(1000, value => Message { ..loft, value })
