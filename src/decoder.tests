@@ -44,7 +44,7 @@ test "a burst whose copies all have the same wrong bit is counted, and not read"
 
 test "a lost or an extra pulse spoils only its own copy" {
   var pulses = loft.burst(2)
-  at = each(9..pulses.size)
+  at = each(8..pulses.size)
   if each(true, false) {
     _ = pulses.remove(at)
   } else {
@@ -139,6 +139,37 @@ test "bursts are read through noise, stretched pulses and jitter of a tenth of a
   }
 
   expect frames(pulses) == sent.map(one => one.message.bits())
+}
+
+type Glitch = lost | faded | split | extra_blip | run_together
+
+fn with_glitch(pulses: [Pulse], at: Size, glitch: Glitch) -> List<Pulse> {
+  hit = pulses[at]
+  third = hit.on / 3
+  heard: List<Pulse> = match glitch {
+    :lost => []
+    :faded => [Pulse { on: 0, off: hit.period() }]
+    :split => [Pulse { on: third, off: third }, Pulse { on: hit.on - 2 * third, off: hit.off }]
+    :extra_blip => [Pulse { on: 40, off: 90 }, hit]
+    :run_together => [Pulse { on: hit.period(), off: 0 }]
+  }
+
+  pulses[..at] + heard + pulses[at + 1..]
+}
+
+test "no one glitch loses a burst that still has six pulses of preamble in a row, and a copy" (
+  one: Transmission,
+  glitch: Glitch,
+) {
+  pulses = one.message.burst(one.copies + 1, one.unit).map(exact => {
+    stretch = one.unit * one.stretch / 100
+    Pulse { on: exact.on + stretch, off: exact.off - stretch }
+  })
+
+  for at in 0..8 + 2 * 49 {
+    if 2 <= at < 6 { continue }
+    expect frames(with_glitch(pulses, at, glitch)) == [one.message.bits()]
+  }
 }
 
 type SpeedPercent = Int where 75 <= it <= 125
