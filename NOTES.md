@@ -22,13 +22,16 @@
 ## Other rules
 
 Decoding
-- A burst needs the last six pulses of its preamble. It ends at the next preamble, or when no copy
-  has begun for 900 units. Its reading's time is when its first copy began.
+- A burst needs six pulses of its preamble in a row, and then a start pulse. Bits and up to four
+  other pulses may come between them, unless an earlier burst hasn't ended yet.
+- A burst ends when the next one begins, or when no copy has begun for 900 units. Its reading's time
+  is when its first start pulse was heard.
 - Pulses that a burst can read as the end of one copy and the start of its next are never a preamble.
 - One valid copy is enough. The first one says whose burst it is, and another sensor's copies in it
   are dropped. The sender's valid copies need a strict majority if they disagree. If no copy is
   valid, they all vote on each bit, and the result has to pass the checksum.
-- Bursts that give no reading are counted on standard error, and don't change the exit code.
+- Bursts that give no reading are counted on standard error, and don't change the exit code. One
+  whose preamble was lost can't be counted.
 - A damaged line is skipped, and its time is lost. A lone number on the last line isn't damage,
   since the receiver may be writing it. A length over 10^15 µs is damage.
 

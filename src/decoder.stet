@@ -63,6 +63,15 @@ fn Burst.hear(edit self, pulse: Pulse, now: Moment) {
   }
 }
 
+// A preamble that no copy has followed yet, as when the first start pulse is damaged. `misfits`
+// counts the pulses since then that weren't bits.
+type Preamble { timing: Timing, misfits: Size = 0 }
+  // So quiet is never taken for its start pulse.
+  claim @timing.unit > 0 and @timing.stretch >= -@timing.unit
+
+// Enough for a glitch or two. With more, noise would often pass for a burst.
+const max_misfits = 4
+
 // What the bursts that have ended came to.
 pub data Decoded { readings: List<Reading> = [], unreadable_bursts: Size = 0 }
 
@@ -79,11 +88,13 @@ pub type Decoder {
   pub readonly now: Moment,
   recent: [Pulse; preamble_pulses] = [Pulse { on: 0, off: 0 }; preamble_pulses],
   oldest: RecentIndex = 0,
+  preamble: Preamble? = none,
   burst: Burst? = none,
   decoded: Decoded = Decoded {},
 }
   claim are_in_order(@decoded.readings, @start, @arriving_since() else @now)
   claim (@arriving_since() else @now) <= @now
+  claim @preamble is none or @burst is none
 
 type RecentIndex = Int where 0 <= it < preamble_pulses
 
@@ -115,11 +126,30 @@ spec fn Decoder.recent_pulse(self, age: RecentIndex) -> Pulse {
   @recent[if age < @oldest { @oldest - 1 - age } else { @oldest + preamble_pulses - 1 - age }]
 }
 
-// Returns the new burst's timing, if the pulse starts a copy and comes straight after a preamble.
+// Returns the new burst's timing, if the pulse starts the first copy since a preamble.
 pub fn Decoder.burst_opened_by(self, pulse: Pulse) -> Timing? {
-  learned = try timing.learn(@recent)
-  if not learned.starts_copy(pulse) { return none }
-  if @burst is some(burst) and burst.goes_on_with(@recent, pulse) { none } else { learned }
+  if timing.learn(@recent) is some(learned) and learned.starts_copy(pulse) {
+    return if @burst is some(burst) and burst.goes_on_with(@recent, pulse) { none } else { learned }
+  }
+
+  if @preamble is some(waiting) and waiting.timing.starts_copy(pulse) {
+    waiting.timing
+  } else {
+    none
+  }
+}
+
+// A preamble waits through the bits of a copy whose start was missed, though its zeros may be a
+// square wave too.
+fn preamble_after(had: Preamble?, recent: [Pulse; preamble_pulses], newest: Pulse) -> Preamble? {
+  if had is some(waiting) and waiting.timing.bit(newest, is_last: false) is not none { return had }
+  if timing.learn(recent) is some(learned) { return Preamble { timing: learned } }
+  waiting = try had
+  if waiting.misfits < max_misfits {
+    Preamble { ..waiting, misfits: waiting.misfits + 1 }
+  } else {
+    none
+  }
 }
 
 pub fn Decoder.hear(edit self, pulse: Pulse) {
@@ -139,6 +169,10 @@ pub fn Decoder.hear(edit self, pulse: Pulse) {
   claim (old self).leads_to(@decoded.readings)
 
   // A preamble is looked for in just the last six pulses.
+  claim if @preamble is some(waiting) {
+    waiting.timing == timing.learn(@recent) or waiting.timing == (old @preamble)?.timing
+  }
+
   claim @recent_pulse(0) == pulse
   claim every age in 1..preamble_pulses { @recent_pulse(age) == (old self).recent_pulse(age - 1) }
 
@@ -155,6 +189,7 @@ pub fn Decoder.hear(edit self, pulse: Pulse) {
   if edit @burst is some(burst) { burst.hear(pulse, @now) }
   @recent[@oldest] = pulse
   @oldest = (@oldest + 1) % preamble_pulses
+  @preamble = if @burst is none { preamble_after(@preamble, @recent, pulse) } else { none }
   @now += pulse.period() * 1us
 }
 

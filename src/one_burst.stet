@@ -37,10 +37,15 @@ spec fn Decoder.is_among_copies(self, sender: Sender) -> Bool {
   }
 }
 
+spec fn Decoder.is_waiting_for(self, start: Pulse) -> Bool {
+  @preamble is some(waiting) and waiting.timing.starts_copy(start)
+}
+
 proof fn no_burst_opens(decoder: Decoder, sender: Sender, next: Pulse) {
   require decoder.is_among_copies(sender) and sender.sends_in_copy(next)
 
-  claim decoder.burst_opened_by(next) is none
+  claim if timing.learn(decoder.recent) is some(learned) { not learned.starts_copy(next) }
+  claim if not decoder.is_waiting_for(next) { decoder.burst_opened_by(next) is none }
 
   prove every index in 0..preamble_pulses {
     decoder.recent[index]
@@ -64,12 +69,24 @@ pub fn copies_make_one_burst(
 
   spec before = decoder.burst_count()
   decoder.hear(first)
+
+  // Once the copies are part of any burst, even an earlier sensor's, they never open another.
+  spec most = decoder.burst_count() + (if decoder.burst is none { 1 } else { 0 })
   for pulse in rest {
-    invariant decoder.burst_count() <= before + 1 and decoder.is_among_copies(sender)
+    invariant decoder.burst_count() <= most and decoder.is_among_copies(sender)
+    invariant if decoder.burst_count() == most {
+      every later in rest { not decoder.is_waiting_for(later) }
+    }
 
     proof no_burst_opens(decoder, sender, pulse)
     decoder.hear(pulse)
+    prove decoder.is_among_copies(sender)
+    prove every later in rest {
+      if timing.learn(decoder.recent) is some(learned) { not learned.starts_copy(later) }
+    } by {
+      no_burst_opens(decoder, sender, later)
+    }
   }
 
-  proof_only(decoder.burst_count() <= before + 1)
+  proof_only(decoder.burst_count() <= most and most <= before + 1)
 }

@@ -151,6 +151,7 @@ pub fn whole_burst_is_read(
       decoder.decoded.readings.last()?.frame == frame
     }
 
+    prove decoder.burst_opened_by(Pulse { on: 0, off }) is none
     decoder.hear(Pulse { on: 0, off })
   }
 
