@@ -31,6 +31,12 @@ test "each burst is read at its own speed, even with no gap between them" {
   expect decode(pulses).readings.map(reading => Int(reading.unit)) == [1400, 180, 360]
 }
 
+test "the quiet after a burst may be part of its last pulse" {
+  var pulses = cellar.burst(1)
+  pulses[pulses.size - 1].off += 5m.micros()
+  expect frames(pulses + loft.burst()) == [cellar.bits(), loft.bits()]
+}
+
 test "a burst needs six pulses of its preamble" {
   expect frames(loft.burst()[2..]) == [loft.bits()]
   expect frames(loft.burst()[3..]).is_empty()

@@ -16,6 +16,13 @@ spec fn Sender.sends_bit(self, pulse: Pulse, is_one: Bool) -> Bool {
   if is_one { @sends_well(pulse, 3, 1) } else { @sends_well(pulse, 1, 3) }
 }
 
+// A receiver may add the quiet after a burst to its last pulse.
+spec fn Sender.sends_bit_and_pauses(self, pulse: Pulse, is_one: Bool) -> Bool {
+  on_units = if is_one { 3 } else { 1 }
+  -@unit <= 10 * (pulse.on - on_units * @unit - @stretch) <= @unit
+    and -@unit <= 10 * (pulse.off - (4 - on_units) * @unit + @stretch)
+}
+
 spec fn Sender.is_close_to(self, learned: Timing) -> Bool {
   -@unit - 10 <= 10 * (learned.unit - @unit) <= @unit
     and -@unit - 10 <= 10 * (learned.stretch - @stretch) <= @unit + 10
@@ -27,11 +34,27 @@ proof fn preamble_is_learned(sender: Sender, recent: [Pulse; preamble_pulses]) {
   claim timing.learn(recent) is some(learned) and sender.is_close_to(learned)
 }
 
+type BitIndex = Int where 0 <= it < bit_count
+
 pub data SentCopy { start: Pulse, bits: [Pulse; bit_count] }
 
-spec fn Sender.sends_copy(self, sent: SentCopy, frame: Frame) -> Bool {
-  @sends_well(sent.start, 8, 4) and every index in 0..bit_count {
-    @sends_bit(sent.bits[index], ((frame.bits >> (bit_count - 1 - index)) & 1) == 1)
+spec fn Sender.sends_copy(self, sent: SentCopy, frame: Frame, ends_burst: Bool) -> Bool {
+  @sends_well(sent.start, 8, 4)
+    and every index in 0..bit_count { @sends_bit_of(frame, index, sent.bits[index], ends_burst) }
+}
+
+spec fn Sender.sends_bit_of(
+  self,
+  frame: Frame,
+  index: BitIndex,
+  pulse: Pulse,
+  ends_burst: Bool,
+) -> Bool {
+  is_one = ((frame.bits >> (bit_count - 1 - index)) & 1) == 1
+  if ends_burst and index == bit_count - 1 {
+    @sends_bit_and_pauses(pulse, is_one)
+  } else {
+    @sends_bit(pulse, is_one)
   }
 }
 
@@ -55,12 +78,11 @@ proof fn preamble_opens(decoder: Decoder, sender: Sender, start: Pulse) {
 }
 
 // The burst that's arriving has the sender's timing, `count` copies of the frame, and `heard` bits
-// of the next. A bit lasts less than five units, so it hasn't been given up.
+// of the next.
 spec fn Decoder.is_following(self, sender: Sender, frame: Frame, count: Int, heard: Int) -> Bool {
   @is_among_copies(sender)
     and @burst is some(burst)
     and sender.is_close_to(burst.timing)
-    and (@now - burst.last_copy_began).micros() <= (13 + 5 * heard) * sender.unit
     and (every bits in burst.copies { bits == frame.bits })
     and if heard == bit_count {
       burst.copies.size == count + 1
@@ -73,18 +95,24 @@ spec fn Decoder.is_following(self, sender: Sender, frame: Frame, count: Int, hea
     }
 }
 
+// A bit lasts less than five units, so the burst hasn't been given up.
+spec fn Decoder.is_on_time(self, sender: Sender, heard: Int) -> Bool {
+  @burst is some(burst)
+    and (@now - burst.last_copy_began).micros() <= (13 + 5 * heard) * sender.unit
+}
+
 spec fn Decoder.awaits_copy(self, sender: Sender, frame: Frame, count: Int) -> Bool {
   if count == 0 {
     every pulse in @recent { sender.sends_well(pulse, 1, 1) }
   } else {
-    @is_following(sender, frame, count - 1, bit_count)
+    @is_following(sender, frame, count - 1, bit_count) and @is_on_time(sender, bit_count)
   }
 }
 
 fn hear_start(edit decoder: Decoder, sender: Sender, frame: Frame, count: Size, pulse: Pulse) {
   proved require sender.is_well_received() and sender.sends_well(pulse, 8, 4)
   proved require decoder.awaits_copy(sender, frame, count)
-  claim decoder.is_following(sender, frame, count, 0)
+  claim decoder.is_following(sender, frame, count, 0) and decoder.is_on_time(sender, 0)
 
   proof if count == 0 {
     preamble_opens(decoder, sender, pulse)
@@ -102,11 +130,14 @@ fn hear_bit(
   count: Size,
   heard: Size,
   pulse: Pulse,
+  ends_burst: Bool,
 ) {
   proved require sender.is_well_received() and heard < bit_count
-  proved require sender.sends_bit(pulse, ((frame.bits >> (bit_count - 1 - heard)) & 1) == 1)
+  proved require sender.sends_bit_of(frame, heard, pulse, ends_burst)
   proved require decoder.is_following(sender, frame, count, heard)
+  proved require decoder.is_on_time(sender, heard)
   claim decoder.is_following(sender, frame, count, heard + 1)
+  claim decoder.is_on_time(sender, heard + 1) or (ends_burst and heard == bit_count - 1)
 
   proof no_burst_opens(decoder, sender, pulse)
   prove frame.bits >> (bit_count - 1 - heard)
@@ -127,18 +158,27 @@ pub fn whole_burst_is_read(
 ) -> Decoded {
   proved require sender.is_well_received() and not sent.is_empty()
   proved require every pulse in preamble { sender.sends_well(pulse, 1, 1) }
-  proved require every one in sent { sender.sends_copy(one, frame) }
+  proved require every index in 0..sent.size {
+    sender.sends_copy(sent[index], frame, index == sent.size - 1)
+  }
+
   claim result.readings.last() is some(last) and last.frame == frame
 
   hear_preamble(edit decoder, sender, preamble)
   for count, one in sent {
-    invariant decoder.awaits_copy(sender, frame, count)
+    invariant if count < sent.size {
+      decoder.awaits_copy(sender, frame, count)
+    } else {
+      decoder.is_following(sender, frame, count - 1, bit_count)
+    }
 
+    ends_burst = count == sent.size - 1
     hear_start(edit decoder, sender, frame, count, one.start)
     for heard, pulse in one.bits {
       invariant decoder.is_following(sender, frame, count, heard)
+      invariant decoder.is_on_time(sender, heard) or (ends_burst and heard == bit_count)
 
-      hear_bit(edit decoder, sender, frame, count, heard, pulse)
+      hear_bit(edit decoder, sender, frame, count, heard, pulse, ends_burst)
     }
   }
 
