@@ -134,12 +134,27 @@ pub proof fn good_news_is_true(heard: Recording, home: House, standards: Standar
     heard.damage is none
       and heard.readings_of(id).last() is some(last)
       and standards.now - last.at <= standards.silent_after
+      and not last.frame.has_low_battery()
       and match last.frame.measure() {
         :temperature(degrees) => degrees > 0 and degrees >= standards.cold_below
         :wet => false
         :dry => true
       }
   }
+}
+
+// A leak sensor's battery may have been changed, and its new identifier not yet confirmed.
+pub proof fn water_is_never_good_news(
+  heard: Recording,
+  home: House,
+  standards: Standards,
+  id: SensorId,
+) {
+  require heard.readings_of(id).last() is some(last)
+    and last.frame.measure() == :wet
+    and standards.now - last.at <= standards.silent_after
+
+  claim judge(survey(heard, home, standards), heard, standards) == :urgent
 }
 
 // Status doesn't cry wolf either.
