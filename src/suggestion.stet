@@ -25,7 +25,8 @@ pub data Suggestion { pair: Match, is_probable: Bool }
 // When several batteries are changed at once, matches compete for the same sensors. One that a
 // rival beats is left out, and one that a rival ties with is only possible.
 pub fn suggest(heard: Recording, home: House, standards: Standards) -> List<Suggestion> {
-  // It never proposes to move a sensor that has a room, or to swap one kind for the other.
+  // It never proposes to move a sensor that has a room, or to swap one kind for the other, and it
+  // names the room that confirming would give.
   claim every suggestion in result { is_allowed(suggestion.pair, home) }
 
   matches = find_matches(heard.tracks(), home, standards)
@@ -42,7 +43,9 @@ pub fn suggest(heard: Recording, home: House, standards: Standards) -> List<Sugg
 }
 
 spec fn is_allowed(pair: Match, home: House) -> Bool {
-  not home.rooms.has(pair.id) and home.rooms.has(pair.former) and pair.id.kind == pair.former.kind
+  not home.rooms.has(pair.id)
+    and home.rooms.get(pair.former) == pair.room
+    and pair.id.kind == pair.former.kind
 }
 
 fn Match.competes_with(self, other: Match) -> Bool {
