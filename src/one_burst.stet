@@ -73,6 +73,7 @@ pub fn copies_make_one_burst(
   // Once the copies are part of any burst, even an earlier sensor's, they never open another.
   spec most = decoder.burst_count() + (if decoder.burst is none { 1 } else { 0 })
   for pulse in rest {
+    // This is the rule itself. The rest of the loop shows that no preamble is left waiting.
     invariant decoder.burst_count() <= most and decoder.is_among_copies(sender)
     invariant if decoder.burst_count() == most {
       every later in rest { not decoder.is_waiting_for(later) }

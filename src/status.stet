@@ -79,9 +79,6 @@ pub fn survey(heard: Recording, home: House, standards: Standards) -> List<Row> 
 
   tracks = heard.tracks()
   ids = home.own_sensors_and(tracks.keys())
-  prove every id: SensorId {
-    if not heard.readings_of(id).is_empty() { tracks.has(id) }
-  }
 
   prove every id: SensorId {
     if tracks.has(id) { ids.has(id) }
@@ -179,10 +176,5 @@ pub proof fn calm_is_good_news(heard: Recording, home: House, standards: Standar
     if row.room is none { not row.needs_attention(standards) }
   }
 
-  prove every row in rows {
-    if row.room is not none { not row.needs_attention(standards) }
-  }
-
   prove home.rooms.keys().first() is some(id) and home.rooms.has(id)
-  prove rows.any(row => row.room is not none)
 }

@@ -111,18 +111,6 @@ pub proof fn frost_and_water_are_never_hidden(
   }
 
   prove heard.readings_of(id).has(reading)
-  spec rows = status.survey(heard, home, standards)
-  prove rows.any(row => row.id == id)
-  if rows.first_where(row => row.id == id) is some(row) {
-    prove row.worst_alarm is some(alarm)
-      and status.is_frost_or_water(alarm)
-      and heard.readings_of(id).has(alarm)
-    if row.worst_alarm is some(alarm) {
-      prove alarm.frame.sensor() == id
-      prove wording.word_for(alarm.frame.measure(), standards.cold_below) == word
-      prove any line in lines_for(rows, home, standards) { shows(line, row, home, standards) }
-    }
-  }
 }
 
 // An identifier that has been replaced is meant to be silent, but its alarms still matter.

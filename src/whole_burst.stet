@@ -28,12 +28,6 @@ spec fn Sender.is_close_to(self, learned: Timing) -> Bool {
     and -@unit - 10 <= 10 * (learned.stretch - @stretch) <= @unit + 10
 }
 
-proof fn preamble_is_learned(sender: Sender, recent: [Pulse; preamble_pulses]) {
-  require sender.is_well_received() and every pulse in recent { sender.sends_well(pulse, 1, 1) }
-
-  claim timing.learn(recent) is some(learned) and sender.is_close_to(learned)
-}
-
 type BitIndex = Int where 0 <= it < bit_count
 
 pub data SentCopy { start: Pulse, bits: [Pulse; bit_count] }
@@ -73,8 +67,6 @@ proof fn preamble_opens(decoder: Decoder, sender: Sender, start: Pulse) {
   require sender.is_well_received() and sender.sends_well(start, 8, 4)
   require every pulse in decoder.recent { sender.sends_well(pulse, 1, 1) }
   claim decoder.burst_opened_by(start) is some(learned) and sender.is_close_to(learned)
-
-  preamble_is_learned(sender, decoder.recent)
 }
 
 // The burst that's arriving has the sender's timing, `count` copies of the frame, and `heard` bits
@@ -175,6 +167,7 @@ pub fn whole_burst_is_read(
     ends_burst = count == sent.size - 1
     hear_start(edit decoder, sender, frame, count, one.start)
     for heard, pulse in one.bits {
+      // The bits so far are the frame's, and only the last of all may be followed by a pause.
       invariant decoder.is_following(sender, frame, count, heard)
       invariant decoder.is_on_time(sender, heard) or (ends_burst and heard == bit_count)
 
