@@ -89,6 +89,11 @@ test "nor is it if its zeros are hurried and the next copy is slow" {
   expect frames(pulses) == [message.bits()]
 }
 
+test "one long pulse of noise after six zeros spoils only its own copy" {
+  pulses = cellar.burst()
+  expect frames(pulses[..35] + [Pulse { on: 8000, off: 4000 }] + pulses[35..]) == [cellar.bits()]
+}
+
 test "a burst that cuts into a copy is read, even if its preamble passes for bits" {
   slower = cellar.burst(unit: each(500, 750, 1000, 1250))
   expect frames(loft.burst(2)[..each(57, 58, 80, 100)] + slower) == [loft.bits(), cellar.bits()]
