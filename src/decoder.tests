@@ -183,6 +183,27 @@ test "no one glitch loses a burst that still has six pulses of preamble in a row
   }
 }
 
+type HalfUnits = Int where 0 <= it <= 48
+type Noise = List<(HalfUnits, HalfUnits)> where it.size <= 3
+
+// The noise may also be a whole preamble and start, at another speed.
+test "noise inside a copy leaves just the one reading" (
+  one: Transmission,
+  stray: Noise,
+  is_preamble: Bool,
+) {
+  pulses = one.message.burst(one.copies + 1, one.unit)
+  interference = if is_preamble {
+    one.message.burst(1, one.unit * 2)[..9]
+  } else {
+    stray.map(((on, off)) => Pulse { on: on * one.unit / 2, off: off * one.unit / 2 })
+  }
+
+  for at in 9..8 + 2 * 49 {
+    expect frames(pulses[..at] + interference + pulses[at..]) == [one.message.bits()]
+  }
+}
+
 type SpeedPercent = Int where 75 <= it <= 125
 
 // The second sensor may be at any point of its own burst when the first one is no longer heard.
