@@ -27,6 +27,8 @@ Decoding
 - A burst ends when the next one begins, or when no copy has begun for 900 units. Its reading's time
   is when its first start pulse was heard.
 - Pulses that a burst can read as the end of one copy and the start of its next are never a preamble.
+- If noise opens a burst inside one that has no reading yet, the sender's next copy is still read.
+  The part before the noise is counted as a burst that gave no reading.
 - One valid copy is enough. The first one says whose burst it is, and another sensor's copies in it
   are dropped. The sender's valid copies need a strict majority if they disagree. If no copy is
   valid, they all vote on each bit, and the result has to pass the checksum.

@@ -29,6 +29,8 @@ type Burst {
   last_copy_began: Moment,
   arriving: PartialCopy?,
   copies: List<Bits> = [],
+  // The timing of the burst that this one cut short, if that gave no reading.
+  interrupted: Timing?,
 }
 
 data PartialCopy { bits: u64 = 0, count: Size = 0 }
@@ -44,8 +46,18 @@ fn Burst.goes_on_with(self, recent: [Pulse; preamble_pulses], next: Pulse) -> Bo
     and recent.count(pulse => @timing.bit(pulse, is_last: false) is none) <= 1
 }
 
+// Six zeros and one long pulse of noise look like an opening too. If so, no copy arrives at the new
+// speed, and the interrupted sender's next one still can.
+fn Burst.resumed_by(self, pulse: Pulse) -> Timing? {
+  earlier = try @interrupted
+  is_last = @arriving?.count == bit_count - 1
+  fits = @timing.starts_copy(pulse) or @timing.bit(pulse, is_last) is not none
+  if @copies.is_empty() and not fits and earlier.starts_copy(pulse) { earlier } else { none }
+}
+
 // A pulse that isn't a bit spoils the copy that it's in, since the bits after it may have slipped.
 fn Burst.hear(edit self, pulse: Pulse, now: Moment) {
+  if @resumed_by(pulse) is some(earlier) { @timing = earlier }
   if @timing.starts_copy(pulse) {
     @last_copy_began = now
     @arriving = PartialCopy {}
@@ -75,11 +87,14 @@ const max_misfits = 4
 // What the bursts that have ended came to.
 pub data Decoded { readings: List<Reading> = [], unreadable_bursts: Size = 0 }
 
-fn Decoded.add(edit self, burst: Burst) {
+// Returns whether the burst gave a reading.
+fn Decoded.add(edit self, burst: Burst) -> Bool {
   if copies.agreed_frame(burst.copies) is some(agreed) {
     @readings.push(Reading { at: burst.began, frame: agreed, unit: burst.timing.unit })
+    true
   } else {
     @unreadable_bursts += 1
+    false
   }
 }
 
@@ -177,13 +192,21 @@ pub fn Decoder.hear(edit self, pulse: Pulse) {
   claim every age in 1..preamble_pulses { @recent_pulse(age) == (old self).recent_pulse(age - 1) }
 
   opened = @burst_opened_by(pulse)
+  var interrupted: Timing? = none
   if @burst is some(burst) and (opened is not none or burst.is_over(@now)) {
-    @decoded.add(burst)
+    was_read = @decoded.add(burst)
+    if not was_read and not burst.is_over(@now) { interrupted = burst.timing }
     @burst = none
   }
 
   if opened is some(learned) {
-    @burst = Burst { began: @now, timing: learned, last_copy_began: @now, arriving: none }
+    @burst = Burst {
+      began: @now,
+      timing: learned,
+      last_copy_began: @now,
+      arriving: none,
+      interrupted,
+    }
   }
 
   if edit @burst is some(burst) { burst.hear(pulse, @now) }
@@ -198,6 +221,6 @@ pub fn Decoder.finish(take self) -> Decoded {
   claim (old self).leads_to(result.readings)
   claim are_in_order(result.readings, old @start, old @now)
 
-  if @burst is some(burst) { @decoded.add(burst) }
+  if @burst is some(burst) { _ = @decoded.add(burst) }
   @decoded
 }
