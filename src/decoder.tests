@@ -94,6 +94,13 @@ test "one long pulse of noise after six zeros spoils only its own copy" {
   expect frames(pulses[..35] + [Pulse { on: 8000, off: 4000 }] + pulses[35..]) == [cellar.bits()]
 }
 
+test "a copy with an extra bit yields to a whole one, even if it passes the checksum" {
+  message = Message { id: leak_sensor(0xFFFF), value: 0 }
+  pulses = message.burst(each(2, 3))
+  slipped = pulses[..9 + 16] + [Pulse { on: 500, off: 1500 }] + pulses[9 + 16..]
+  expect frames(slipped) == [message.bits()]
+}
+
 test "a burst that cuts into a copy is read, even if its preamble passes for bits" {
   slower = cellar.burst(unit: each(500, 750, 1000, 1250))
   expect frames(loft.burst(2)[..each(57, 58, 80, 100)] + slower) == [loft.bits(), cellar.bits()]
