@@ -32,6 +32,8 @@ Decoding
 - One valid copy is enough. The first one says whose burst it is, and another sensor's copies in it
   are dropped. The sender's valid copies need a strict majority if they disagree. If no copy is
   valid, they all vote on each bit, and the result has to pass the checksum.
+- A copy that one to three more bits follow may have slipped, so it counts only if the others give
+  no reading.
 - Bursts that give no reading are counted on standard error, and don't change the exit code. One
   whose preamble was lost can't be counted.
 - A damaged line is skipped, and its time is lost. A lone number on the last line isn't damage,

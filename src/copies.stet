@@ -23,6 +23,8 @@ pub fn agreed_frame(copies: [Bits]) -> Frame? {
     result?.bits == first
   }
 
+  claim if copies.is_empty() { result is none }
+
   // A transmitter that's stuck on can send any number of copies.
   claim cost.steps() <= 1000 * (copies.size + 1)
 

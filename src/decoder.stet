@@ -28,12 +28,29 @@ type Burst {
   timing: Timing,
   last_copy_began: Moment,
   arriving: PartialCopy?,
-  copies: List<Bits> = [],
+  copies: List<WholeCopy> = [],
   // The timing of the burst that this one cut short, if that gave no reading.
   interrupted: Timing?,
 }
 
 data PartialCopy { bits: u64 = 0, count: Size = 0 }
+
+// `extra_bits` counts the bits that came straight after its last one.
+data WholeCopy { bits: Bits, extra_bits: Size = 0 }
+
+// A few extra bits may be its own, pushed along by noise. Many are more likely another sensor's.
+fn WholeCopy.may_have_slipped(self) -> Bool { 1 <= @extra_bits <= 3 }
+
+// A copy that has slipped can pass the checksum by chance, so one that may have is a last resort.
+fn Burst.frame(self) -> Frame? {
+  claim if @copies.first() is some(first) and @copies.all(one => one.bits == first.bits) {
+    if frame.has_valid_checksum(first.bits) { result?.bits == first.bits }
+  }
+
+  sound = @copies.filter(one => not one.may_have_slipped())
+  copies.agreed_frame(sound.map(one => one.bits))
+    else copies.agreed_frame(@copies.map(one => one.bits))
+}
 
 fn Burst.is_over(self, now: Moment) -> Bool {
   now - @last_copy_began > max_units_between_copies * @timing.unit * 1us
@@ -67,12 +84,15 @@ fn Burst.hear(edit self, pulse: Pulse, now: Moment) {
   so_far = @arriving.take() else return
   is_last = so_far.count == bit_count - 1
   is_one = @timing.bit(pulse, is_last) else return
-  bits = (so_far.bits << 1) | (if is_one { 1 } else { 0 })
-  if is_last {
-    @copies.push(bits)
-  } else {
-    @arriving = PartialCopy { bits, count: so_far.count + 1 }
+  if so_far.count == bit_count {
+    @copies[@copies.size - 1].extra_bits += 1
+    @arriving = so_far
+    return
   }
+
+  bits = (so_far.bits << 1) | (if is_one { 1 } else { 0 })
+  if is_last { @copies.push(WholeCopy { bits }) }
+  @arriving = PartialCopy { bits, count: so_far.count + 1 }
 }
 
 // A preamble that no copy has followed yet, as when the first start pulse is damaged. `misfits`
@@ -89,7 +109,7 @@ pub data Decoded { readings: List<Reading> = [], unreadable_bursts: Size = 0 }
 
 // Returns whether the burst gave a reading.
 fn Decoded.add(edit self, burst: Burst) -> Bool {
-  if copies.agreed_frame(burst.copies) is some(agreed) {
+  if burst.frame() is some(agreed) {
     @readings.push(Reading { at: burst.began, frame: agreed, unit: burst.timing.unit })
     true
   } else {

@@ -101,6 +101,10 @@ test "a copy with an extra bit yields to a whole one, even if it passes the chec
   expect frames(slipped) == [message.bits()]
 }
 
+test "noise that looks like one more bit doesn't lose the only copy" {
+  expect frames(cellar.burst(1) + [Pulse { on: 500, off: 1500 }]) == [cellar.bits()]
+}
+
 test "a burst that cuts into a copy is read, even if its preamble passes for bits" {
   slower = cellar.burst(unit: each(500, 750, 1000, 1250))
   expect frames(loft.burst(2)[..each(57, 58, 80, 100)] + slower) == [loft.bits(), cellar.bits()]
@@ -122,6 +126,11 @@ test "later copies whose preamble was lost don't outvote an earlier burst" {
 test "nor do they if they follow it at once" {
   collided = loft.burst(each(2, 3))[8..]
   expect frames(cellar.burst(2) + quiet(50ms) + collided) == [cellar.bits()]
+}
+
+test "nor if the end of one of them runs on from its only copy" {
+  collided = loft.burst()[each(9..8 + 49 - 3)..]
+  expect frames(cellar.burst(1) + collided) == [cellar.bits()]
 }
 
 test "a recording that's cut short gives a reading once it has a whole copy" {

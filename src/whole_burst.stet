@@ -75,7 +75,7 @@ spec fn Decoder.is_following(self, sender: Sender, frame: Frame, count: Int, hea
   @is_among_copies(sender)
     and @burst is some(burst)
     and sender.is_close_to(burst.timing)
-    and (every bits in burst.copies { bits == frame.bits })
+    and (every kept in burst.copies { kept.bits == frame.bits })
     and if heard == bit_count {
       burst.copies.size == count + 1
     } else {
@@ -179,7 +179,7 @@ pub fn whole_burst_is_read(
     invariant if decoder.burst is some(burst) {
       not burst.copies.is_empty()
         and sender.is_close_to(burst.timing)
-        and every bits in burst.copies { bits == frame.bits }
+        and every kept in burst.copies { kept.bits == frame.bits }
     } else {
       decoder.decoded.readings.last()?.frame == frame
     }
