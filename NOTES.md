@@ -9,6 +9,24 @@
   guess from the file's date, since a fresh copy of a dead receiver's file would then look current.
 - **How long is silent, and how cold is cold?** We chose over 30 minutes, and below 5 °C. Both are
   options.
+- **Should an old damaged line still need attention?** It does, until it's removed or a new file is
+  started, so one power cut can keep status at exit code 1 all winter. Instead it could stop
+  counting once every room has been heard since, but an alarm lost in the damage would then go
+  unmentioned.
+- **Should these keep status from saying that all is well?** Each shows in the table, but today
+  none does, since they may be over, or a neighbor's:
+  - A room froze or was wet earlier in the recording, and is warm or dry now.
+  - A leak sensor with no room said WET and then went silent, as a drowned one would.
+  - A replaced identifier is back and says FREEZING, as it would after a mistaken `confirm`.
+- **Should two sensors with one number be told apart?** They aren't, so a neighbor's "dry" can
+  follow your WET and leave it as just a note, or speak for your dead sensor. Status could warn when
+  one identifier has two speeds, but speeds also drift with the cold.
+- **Do your sensors repeat the preamble before each copy?** We take each preamble for a new burst,
+  so they'd give a reading for each copy, as would noise that's just like the sender's preamble.
+  Equal readings within a second could be merged instead.
+- **How well does your receiver keep time?** Its lengths are the only clock. If they're out by
+  0.02%, then after about 100 days every room is SILENT (too slow) or the recording is refused (too
+  fast). Until then a fast one delays the news of its death. A new file each week avoids both.
 
 ## Rules that must always hold
 
@@ -59,6 +77,7 @@ Rooms
   no sensor needs attention, its last line names the damage.
 - An alarm that has passed is noted in status, but doesn't need attention. The note is of the last
   time that the sensor was FREEZING or WET in this recording, or failing that, COLD.
+- The commands that status suggests leave out `--rooms`, so add it if you use it.
 - A damaged file of rooms is an error, and is never overwritten.
 
 Suggestions
