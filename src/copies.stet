@@ -1,5 +1,4 @@
 // Turns the repeated copies in one burst into at most one frame.
-import cost
 import ./frame { Bits, Frame, bit_count, has_valid_checksum, sensor_of }
 
 // Returns the frame that most of the sender's valid copies agree on. If every copy is damaged, it
@@ -25,10 +24,9 @@ pub fn agreed_frame(copies: [Bits]) -> Frame? {
 
   claim if copies.is_empty() { result is none }
 
-  // A transmitter that's stuck on can send any number of copies.
-  claim cost.steps() <= 1000 * (copies.size + 1)
-
   own = senders_copies(copies)
+  prove if copies.first_where(bits => has_valid_checksum(bits)) is some(first) { own.has(first) }
+  prove every bits in own { copies.has(bits) and has_valid_checksum(bits) }
   if own.is_empty() { return Frame.of(try vote_on_each_bit(copies)) }
   leader = only_candidate(own)
   if 2 * own.count(bits => bits == leader) > own.size { Frame.of(leader) } else { none }
@@ -46,7 +44,7 @@ spec fn is_majority(bits: Bits, copies: [Bits]) -> Bool {
 }
 
 // Boyer and Moore's vote: copies that differ cancel in pairs, and only a majority is sure to be
-// left.
+// left. It takes one pass, since a transmitter that's stuck on can send any number of copies.
 fn only_candidate(copies: [Bits]) -> Bits {
   claim every bits: Bits {
     if is_majority(bits, copies) { bits == result }

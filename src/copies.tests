@@ -44,3 +44,9 @@ test "a day of copies with no majority is judged within the time limit" {
   other = Message { id: leak_sensor(7), value: 2 }.bits()
   expect agreed([dry, wet, other].flat_map(bits => List<Bits>.filled(300_000, bits))) is none
 }
+
+test "so are as many that are late to a majority, all damaged, or mostly another sensor's" {
+  (early, late, expected): (Bits, Bits, Bits?) =
+    each((dry, wet, wet), (wet ^ 4, wet ^ 8, none), (wet, stranger, wet))
+  expect agreed(List<Bits>.filled(400_000, early) + List<Bits>.filled(500_000, late)) == expected
+}
