@@ -4,7 +4,7 @@ import server/scenarios {
   CommandResult, check_all_or_nothing, check_concurrent, read_file, run_command, start_command,
   write_file,
 }
-import ./transmitter { Message, Sent, leak_sensor, recording_text, thermometer }
+import ./transmitter { Message, Sent, Value, leak_sensor, recording_text, thermometer }
 
 const loft = thermometer(0x3A7F)
 const cellar = leak_sensor(0x0C21)
@@ -419,5 +419,91 @@ test "log shows silent periods, and follows a sensor across its identifiers" wit
 
       """
     expect run_command("log - {later}", input: battery_change()) == CommandResult { stdout }
+  })
+}
+
+const an_hour = start + " --now 2027-01-05T01:00:00Z"
+
+fn said(after: Duration, id: SensorId, value: Value, has_low_battery: Bool = false) -> Sent {
+  Sent { after, message: Message { id, value, has_low_battery } }
+}
+
+fn status_after_an_hour(sent: [Sent]) -> CommandResult {
+  run_command("status - {an_hour}", input: recording_text(sent, 1h))
+}
+
+fn replace_loft() {
+  succeed("assign T-0001 Loft")
+  succeed("confirm T-0009 --replaces T-0001")
+}
+
+// The loft's thermometer drops out, a neighbor's is heard, and then the loft's comes back.
+const loft_comes_back: List<Sent> = [
+  said(0m, thermometer(1), 90),
+  said(50m, thermometer(9), 110),
+  said(55m, thermometer(1), -60),
+]
+
+test "a sensor that was replaced by mistake needs attention when it freezes" with scenarios {
+  with_tool(() => {
+    replace_loft()
+    stdout = """
+      Status at 2027-01-05T01:00:00Z
+
+      ROOM        SENSOR  STATE              LAST HEARD            NOTE
+      Loft        T-0009  warm, 11.0 °C      2027-01-05T00:50:00Z
+      (was Loft)  T-0001  FREEZING, -6.0 °C  2027-01-05T00:55:00Z
+
+      NEEDS ATTENTION: T-0001
+
+      """
+    expect status_after_an_hour(loft_comes_back) == CommandResult { exit_code: 1, stdout }
+  })
+}
+
+test "a replaced identifier that's cold is named after the rooms" with scenarios {
+  with_tool(() => {
+    replace_loft()
+    succeed("assign L-0002 Cellar")
+    stdout = """
+      Status at 2027-01-05T01:00:00Z
+
+      ROOM        SENSOR  STATE          LAST HEARD            NOTE
+      Loft        T-0009  warm, 11.0 °C  2027-01-05T00:50:00Z
+      Cellar      L-0002  SILENT         never
+      (was Loft)  T-0001  COLD, 4.9 °C   2027-01-05T00:55:00Z
+
+      NEEDS ATTENTION: Cellar (L-0002), T-0001
+
+      """
+    expect status_after_an_hour([said(50m, thermometer(9), 110), said(55m, thermometer(1), 49)])
+      == CommandResult { exit_code: 1, stdout }
+  })
+}
+
+test "a replaced identifier needs no attention when it's warm or silent" with scenarios {
+  with_tool(() => {
+    replace_loft()
+    succeed("assign L-0002 Cellar")
+    succeed("confirm L-0003 --replaces L-0002")
+    sent = [
+      said(0m, leak_sensor(2), 1),
+      said(45m, thermometer(1), 50, has_low_battery: true),
+      said(50m, thermometer(9), 60),
+      said(55m, leak_sensor(3), 0),
+    ]
+    stdout = """
+      Status at 2027-01-05T01:00:00Z
+
+      ROOM          SENSOR  STATE                      LAST HEARD            NOTE
+      Loft          T-0009  warm, 6.0 °C               2027-01-05T00:50:00Z
+      Cellar        L-0003  dry                        2027-01-05T00:55:00Z
+      (was Cellar)  L-0002  SILENT for 59m 59s         2027-01-05T00:00:00Z  at 2027-01-05T00:00:00Z it was WET
+      (was Loft)    T-0001  warm, 5.0 °C, battery low  2027-01-05T00:45:00Z
+
+      All is well now.
+
+      """
+    expect status_after_an_hour(sent) == CommandResult { stdout }
   })
 }
