@@ -154,6 +154,26 @@ pub proof fn water_is_never_good_news(
   claim judge(survey(heard, home, standards), heard, standards) == :urgent
 }
 
+// A `confirm` may have been a mistake, so a room is as cold or as wet as any sensor that it has
+// had.
+pub proof fn no_alarm_from_a_room_is_ignored(
+  heard: Recording,
+  home: House,
+  standards: Standards,
+  id: SensorId,
+) {
+  require home.rooms.has(id) or (home.replaced_by.get(id) is some(now) and home.rooms.has(now))
+  require heard.readings_of(id).last() is some(last)
+    and standards.now - last.at <= standards.silent_after
+    and match last.frame.measure() {
+      :temperature(degrees) => degrees <= 0 or degrees < standards.cold_below
+      :wet => true
+      :dry => false
+    }
+
+  claim judge(survey(heard, home, standards), heard, standards) == :urgent
+}
+
 // Status doesn't cry wolf either.
 pub proof fn calm_is_good_news(heard: Recording, home: House, standards: Standards) {
   require heard.damage is none and not home.rooms.is_empty()
