@@ -17,7 +17,6 @@
   none does, since they may be over, or a neighbor's:
   - A room froze or was wet earlier in the recording, and is warm or dry now.
   - A leak sensor with no room said WET and then went silent, as a drowned one would.
-  - A replaced identifier is back and says FREEZING, as it would after a mistaken `confirm`.
 - **Should two sensors with one number be told apart?** They aren't, so a neighbor's "dry" can
   follow your WET and leave it as just a note, or speak for your dead sensor. Status could warn when
   one identifier has two speeds, but speeds also drift with the cold.
@@ -34,7 +33,8 @@
 2. I never see a reading whose checksum is wrong.
 3. No identifier gets a room unless I said so. A suggestion changes nothing.
 4. A sensor that has gone silent is never shown as dry or warm, even if it's the receiver that died.
-5. I'm never told that all is well while one of my rooms is wet, cold or unheard.
+5. I'm never told that all is well while one of my rooms is wet, cold or unheard, nor while a
+   sensor that I replaced, perhaps by mistake, is reporting cold or water.
 6. A crash, or two commands at once, never loses the rooms that I've confirmed.
 
 ## Other rules
@@ -69,8 +69,9 @@ Rooms
 - A room may have several sensors. A sensor has to be forgotten before it can go to another room.
 - Two sensors of one kind that pick the same number are taken for one. Refit a battery to part them.
 - `confirm` needs a new identifier that has no room, and is of the same kind as the old one.
-- A replaced identifier is labeled `(was Room)`, and no longer counts for the room. Status hides it
-  once it's silent, unless it raised an alarm in this recording.
+- A replaced identifier's good news no longer counts for the room, and its silence or low battery
+  needs no attention. Status hides it once it's silent, unless it raised an alarm in this recording.
+- Forgetting a sensor forgets the identifiers that it replaced, so they then just have no room.
 - A low battery needs attention, and so does having no rooms at all. A sensor with no room may be a
   neighbor's, so it needs attention only while it's wet.
 - Status never says that all is well of a recording with a damaged line, however old the line is. If

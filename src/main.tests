@@ -507,3 +507,13 @@ test "a replaced identifier needs no attention when it's warm or silent" with sc
     expect status_after_an_hour(sent) == CommandResult { stdout }
   })
 }
+
+test "a mistaken confirm is undone as README.md says" with scenarios {
+  with_tool(() => {
+    replace_loft()
+    succeed("assign T-0001 Loft")
+    succeed("forget T-0009")
+    expect saved_in("rooms.json") == `{"rooms":{"T-0001":"Loft"},"replaced_by":{}}`
+    expect status_after_an_hour(loft_comes_back).stdout.ends_with("ATTENTION: Loft (T-0001)\n")
+  })
+}

@@ -22,7 +22,7 @@ pub fn Standards.is_alarm(self, reading: Reading) -> Bool { @condition(reading).
 pub type State = never_heard | silent(since: Moment) | reporting(Reading)
 
 // `worst_alarm` is kept because a pipe that froze and thawed may have burst.
-pub data Row { id: SensorId, room: Room?, state: State, worst_alarm: Reading? }
+pub data Row { id: SensorId, room: Room?, is_replaced: Bool, state: State, worst_alarm: Reading? }
 
 // `track` is one sensor's readings, oldest first.
 pub fn state_of(track: [Reading], standards: Standards) -> State {
@@ -53,6 +53,7 @@ pub fn survey(heard: Recording, home: House, standards: Standards) -> List<Row> 
   // No room is left out, and none is made up.
   claim every id, _ in home.rooms { result.any(row => row.id == id) }
   claim every row in result { row.room == home.rooms.get(row.id) }
+  claim every row in result { row.is_replaced == home.is_replaced(row.id) }
 
   // A sensor is shown by its own last reading if that's recent, and otherwise by none.
   claim every row in result {
@@ -89,6 +90,7 @@ pub fn survey(heard: Recording, home: House, standards: Standards) -> List<Row> 
     Row {
       id,
       room: home.rooms.get(id),
+      is_replaced: home.is_replaced(id),
       state: state_of(track, standards),
       worst_alarm: worst_alarm(track, standards),
     }
@@ -107,8 +109,10 @@ fn worst_alarm(track: [Reading], standards: Standards) -> Reading? {
 }
 
 // A sensor with no room may be a neighbor's outdoor thermometer, so only water makes it urgent.
+// One that was replaced may still be in its room, if that was a mistake.
 pub fn Row.needs_attention(self, standards: Standards) -> Bool {
   :reporting(reading) = @state else return @room is not none
+  if @is_replaced { return standards.is_alarm(reading) }
   if @room is none { return reading.frame.measure() == :wet }
   standards.is_alarm(reading) or reading.frame.has_low_battery()
 }
@@ -183,6 +187,12 @@ pub proof fn calm_is_good_news(heard: Recording, home: House, standards: Standar
       and standards.now - last.at <= standards.silent_after
       and not last.frame.has_low_battery()
       and not standards.is_alarm(last)
+  }
+
+  require every id, _ in home.replaced_by {
+    if heard.readings_of(id).last() is some(last) and standards.is_alarm(last) {
+      standards.now - last.at > standards.silent_after
+    }
   }
 
   claim judge(survey(heard, home, standards), heard, standards) == :all_is_well

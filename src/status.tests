@@ -32,7 +32,7 @@ test "all isn't well with no rooms" {
   expect judge(survey(heard, House.new(), standards), heard, standards) == :no_rooms
 }
 
-// Of the sensors that have no room, only one that's wet now matters.
+// Of the sensors that never had a room, only one that's wet now matters.
 expect is_well(calm + [sent(55m, thermometer(9), -100), sent(5m, leak_sensor(9), 1)])
 expect not is_well(calm + [sent(55m, leak_sensor(9), 1)])
 
