@@ -517,3 +517,29 @@ test "a mistaken confirm is undone as README.md says" with scenarios {
     expect status_after_an_hour(loft_comes_back).stdout.ends_with("ATTENTION: Loft (T-0001)\n")
   })
 }
+
+test "a sensor with no room that drowns keeps needing attention" with scenarios {
+  with_tool(() => {
+    succeed("assign T-0001 Loft")
+    sent = [
+      said(0m, leak_sensor(5), 1),
+      said(5m, leak_sensor(6), 1),
+      said(10m, leak_sensor(6), 0),
+      said(15m, thermometer(7), -30),
+      said(55m, thermometer(1), 90),
+    ]
+    stdout = """
+      Status at 2027-01-05T01:00:00Z
+
+      ROOM       SENSOR  STATE               LAST HEARD            NOTE
+      Loft       T-0001  warm, 9.0 °C        2027-01-05T00:55:00Z
+      (no room)  L-0005  SILENT for 59m 59s  2027-01-05T00:00:00Z  at 2027-01-05T00:00:00Z it was WET
+      (no room)  L-0006  SILENT for 49m 59s  2027-01-05T00:10:00Z  at 2027-01-05T00:05:00Z it was WET
+      (no room)  T-0007  SILENT for 44m 59s  2027-01-05T00:15:00Z  at 2027-01-05T00:15:00Z it was FREEZING, -3.0 °C
+
+      NEEDS ATTENTION: L-0005
+
+      """
+    expect status_after_an_hour(sent) == CommandResult { exit_code: 1, stdout }
+  })
+}
