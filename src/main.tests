@@ -543,3 +543,61 @@ test "a sensor with no room that drowns keeps needing attention" with scenarios 
     expect status_after_an_hour(sent) == CommandResult { exit_code: 1, stdout }
   })
 }
+
+type Role = own | replaced | stranger
+data Report { role: Role, event: Event, has_low_battery: Bool, is_recent: Bool }
+type Reports = List<Report> where it.size <= 8
+
+// Each role has a thermometer and a leak sensor, which are numbered by it.
+fn Report.id(self) -> SensorId {
+  SensorId { kind: @event.message.id.kind, number: u16(Int(@role)) }
+}
+
+fn Report.needs_attention(self) -> Bool {
+  is_alarm = @event is :cold | :freezing | :wet
+  match @role {
+    :own => is_alarm or @has_low_battery or not @is_recent
+    :replaced => is_alarm and @is_recent
+    :stranger => @event == :wet
+  }
+}
+
+test "status names just those whose last report needs attention, in the table's order" (
+  reports: Reports,
+) with scenarios {
+  calm = [Event.warm, :dry].map(event => Report {
+    role: :own,
+    event,
+    has_low_battery: false,
+    is_recent: true,
+  })
+
+  others = calm.filter(one => reports.all(report => report.id() != one.id()))
+  var sent = List<Sent>(), latest = Map<SensorId, Report>()
+  for index, one in (others + reports).sorted_by(one => one.is_recent) {
+    after = index * 1m + (if one.is_recent { 40m } else { 0m })
+    sent.push(said(after, one.id(), one.event.message.value, one.has_low_battery))
+    latest[one.id()] = one
+  }
+
+  with_tool(() => {
+    for letter in ["T", "L"] {
+      succeed("assign {letter}-0001 Hall")
+      succeed("confirm {letter}-0000 --replaces {letter}-0001")
+    }
+
+    page = status_after_an_hour(sent)
+    lines = page.stdout.lines()
+    names = latest.values()
+      .filter(one => one.needs_attention())
+      .sorted_by(
+        one => lines.find_where(line => line.contains("  {one.id()}  ")) else panic("no row")
+      )
+      .map(one => if one.role == :own { "Hall ({one.id()})" } else { "{one.id()}" })
+    if names.is_empty() {
+      expect page.exit_code == 0 and lines.last() == "All is well now."
+    } else {
+      expect page.exit_code == 1 and lines.last() == "NEEDS ATTENTION: {names.join(", ")}"
+    }
+  })
+}

@@ -158,6 +158,19 @@ pub proof fn water_is_never_good_news(
   claim judge(survey(heard, home, standards), heard, standards) == :urgent
 }
 
+// A sensor that falls silent after saying WET may have drowned, however long ago that was.
+pub proof fn silence_never_clears_water(
+  heard: Recording,
+  home: House,
+  standards: Standards,
+  id: SensorId,
+) {
+  require heard.readings_of(id).last() is some(last) and last.frame.measure() == :wet
+  require not home.replaced_by.has(id)
+
+  claim judge(survey(heard, home, standards), heard, standards) == :urgent
+}
+
 // A `confirm` may have been a mistake, so a room is as cold or as wet as any sensor that it has
 // had.
 pub proof fn no_alarm_from_a_room_is_ignored(
