@@ -16,7 +16,6 @@
 - **Should these keep status from saying that all is well?** Each shows in the table, but today
   none does, since they may be over, or a neighbor's:
   - A room froze or was wet earlier in the recording, and is warm or dry now.
-  - A leak sensor with no room said WET and then went silent, as a drowned one would.
 - **Should two sensors with one number be told apart?** They aren't, so a neighbor's "dry" can
   follow your WET and leave it as just a note, or speak for your dead sensor. Status could warn when
   one identifier has two speeds, but speeds also drift with the cold.
@@ -36,6 +35,7 @@
 5. I'm never told that all is well while one of my rooms is wet, cold or unheard, nor while a
    sensor that I replaced, perhaps by mistake, is reporting cold or water.
 6. A crash, or two commands at once, never loses the rooms that I've confirmed.
+7. Going silent never clears a WET alarm, unless I've replaced that sensor.
 
 ## Other rules
 
@@ -73,7 +73,8 @@ Rooms
   needs no attention. Status hides it once it's silent, unless it raised an alarm in this recording.
 - Forgetting a sensor forgets the identifiers that it replaced, so they then just have no room.
 - A low battery needs attention, and so does having no rooms at all. A sensor with no room may be a
-  neighbor's, so it needs attention only while it's wet.
+  neighbor's, so it needs attention only if its last reading in this recording is WET, even once
+  it's silent.
 - Status never says that all is well of a recording with a damaged line, however old the line is. If
   no sensor needs attention, its last line names the damage.
 - An alarm that has passed is noted in status, but doesn't need attention. The note is of the last

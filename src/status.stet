@@ -22,7 +22,14 @@ pub fn Standards.is_alarm(self, reading: Reading) -> Bool { @condition(reading).
 pub type State = never_heard | silent(since: Moment) | reporting(Reading)
 
 // `worst_alarm` is kept because a pipe that froze and thawed may have burst.
-pub data Row { id: SensorId, room: Room?, is_replaced: Bool, state: State, worst_alarm: Reading? }
+pub data Row {
+  id: SensorId,
+  room: Room?,
+  is_replaced: Bool,
+  state: State,
+  last_said_wet: Bool,
+  worst_alarm: Reading?,
+}
 
 // `track` is one sensor's readings, oldest first.
 pub fn state_of(track: [Reading], standards: Standards) -> State {
@@ -60,6 +67,10 @@ pub fn survey(heard: Recording, home: House, standards: Standards) -> List<Row> 
     is_true_of(row.state, heard.readings_of(row.id).last(), standards)
   }
 
+  claim every row in result {
+    row.last_said_wet == (heard.readings_of(row.id).last()?.frame.measure() == :wet)
+  }
+
   // The only older reading that a row keeps is an alarm of its own sensor's.
   claim every row in result {
     if row.worst_alarm is some(alarm) {
@@ -92,6 +103,7 @@ pub fn survey(heard: Recording, home: House, standards: Standards) -> List<Row> 
       room: home.rooms.get(id),
       is_replaced: home.is_replaced(id),
       state: state_of(track, standards),
+      last_said_wet: track.last()?.frame.measure() == :wet,
       worst_alarm: worst_alarm(track, standards),
     }
   })
@@ -108,12 +120,17 @@ fn worst_alarm(track: [Reading], standards: Standards) -> Reading? {
     else track.last_where(reading => standards.is_alarm(reading))
 }
 
-// A sensor with no room may be a neighbor's outdoor thermometer, so only water makes it urgent.
-// One that was replaced may still be in its room, if that was a mistake.
 pub fn Row.needs_attention(self, standards: Standards) -> Bool {
-  :reporting(reading) = @state else return @room is not none
-  if @is_replaced { return standards.is_alarm(reading) }
-  if @room is none { return reading.frame.measure() == :wet }
+  // A replaced identifier is meant to be silent. If it isn't, it may still be in its room.
+  if @is_replaced {
+    return @state is :reporting(reading) and standards.is_alarm(reading)
+  }
+
+  // A sensor with no room may be a neighbor's outdoor thermometer, so only water makes it urgent.
+  // It stays so in silence, since it may have drowned.
+  if @room is none { return @last_said_wet }
+
+  :reporting(reading) = @state else return true
   standards.is_alarm(reading) or reading.frame.has_low_battery()
 }
 
@@ -194,7 +211,6 @@ pub proof fn no_alarm_from_a_room_is_ignored(
 // Status doesn't cry wolf either.
 pub proof fn calm_is_good_news(heard: Recording, home: House, standards: Standards) {
   require heard.damage is none and not home.rooms.is_empty()
-  require every reading in heard.readings { reading.frame.measure() != :wet }
   require every id, _ in home.rooms {
     heard.readings_of(id).last() is some(last)
       and standards.now - last.at <= standards.silent_after
@@ -202,9 +218,13 @@ pub proof fn calm_is_good_news(heard: Recording, home: House, standards: Standar
       and not standards.is_alarm(last)
   }
 
-  require every id, _ in home.replaced_by {
-    if heard.readings_of(id).last() is some(last) and standards.is_alarm(last) {
-      standards.now - last.at > standards.silent_after
+  require every id: SensorId {
+    if heard.readings_of(id).last() is some(last) {
+      if home.replaced_by.get(id) is some(now) and home.rooms.has(now) {
+        standards.now - last.at > standards.silent_after or not standards.is_alarm(last)
+      } else {
+        last.frame.measure() != :wet
+      }
     }
   }
 

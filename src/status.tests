@@ -32,9 +32,10 @@ test "all isn't well with no rooms" {
   expect judge(survey(heard, House.new(), standards), heard, standards) == :no_rooms
 }
 
-// Of the sensors that never had a room, only one that's wet now matters.
-expect is_well(calm + [sent(55m, thermometer(9), -100), sent(5m, leak_sensor(9), 1)])
-expect not is_well(calm + [sent(55m, leak_sensor(9), 1)])
+// Of the sensors that never had a room, only one that last said WET matters.
+expect is_well(calm + [sent(55m, thermometer(9), -100)])
+expect is_well(calm + [sent(5m, leak_sensor(9), 1), sent(each(6m, 55m), leak_sensor(9), 0)])
+expect not is_well(calm + [sent(each(5m, 55m), leak_sensor(9), 1)])
 
 expect rows([sent(30m, loft, 80)])[0].state is :reporting(_)
 expect rows([sent(30m - 1us, loft, 80)])[0].state == :silent(Moment.epoch() + 30m - 1us)
