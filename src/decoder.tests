@@ -66,6 +66,32 @@ test "a glitch in the first start pulse spoils only the first copy" {
   expect frames(pulses[..8] + split + pulses[9..]) == [cellar.bits()]
 }
 
+test "a spike, a dropout or a missing pulse in the middle of a preamble doesn't lose the burst" {
+  var spiked = cellar.burst()
+  spiked[4].off = 235
+  spiked.insert(5, Pulse { on: 30, off: 235 })
+
+  var dropped_out = loft.burst(2, unit: 300)
+  dropped_out[3].on = 135
+  dropped_out.insert(3, Pulse { on: 135, off: 30 })
+
+  var missing = cellar.burst(1, unit: 800)
+  _ = missing.remove(4)
+  missing[3].off = 2400
+
+  pulses = cellar.burst(1)
+    + quiet(299_890ms)
+    + spiked
+    + quiet(299_686ms)
+    + dropped_out
+    + quiet(299_872_800us)
+    + missing
+    + quiet(299_824ms)
+  expect frames(pulses) == [cellar.bits(), cellar.bits(), loft.bits(), cellar.bits()]
+  expect decode(pulses).readings.map(reading => reading.at - Moment.epoch())
+    == [8ms, 5m + 8ms, 10m + 4800us, 15m + 12_800us]
+}
+
 // Six zeros are a square wave at half speed, so this frame seems to end in a preamble.
 fn ending_in_zeros() -> Message {
   messages = List.filled_by(1000, value => Message { ..loft, value })
