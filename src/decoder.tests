@@ -210,19 +210,112 @@ fn with_glitch(pulses: [Pulse], at: Size, glitch: Glitch) -> List<Pulse> {
   pulses[..at] + heard + pulses[at + 1..]
 }
 
-test "no one glitch loses a burst that still has six pulses of preamble in a row, and a copy" (
-  one: Transmission,
-  glitch: Glitch,
-) {
+test "no one glitch loses a burst that still has a copy" (one: Transmission, glitch: Glitch) {
   pulses = one.message.burst(one.copies + 1, one.unit).map(exact => {
     stretch = one.unit * one.stretch / 100
     Pulse { on: exact.on + stretch, off: exact.off - stretch }
   })
 
   for at in 0..8 + 2 * 49 {
-    if 2 <= at < 6 { continue }
     expect frames(with_glitch(pulses, at, glitch)) == [one.message.bits()]
   }
+}
+
+type PreambleIndex = Int where 0 <= it < 8
+type Percent = Int where 1 <= it <= 99
+
+// These keep the time. The first number says where in the gap or the pulse it falls, and the second
+// how much of the rest it takes.
+type Flaw = spike(Percent, Percent) | dropout(Percent, Percent) | missing
+
+fn with_flaw(pulses: [Pulse], at: Size, flaw: Flaw) -> List<Pulse> {
+  var heard = copy pulses
+  hit = pulses[at]
+  match flaw {
+    :spike(place, share) => {
+      heard[at].off = hit.off * place / 100
+      rest = hit.off - heard[at].off
+      heard.insert(at + 1, Pulse { on: rest * share / 100, off: rest - rest * share / 100 })
+    }
+    :dropout(place, share) => {
+      on = hit.on * place / 100
+      off = (hit.on - on) * share / 100
+      heard[at].on -= on + off
+      heard.insert(at, Pulse { on, off })
+    }
+    :missing => {
+      _ = heard.remove(at)
+      heard[at - 1].off += hit.period()
+    }
+  }
+
+  heard
+}
+
+// A moment's quiet, and then the burst with its stretch and jitter of a tenth of a unit.
+fn Transmission.as_heard(self, seed: u32) -> List<Pulse> {
+  var rng = random.new(seed)
+  stretch = @unit * @stretch / 100
+  jitter = @unit / 10
+  quiet(1ms) + @message.burst(@copies, @unit).map(exact => Pulse {
+    on: exact.on + stretch + rng.between(-jitter, jitter),
+    off: exact.off - stretch + rng.between(-jitter, jitter),
+  })
+}
+
+fn length_of(pulses: [Pulse]) -> Duration { pulses.sum(pulse => pulse.period()) * 1us }
+
+// The earlier burst may have been cut off anywhere, even straight after its preamble.
+test "a burst with one flaw in its preamble is read once, at the time of its first start pulse" (
+  earlier: Transmission,
+  cut_at: u8,
+  one: Transmission,
+  flaw: Flaw,
+  seed: u32,
+) {
+  whole = earlier.as_heard(seed)
+  before = whole.first_items(cut_at) + quiet(10s)
+  pulses = one.as_heard(seed)
+  began = Moment.epoch() + length_of(before + pulses[..9])
+  for at in 1..9 {
+    heard = before + with_flaw(pulses, at, flaw)
+    expect frames(heard) == frames(before) + [one.message.bits()]
+    expect decode(heard).readings.last()?.at == began
+    expect decode(heard).unreadable_bursts == decode(before).unreadable_bursts
+  }
+}
+
+test "one flaw in the preamble doesn't lose a burst whose first start and first copy are damaged" (
+  one: Transmission,
+  flaw: Flaw,
+  at: PreambleIndex,
+  in_start: Glitch,
+  in_copy: Glitch,
+  seed: u32,
+) {
+  pulses = Transmission { ..one, copies: 2 }.as_heard(seed)
+  for bit in 10..58 {
+    damaged = with_glitch(with_glitch(pulses, bit, in_copy), 9, in_start)
+    expect frames(with_flaw(damaged, 1 + at, flaw)) == [one.message.bits()]
+  }
+}
+
+type PreambleDamage = List<(PreambleIndex, Flaw)> where it.size <= 4
+
+test "however its preamble is damaged, a burst gives at most its own reading" (
+  one: Transmission,
+  damage: PreambleDamage,
+  stray: Noise,
+  stray_at: PreambleIndex,
+  seed: u32,
+) {
+  var pulses = one.as_heard(seed)
+  for (at, flaw) in damage.sorted_by(((at, _)) => -at) { pulses = with_flaw(pulses, 1 + at, flaw) }
+  for (on, off) in stray {
+    pulses.insert(1 + stray_at, Pulse { on: on * one.unit / 2, off: off * one.unit / 2 })
+  }
+
+  expect frames(pulses).is_empty() or frames(pulses) == [one.message.bits()]
 }
 
 type HalfUnits = Int where 0 <= it <= 48
