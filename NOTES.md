@@ -28,7 +28,7 @@
 
 ## Rules that must always hold
 
-1. The repeated copies in one burst give me one reading, never more.
+1. The repeated copies in one burst give me one reading, never more, however its preamble is damaged.
 2. I never see a reading whose checksum is wrong.
 3. No identifier gets a room unless I said so. A suggestion changes nothing.
 4. A sensor that has gone silent is never shown as dry or warm, even if it's the receiver that died.
@@ -40,8 +40,13 @@
 ## Other rules
 
 Decoding
-- A burst needs six pulses of its preamble in a row, and then a start pulse. Bits and up to four
-  other pulses may come between them, unless an earlier burst hasn't ended yet.
+- A burst needs six pulses of its preamble, and then a start pulse. Bits and up to four other pulses
+  may come between them, unless an earlier burst with a clean preamble hasn't ended yet.
+- The six may have one glitch among them: one or two pulses in a row, of up to five units in all.
+  Such a preamble doesn't count within 900 units of the start of an earlier burst's last whole copy,
+  or among the bits of a burst that has none yet.
+- If a preamble that's heard inside a burst waits for a later start pulse, and gives that burst's
+  reading again, it's counted as a burst that gave no reading.
 - A burst ends when the next one begins, or when no copy has begun for 900 units. Its reading's time
   is when its first start pulse was heard.
 - Pulses that a burst can read as the end of one copy and the start of its next are never a preamble.

@@ -6,7 +6,7 @@ part one_burst, whole_burst
 
 import ./copies
 import ./frame { Bits, Frame, bit_count }
-import ./timing { Microseconds, Pulse, Timing, preamble_pulses }
+import ./timing { Microseconds, Pulse, Recent, Timing, preamble_pulses, recent_pulses }
 
 // `unit` is the speed that the burst was sent at.
 pub data Reading { at: Moment, frame: Frame, unit: Microseconds }
@@ -29,14 +29,17 @@ type Burst {
   last_copy_began: Moment,
   arriving: PartialCopy?,
   copies: List<WholeCopy> = [],
-  // The timing of the burst that this one cut short, if that gave no reading.
+  // The timing of the burst or preamble that this one cut short, if that gave no reading.
   interrupted: Timing?,
+  had_glitch: Bool,
+  // What the burst before it gave, if this may be just the rest of that one.
+  already_read: Frame?,
 }
 
 data PartialCopy { bits: u64 = 0, count: Size = 0 }
 
 // `extra_bits` counts the bits that came straight after its last one.
-data WholeCopy { bits: Bits, extra_bits: Size = 0 }
+data WholeCopy { began: Moment, bits: Bits, extra_bits: Size = 0 }
 
 // A few extra bits may be its own, pushed along by noise. Many are more likely another sensor's.
 fn WholeCopy.may_have_slipped(self) -> Bool { 1 <= @extra_bits <= 3 }
@@ -52,8 +55,15 @@ fn Burst.frame(self) -> Frame? {
     else copies.agreed_frame(@copies.map(one => one.bits))
 }
 
-fn Burst.is_over(self, now: Moment) -> Bool {
-  now - @last_copy_began > max_units_between_copies * @timing.unit * 1us
+fn Burst.patience(self) -> Duration { max_units_between_copies * @timing.unit * 1us }
+
+fn Burst.is_over(self, now: Moment) -> Bool { now - @last_copy_began > @patience() }
+
+// Noise can open a burst, or keep one open with what look like start pulses. So this goes by whole
+// copies, and until there is one, by bits.
+fn Burst.is_still_sent(self, recent: Recent, now: Moment) -> Bool {
+  if @copies.last() is some(last) { return now - last.began <= @patience() }
+  recent.count(pulse => @timing.bit(pulse, is_last: false) is not none) > timing.max_glitch_pulses
 }
 
 // Six zeros are a square wave too, so the end of one copy and the start of the next can look like a
@@ -91,7 +101,7 @@ fn Burst.hear(edit self, pulse: Pulse, now: Moment) {
   }
 
   bits = (so_far.bits << 1) | (if is_one { 1 } else { 0 })
-  if is_last { @copies.push(WholeCopy { bits }) }
+  if is_last { @copies.push(WholeCopy { began: @last_copy_began, bits }) }
   @arriving = PartialCopy { bits, count: so_far.count + 1 }
 }
 
@@ -107,31 +117,31 @@ const max_misfits = 4
 // What the bursts that have ended came to.
 pub data Decoded { readings: List<Reading> = [], unreadable_bursts: Size = 0 }
 
-// Returns whether the burst gave a reading.
-fn Decoded.add(edit self, burst: Burst) -> Bool {
-  if burst.frame() is some(agreed) {
+// Returns the frame that the burst's copies agreed on.
+fn Decoded.add(edit self, burst: Burst) -> Frame? {
+  found = burst.frame()
+  if found is some(agreed) and agreed != burst.already_read {
     @readings.push(Reading { at: burst.began, frame: agreed, unit: burst.timing.unit })
-    true
   } else {
     @unreadable_bursts += 1
-    false
   }
+
+  found
 }
 
 pub type Decoder {
   pub readonly start: Moment,
   pub readonly now: Moment,
-  recent: [Pulse; preamble_pulses] = [Pulse { on: 0, off: 0 }; preamble_pulses],
-  oldest: RecentIndex = 0,
+  recent: Recent = [Pulse { on: 0, off: 0 }; recent_pulses],
   preamble: Preamble? = none,
+  // This one may have a glitch. Noise passes for that more easily, so it waits beside the other.
+  glitched_preamble: Preamble? = none,
   burst: Burst? = none,
   decoded: Decoded = Decoded {},
 }
   claim are_in_order(@decoded.readings, @start, @arriving_since() else @now)
   claim (@arriving_since() else @now) <= @now
-  claim @preamble is none or @burst is none
-
-type RecentIndex = Int where 0 <= it < preamble_pulses
+  claim if @burst?.had_glitch == false { @preamble is none and @glitched_preamble is none }
 
 pub fn Decoder.new(start: Moment) -> Decoder {
   claim result.burst_count() == 0
@@ -156,35 +166,57 @@ pub spec fn Decoder.burst_count(self) -> Int {
   @decoded.readings.size + @decoded.unreadable_bursts + (if @burst is none { 0 } else { 1 })
 }
 
-// The newest pulse's age is 0.
-spec fn Decoder.recent_pulse(self, age: RecentIndex) -> Pulse {
-  @recent[if age < @oldest { @oldest - 1 - age } else { @oldest + preamble_pulses - 1 - age }]
+// `is_late` means that other pulses came between the preamble and this start pulse.
+pub data Opening { timing: Timing, is_late: Bool, had_glitch: Bool }
+
+// Returns none unless the pulse starts the first copy since a preamble.
+pub fn Decoder.burst_opened_by(self, pulse: Pulse) -> Opening? {
+  var around_glitch: Timing? = none
+  if timing.may_follow_preamble(@recent, pulse) {
+    six = timing.six_of(@recent)
+    if if_started_by(timing.learn(six), pulse) is some(learned) {
+      if @burst is some(burst) and burst.goes_on_with(six, pulse) { return none }
+      return Opening { timing: learned, is_late: false, had_glitch: false }
+    }
+
+    around_glitch = if_started_by(timing.learn_around_glitch(@recent), pulse)
+  }
+
+  // Noise before the preamble may have skewed the one that's waiting, so newer pulses come first.
+  if if_started_by(@preamble?.timing, pulse) is some(waiting) {
+    return Opening { timing: around_glitch else waiting, is_late: true, had_glitch: false }
+  }
+
+  learned = try (around_glitch else if_started_by(@glitched_preamble?.timing, pulse))
+  if @burst is some(burst) and burst.is_still_sent(@recent, @now) { return none }
+  Opening { timing: learned, is_late: around_glitch is none, had_glitch: true }
 }
 
-// Returns the new burst's timing, if the pulse starts the first copy since a preamble.
-pub fn Decoder.burst_opened_by(self, pulse: Pulse) -> Timing? {
-  if timing.learn(@recent) is some(learned) and learned.starts_copy(pulse) {
-    return if @burst is some(burst) and burst.goes_on_with(@recent, pulse) { none } else { learned }
-  }
-
-  if @preamble is some(waiting) and waiting.timing.starts_copy(pulse) {
-    waiting.timing
-  } else {
-    none
-  }
+fn if_started_by(candidate: Timing?, pulse: Pulse) -> Timing? {
+  if candidate is some(learned) and learned.starts_copy(pulse) { learned } else { none }
 }
 
 // A preamble waits through the bits of a copy whose start was missed, though its zeros may be a
 // square wave too.
-fn preamble_after(had: Preamble?, recent: [Pulse; preamble_pulses], newest: Pulse) -> Preamble? {
+fn preamble_after(had: Preamble?, learned: Timing?, newest: Pulse) -> Preamble? {
+  proved require if learned is some(fresh) { fresh.unit > 0 and fresh.stretch >= -fresh.unit }
+
   if had is some(waiting) and waiting.timing.bit(newest, is_last: false) is not none { return had }
-  if timing.learn(recent) is some(learned) { return Preamble { timing: learned } }
+  if learned is some(fresh) { return Preamble { timing: fresh } }
   waiting = try had
   if waiting.misfits < max_misfits {
     Preamble { ..waiting, misfits: waiting.misfits + 1 }
   } else {
     none
   }
+}
+
+// Zeros with a glitch after them pass for a preamble at half the speed of the one that's waiting.
+fn glitched_preamble_after(had: Preamble?, recent: Recent) -> Preamble? {
+  learned = timing.learn(timing.six_of(recent)) else timing.learn_around_glitch(recent)
+  may_be_zeros =
+    had is some(waiting) and learned is some(fresh) and 2 * fresh.unit >= 3 * waiting.timing.unit
+  preamble_after(had, if may_be_zeros { none } else { learned }, recent[0])
 }
 
 pub fn Decoder.hear(edit self, pulse: Pulse) {
@@ -203,36 +235,57 @@ pub fn Decoder.hear(edit self, pulse: Pulse) {
 
   claim (old self).leads_to(@decoded.readings)
 
-  // A preamble is looked for in just the last six pulses.
+  // A preamble is looked for in just the last six pulses, or eight if it has a glitch.
   claim if @preamble is some(waiting) {
-    waiting.timing == timing.learn(@recent) or waiting.timing == (old @preamble)?.timing
+    waiting.timing == timing.learn(timing.six_of(@recent))
+      or (waiting.timing == (old @preamble)?.timing and (old self).burst_opened_by(pulse) is none)
   }
 
-  claim @recent_pulse(0) == pulse
-  claim every age in 1..preamble_pulses { @recent_pulse(age) == (old self).recent_pulse(age - 1) }
+  claim if @glitched_preamble is some(waiting) {
+    waiting.timing == timing.learn(timing.six_of(@recent))
+      or waiting.timing == timing.learn_around_glitch(@recent)
+      or (waiting.timing == (old @glitched_preamble)?.timing
+        and (old self).burst_opened_by(pulse) is none)
+  }
+
+  claim @recent[0] == pulse
+  claim every age in 1..recent_pulses { @recent[age] == (old @recent)[age - 1] }
 
   opened = @burst_opened_by(pulse)
-  var interrupted: Timing? = none
+  var interrupted = if opened?.had_glitch == true { @preamble?.timing } else { none }
+  var already_read: Frame? = none
   if @burst is some(burst) and (opened is not none or burst.is_over(@now)) {
-    was_read = @decoded.add(burst)
-    if not was_read and not burst.is_over(@now) { interrupted = burst.timing }
+    found = @decoded.add(burst)
+    if found is none and not burst.is_over(@now) { interrupted = burst.timing }
+    if opened?.is_late == true and burst.is_still_sent(@recent, @now) { already_read = found }
+
     @burst = none
   }
 
-  if opened is some(learned) {
+  if opened is some(opening) {
     @burst = Burst {
       began: @now,
-      timing: learned,
+      timing: opening.timing,
       last_copy_began: @now,
       arriving: none,
       interrupted,
+      had_glitch: opening.had_glitch,
+      already_read,
     }
+
+    @preamble = none
+    @glitched_preamble = none
   }
 
   if edit @burst is some(burst) { burst.hear(pulse, @now) }
-  @recent[@oldest] = pulse
-  @oldest = (@oldest + 1) % preamble_pulses
-  @preamble = if @burst is none { preamble_after(@preamble, @recent, pulse) } else { none }
+  @recent = timing.after(@recent, pulse)
+
+  // A burst whose preamble had a glitch may be just noise, so it doesn't keep others from waiting.
+  if @burst?.had_glitch != false {
+    @preamble = preamble_after(@preamble, timing.learn(timing.six_of(@recent)), pulse)
+    @glitched_preamble = glitched_preamble_after(@glitched_preamble, @recent)
+  }
+
   @now += pulse.period() * 1us
 }
 

@@ -92,6 +92,72 @@ test "a spike, a dropout or a missing pulse in the middle of a preamble doesn't 
     == [8ms, 5m + 8ms, 10m + 4800us, 15m + 12_800us]
 }
 
+const spike: Flaw = :spike(47, 11)
+
+fn with_split_start(pulses: [Pulse]) -> List<Pulse> { with_glitch(pulses, 8, :split) }
+
+test "a burst with a glitch in its preamble and no valid copy is counted" {
+  decoded = decode(with_flaw(burst_of([loft.bits() ^ 1]), each(0..8), spike))
+  expect decoded.readings.is_empty() and decoded.unreadable_bursts == 1
+}
+
+test "a glitch doesn't lose a burst when noise has kept the one before it open" {
+  false_starts = List.filled(500, Pulse { on: 4000, off: 2000 })
+  pulses = loft.burst() + false_starts + with_flaw(cellar.burst(1), each(0..8), spike)
+  expect frames(pulses) == [loft.bits(), cellar.bits()]
+}
+
+test "nor when an earlier preamble takes its first pulse for a start" {
+  pulses =
+    loft.burst(0, unit: 100) + quiet(1m) + with_flaw(cellar.burst(1, unit: 600), each(0..8), spike)
+  expect frames(pulses) == [cellar.bits()]
+}
+
+// A clean preamble has to wait if its last pulses, or the start after it, are damaged.
+test "a preamble with a glitch doesn't keep the next from waiting for its start" {
+  earlier = with_flaw(loft.burst(each(0, 3), unit: each(250, 500)), 4, spike)
+  false_start: List<Pulse> = each([], [Pulse { on: 4000, off: 2000 }])
+  later = each(with_split_start(cellar.burst(2)), with_flaw(cellar.burst(1), 6, spike))
+  expect frames(earlier + false_start + quiet(10ms) + later) == frames(earlier) + [cellar.bits()]
+}
+
+test "zeros, a glitch and a long pulse of noise don't take a waiting preamble's burst" {
+  pulses = cellar.burst(2)
+  noisy = with_flaw(pulses[..38], 34, spike) + [Pulse { on: 8000, off: 4000 }] + pulses[38..]
+  expect frames(with_split_start(noisy)) == [cellar.bits()]
+}
+
+test "noise that runs into a preamble doesn't spoil the speed that it waits with" {
+  var pulses = cellar.burst(2)
+  pulses[8] = Pulse { on: 2700, off: 1200 }
+  for edit bit in pulses[9..] { bit.off += 250 }
+  expect frames(List.filled(each(0..9), Pulse { on: 400, off: 400 }) + pulses) == [cellar.bits()]
+}
+
+test "nor the speed of one that has a pulse missing" {
+  lead_in = List.filled(each(0..7), Pulse { on: each(350, 500), off: each(350, 700, 1000) })
+  pulses = quiet(1s) + lead_in + with_flaw(cellar.burst(1), each(1..8), :missing)
+  expect frames(pulses) == [cellar.bits()]
+}
+
+test "ones and a glitch don't take the place of a preamble that lost its second pulse" {
+  message = Message { id: leak_sensor(2), value: 119 }
+  pulses = Transmission { message, unit: 100, stretch: -18, copies: 2 }.as_heard(0)
+  damaged = with_glitch(with_glitch(pulses, each(10..58), :run_together), 9, :run_together)
+  expect frames(with_flaw(damaged, 2, :missing)) == [message.bits()]
+}
+
+test "noise like a preamble with a glitch doesn't split a burst" {
+  stray = with_flaw(loft.burst(0), each(2..6), spike)
+  pulses = loft.burst(1) + quiet(each(0ms, 300ms)) + stray + loft.burst(1)[8..]
+  expect frames(pulses) == [loft.bits()]
+}
+
+test "nor does a clean one inside a copy, after a glitch in the burst's own" {
+  pulses = loft.burst()
+  expect frames(with_flaw(pulses[..80] + pulses[..8] + pulses[80..], 4, spike)) == [loft.bits()]
+}
+
 // Six zeros are a square wave at half speed, so this frame seems to end in a preamble.
 fn ending_in_zeros() -> Message {
   messages = List.filled_by(1000, value => Message { ..loft, value })
@@ -113,6 +179,7 @@ test "nor is it if its zeros are hurried and the next copy is slow" {
   for edit bit in pulses[second_start + 1..] { bit.off += 400 }
 
   expect frames(pulses) == [message.bits()]
+  expect frames(with_flaw(pulses, 4, spike)) == [message.bits()]
 }
 
 test "one long pulse of noise after six zeros spoils only its own copy" {
@@ -281,7 +348,7 @@ test "a burst with one flaw in its preamble is read once, at the time of its fir
     heard = before + with_flaw(pulses, at, flaw)
     expect frames(heard) == frames(before) + [one.message.bits()]
     expect decode(heard).readings.last()?.at == began
-    expect decode(heard).unreadable_bursts == decode(before).unreadable_bursts
+    expect decode(with_flaw(pulses, at, flaw)).unreadable_bursts == 0
   }
 }
 

@@ -31,28 +31,59 @@ proof fn copies_hold_no_opening(sender: Sender, recent: [Pulse; preamble_pulses]
 
 // Each of the recent pulses is part of a copy, unless a copy has started since.
 spec fn Decoder.is_among_copies(self, sender: Sender) -> Bool {
-  every age in 0..preamble_pulses {
-    sender.sends_in_copy(@recent_pulse(age))
-      or any newer in 0..age { sender.sends(@recent_pulse(newer), 8, 4) }
+  every age in 0..recent_pulses {
+    sender.sends_in_copy(@recent[age]) or any newer in 0..age { sender.sends(@recent[newer], 8, 4) }
   }
 }
 
 spec fn Decoder.is_waiting_for(self, start: Pulse) -> Bool {
-  @preamble is some(waiting) and waiting.timing.starts_copy(start)
+  (@preamble is some(waiting) and waiting.timing.starts_copy(start))
+    or (@glitched_preamble is some(waiting) and waiting.timing.starts_copy(start))
+}
+
+// Whether the recent pulses would pass for the preamble of this start pulse.
+spec fn Decoder.has_preamble_for(self, start: Pulse) -> Bool {
+  (timing.learn(timing.six_of(@recent)) is some(learned) and learned.starts_copy(start))
+    or (timing.learn_around_glitch(@recent) is some(learned) and learned.starts_copy(start))
+}
+
+// A start pulse is too long to be skipped as a glitch, at any speed that the next one would fit.
+proof fn no_glitch_hides_an_opening(
+  decoder: Decoder,
+  sender: Sender,
+  at: timing.Place,
+  skipped: timing.Skipped,
+  next: Pulse,
+) {
+  require decoder.is_among_copies(sender) and sender.sends_in_copy(next)
+  require skipped > 0
+
+  claim if timing.learn_skipping(decoder.recent, at, skipped) is some(learned) {
+    not learned.starts_copy(next)
+  }
+
+  if not sender.sends(decoder.recent[at], 8, 4)
+      and not sender.sends(decoder.recent[at + skipped - 1], 8, 4) {
+    copies_hold_no_opening(sender, timing.six_of(decoder.recent, at, skipped), next)
+  }
 }
 
 proof fn no_burst_opens(decoder: Decoder, sender: Sender, next: Pulse) {
   require decoder.is_among_copies(sender) and sender.sends_in_copy(next)
 
-  claim if timing.learn(decoder.recent) is some(learned) { not learned.starts_copy(next) }
+  claim not decoder.has_preamble_for(next)
   claim if not decoder.is_waiting_for(next) { decoder.burst_opened_by(next) is none }
 
-  prove every index in 0..preamble_pulses {
-    decoder.recent[index]
-      == decoder.recent_pulse((decoder.oldest + preamble_pulses - 1 - index) % preamble_pulses)
+  copies_hold_no_opening(sender, timing.six_of(decoder.recent), next)
+  prove every at in 0..preamble_pulses {
+    every skipped in 1..=timing.max_glitch_pulses {
+      if timing.learn_skipping(decoder.recent, at, skipped) is some(learned) {
+        not learned.starts_copy(next)
+      }
+    }
+  } by {
+    no_glitch_hides_an_opening(decoder, sender, at, skipped, next)
   }
-
-  copies_hold_no_opening(sender, decoder.recent, next)
 }
 
 // Whatever the decoder has heard before, the copies in a burst add at most one to its count, and so
@@ -70,8 +101,15 @@ pub fn copies_make_one_burst(
   spec before = decoder.burst_count()
   decoder.hear(first)
 
-  // Once the copies are part of any burst, even an earlier sensor's, they never open another.
-  spec most = decoder.burst_count() + (if decoder.burst is none { 1 } else { 0 })
+  // Once the copies are part of any burst, even an earlier sensor's, they never open another,
+  // unless their preamble is waiting under an earlier burst that had a glitch in its own.
+  spec may_open =
+    decoder.burst is none or (decoder.burst?.had_glitch == true and decoder.burst_count() == before)
+  spec most = decoder.burst_count() + (if may_open { 1 } else { 0 })
+  prove every later in rest { not decoder.has_preamble_for(later) } by {
+    no_burst_opens(decoder, sender, later)
+  }
+
   for pulse in rest {
     // This is the rule itself. The rest of the loop shows that no preamble is left waiting.
     invariant decoder.burst_count() <= most and decoder.is_among_copies(sender)
@@ -82,9 +120,7 @@ pub fn copies_make_one_burst(
     proof no_burst_opens(decoder, sender, pulse)
     decoder.hear(pulse)
     prove decoder.is_among_copies(sender)
-    prove every later in rest {
-      if timing.learn(decoder.recent) is some(learned) { not learned.starts_copy(later) }
-    } by {
+    prove every later in rest { not decoder.has_preamble_for(later) } by {
       no_burst_opens(decoder, sender, later)
     }
   }

@@ -21,14 +21,92 @@ pub data Timing { unit: Microseconds, stretch: Stretch }
 type Stretch = Int where -1_000_000_000_000_000 <= it <= 1_000_000_000_000_000
 
 // Returns none unless the pulses are an even square wave. Their order doesn't matter.
-pub fn learn(preamble: [Pulse; preamble_pulses]) -> Timing? {
+pub inline fn learn(preamble: [Pulse; preamble_pulses]) -> Timing? {
   unit = preamble.sum(pulse => pulse.period()) / (2 * preamble_pulses)
+  if spread_of_periods(preamble) > unit { return none }  // This is a quick way to rule out noise.
   mean_on = preamble.sum(pulse => pulse.on) / preamble_pulses
   is_even = unit > 0 and is_near(mean_on, unit, unit / 2) and preamble.all(pulse => {
     is_near(pulse.on, mean_on, unit / 2) and is_near(pulse.period(), 2 * unit, unit / 2)
   })
 
   if is_even { Timing { unit, stretch: mean_on - unit } } else { none }
+}
+
+inline fn spread_of_periods(pulses: [Pulse; preamble_pulses]) -> Int {
+  var shortest = pulses[0].period(), longest = shortest
+  for pulse in pulses {
+    shortest = min(shortest, pulse.period())
+    longest = max(longest, pulse.period())
+  }
+
+  longest - shortest
+}
+
+// A spike or a dropout makes two pulses of one, and a missing pulse spoils the one before it.
+pub const max_glitch_pulses = 2
+
+// The newest is first.
+pub const recent_pulses = preamble_pulses + max_glitch_pulses
+pub type Recent = [Pulse; recent_pulses]
+
+pub fn after(recent: Recent, newest: Pulse) -> Recent {
+  [newest, recent[0], recent[1], recent[2], recent[3], recent[4], recent[5], recent[6]]
+}
+
+pub type Place = Int where 0 <= it < preamble_pulses
+pub type Skipped = Int where 0 <= it <= max_glitch_pulses
+
+// The newest six pulses, apart from `skipped` of them that begin at index `at`.
+pub inline fn six_of(
+  recent: Recent,
+  at: Place = 0,
+  skipped: Skipped = 0,
+) -> [Pulse; preamble_pulses] {
+  [
+    recent[if at > 0 { 0 } else { skipped }],
+    recent[if at > 1 { 1 } else { 1 + skipped }],
+    recent[if at > 2 { 2 } else { 2 + skipped }],
+    recent[if at > 3 { 3 } else { 3 + skipped }],
+    recent[if at > 4 { 4 } else { 4 + skipped }],
+    recent[5 + skipped],
+  ]
+}
+
+// A glitch lasts no longer than two of the preamble's pulses, with a unit to spare, so a start
+// pulse or a pause is never skipped as one.
+pub inline fn learn_skipping(recent: Recent, at: Place, skipped: Skipped) -> Timing? {
+  learned = try learn(six_of(recent, at, skipped))
+  glitch_length = recent[at..at + skipped].sum(pulse => pulse.period())
+  if glitch_length <= 5 * learned.unit { learned } else { none }
+}
+
+// Wherever one glitch falls, six of a preamble's pulses are left around it.
+pub fn learn_around_glitch(recent: Recent) -> Timing? {
+  claim if result is not none {
+    any skipped in 1..=max_glitch_pulses {
+      any at in 0..preamble_pulses { result == learn_skipping(recent, at, skipped) }
+    }
+  }
+
+  claim every skipped in 1..=max_glitch_pulses {
+    every at in 0..preamble_pulses {
+      if learn_skipping(recent, at, skipped) is not none { result is not none }
+    }
+  }
+
+  for skipped in 1..=max_glitch_pulses {
+    for at in 0..preamble_pulses {
+      if learn_skipping(recent, at, skipped) is some(learned) { return learned }
+    }
+  }
+
+  none
+}
+
+// A quick test that spares most pulses the search above. A start pulse is on for longer than two
+// of its preamble's pulses last, and a glitch can't have hit both of these.
+pub fn may_follow_preamble(recent: Recent, pulse: Pulse) -> Bool {
+  pulse.on > 2 * min(recent[0].period(), recent[2].period())
 }
 
 pub fn Timing.starts_copy(self, pulse: Pulse) -> Bool {

@@ -52,12 +52,16 @@ spec fn Sender.sends_bit_of(
   }
 }
 
+spec fn Decoder.has_heard_preamble(self, sender: Sender) -> Bool {
+  every age in 0..preamble_pulses { sender.sends_well(@recent[age], 1, 1) }
+}
+
 fn hear_preamble(edit decoder: Decoder, sender: Sender, preamble: [Pulse; preamble_pulses]) {
   proved require every pulse in preamble { sender.sends_well(pulse, 1, 1) }
-  claim every pulse in decoder.recent { sender.sends_well(pulse, 1, 1) }
+  claim decoder.has_heard_preamble(sender)
 
   for heard, pulse in preamble {
-    invariant every age in 0..heard { decoder.recent_pulse(age) == preamble[heard - 1 - age] }
+    invariant every age in 0..heard { decoder.recent[age] == preamble[heard - 1 - age] }
 
     decoder.hear(pulse)
   }
@@ -65,8 +69,78 @@ fn hear_preamble(edit decoder: Decoder, sender: Sender, preamble: [Pulse; preamb
 
 proof fn preamble_opens(decoder: Decoder, sender: Sender, start: Pulse) {
   require sender.is_well_received() and sender.sends_well(start, 8, 4)
-  require every pulse in decoder.recent { sender.sends_well(pulse, 1, 1) }
-  claim decoder.burst_opened_by(start) is some(learned) and sender.is_close_to(learned)
+  require decoder.has_heard_preamble(sender)
+  claim decoder.burst_opened_by(start) is some(opening)
+    and sender.is_close_to(opening.timing)
+    and not opening.is_late
+    and not opening.had_glitch
+}
+
+// A spike or a dropout has made two of the pulse at this age, or a missing one has doubled its
+// time.
+spec fn Sender.sends_with_glitch(self, recent: Recent, at: timing.Place, is_split: Bool) -> Bool {
+  length = recent[at].on + recent[at].off
+  if is_split {
+    10 * (length + recent[at + 1].on + recent[at + 1].off) <= 22 * @unit
+      and every age in 0..8 { age == at or age == at + 1 or @sends_well(recent[age], 1, 1) }
+  } else {
+    36 * @unit <= 10 * length <= 44 * @unit
+      and every age in 0..7 { age == at or @sends_well(recent[age], 1, 1) }
+  }
+}
+
+// A piece of the glitch, or a pulse of noise from before the preamble, may be among the six.
+proof fn one_stray_pulse_is_harmless(sender: Sender, six: [Pulse; preamble_pulses], start: Pulse) {
+  require sender.is_well_received() and sender.sends_well(start, 8, 4)
+  require six.count(pulse => not sender.sends_well(pulse, 1, 1)) <= 1
+  claim if timing.learn(six) is some(learned) { learned.starts_copy(start) }
+}
+
+proof fn any_six_fit_the_start(
+  sender: Sender,
+  recent: Recent,
+  glitch_at: timing.Place,
+  is_split: Bool,
+  at: timing.Place,
+  skipped: timing.Skipped,
+  start: Pulse,
+) {
+  require sender.is_well_received() and sender.sends_well(start, 8, 4)
+  require sender.sends_with_glitch(recent, glitch_at, is_split)
+  claim if timing.learn_skipping(recent, at, skipped) is some(learned) {
+    learned.starts_copy(start)
+  }
+
+  spec six = timing.six_of(recent, at, skipped)
+  if timing.learn(six) is not none {
+    prove six.count(pulse => not sender.sends_well(pulse, 1, 1)) <= 1 by { cases glitch_at }
+    one_stray_pulse_is_harmless(sender, six, start)
+  }
+}
+
+// So the burst is at least counted, and is timed by its first start pulse.
+pub proof fn glitched_preamble_opens(
+  decoder: Decoder,
+  sender: Sender,
+  glitch_at: timing.Place,
+  is_split: Bool,
+  start: Pulse,
+) {
+  require decoder.burst is none and sender.is_well_received() and sender.sends_well(start, 8, 4)
+  require sender.sends_with_glitch(decoder.recent, glitch_at, is_split)
+  claim decoder.burst_opened_by(start) is not none
+
+  prove timing.learn_skipping(decoder.recent, glitch_at, if is_split { 2 } else { 1 }) is not none
+  prove timing.may_follow_preamble(decoder.recent, start)
+  prove every at in 0..preamble_pulses {
+    every skipped in 1..=timing.max_glitch_pulses {
+      if timing.learn_skipping(decoder.recent, at, skipped) is some(learned) {
+        learned.starts_copy(start)
+      }
+    }
+  } by {
+    any_six_fit_the_start(sender, decoder.recent, glitch_at, is_split, at, skipped, start)
+  }
 }
 
 // The burst that's arriving has the sender's timing, `count` copies of the frame, and `heard` bits
@@ -75,6 +149,8 @@ spec fn Decoder.is_following(self, sender: Sender, frame: Frame, count: Int, hea
   @is_among_copies(sender)
     and @burst is some(burst)
     and sender.is_close_to(burst.timing)
+    and not burst.had_glitch
+    and burst.already_read is none
     and (every kept in burst.copies { kept.bits == frame.bits })
     and if heard == bit_count {
       burst.copies.size == count + 1
@@ -95,7 +171,7 @@ spec fn Decoder.is_on_time(self, sender: Sender, heard: Int) -> Bool {
 
 spec fn Decoder.awaits_copy(self, sender: Sender, frame: Frame, count: Int) -> Bool {
   if count == 0 {
-    every pulse in @recent { sender.sends_well(pulse, 1, 1) }
+    @has_heard_preamble(sender)
   } else {
     @is_following(sender, frame, count - 1, bit_count) and @is_on_time(sender, bit_count)
   }
@@ -135,7 +211,9 @@ fn hear_bit(
   prove frame.bits >> (bit_count - 1 - heard)
     == ((frame.bits >> (bit_count - heard)) << 1)
       | ((frame.bits >> (bit_count - 1 - heard)) & 1) by bits
+  prove decoder.burst_opened_by(pulse) is none
   decoder.hear(pulse)
+  prove decoder.is_among_copies(sender)
 }
 
 // Whatever the decoder has heard before, a preamble and any number of copies give their frame,
@@ -179,6 +257,7 @@ pub fn whole_burst_is_read(
     invariant if decoder.burst is some(burst) {
       not burst.copies.is_empty()
         and sender.is_close_to(burst.timing)
+        and burst.already_read is none
         and every kept in burst.copies { kept.bits == frame.bits }
     } else {
       decoder.decoded.readings.last()?.frame == frame
