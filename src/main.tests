@@ -601,3 +601,51 @@ test "status names just those whose last report needs attention, in the table's 
     }
   })
 }
+
+// The loft's thermometer runs down, and a new identifier appears.
+const loft_is_renamed: List<Sent> = [
+  said(0m, thermometer(1), 90, has_low_battery: true),
+  said(55m, thermometer(9), 95),
+]
+
+test "the confirm that status suggests names the file of rooms, and works" with scenarios {
+  with_tool(() => {
+    write_file("the cabin's rooms.json", `{"rooms": {"T-0001": "Loft"}, "replaced_by": {}}`)
+    rooms = `--rooms 'the cabin'\''s rooms.json'`
+    stdout = """
+      Status at 2027-01-05T01:00:00Z
+
+      ROOM       SENSOR  STATE               LAST HEARD            NOTE
+      Loft       T-0001  SILENT for 59m 59s  2027-01-05T00:00:00Z
+      (no room)  T-0009  warm, 9.5 °C        2027-01-05T00:55:00Z
+
+      T-0009 is probably Loft (T-0001) after a battery change.
+        Clues: appeared within an hour, old battery was low, same pulse speed, similar temperature.
+        If it is, run: pulses {rooms} confirm T-0009 --replaces T-0001
+
+      NEEDS ATTENTION: Loft (T-0001)
+
+      """
+    expect run_command("status - {an_hour} {rooms}", input: recording_text(loft_is_renamed, 1h))
+      == CommandResult { exit_code: 1, stdout }
+    expect run_command("{rooms} confirm T-0009 --replaces T-0001")
+      == CommandResult { stdout: "T-0009 has taken the place of T-0001.\n" }
+  })
+}
+
+test "so does the assign that it suggests" with scenarios {
+  with_tool(() => {
+    stdout = """
+      Status at 2027-01-05T00:05:00Z
+
+      ROOM       SENSOR  STATE         LAST HEARD            NOTE
+      (no room)  T-0001  warm, 9.0 °C  2027-01-05T00:00:00Z
+
+      No sensor has a room yet. Run: pulses --rooms cabin-2.json assign SENSOR ROOM
+
+      """
+    command = "status - {start} --now 2027-01-05T00:05:00Z --rooms cabin-2.json"
+    expect run_command(command, input: recording_text([said(0m, thermometer(1), 90)], 5m))
+      == CommandResult { exit_code: 1, stdout }
+  })
+}
