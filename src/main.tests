@@ -1,4 +1,5 @@
 // These tests run the real main on a simulated machine.
+import shlex
 import tasks
 import server/scenarios {
   CommandResult, check_all_or_nothing, check_concurrent, read_file, run_command, start_command,
@@ -647,5 +648,31 @@ test "so does the assign that it suggests" with scenarios {
     command = "status - {start} --now 2027-01-05T00:05:00Z --rooms cabin-2.json"
     expect run_command(command, input: recording_text([said(0m, thermometer(1), 90)], 5m))
       == CommandResult { exit_code: 1, stdout }
+  })
+}
+
+const name_parts: List<Text> = [
+  "a", "Z", "7", ".", "_", "-", " ", "'", "\"", "\\", "$", "*", "~", "#", "=", "+", ";", "é", "\t",
+]
+
+type NameParts = List<u8> where it.size <= 5
+
+// Pastes the command that a page suggests, with the owner's own words in place of its capitals.
+fn paste(page: CommandResult) {
+  (_, some(rest)) = page.stdout.cut_text("un: pulses ") else panic("no command was suggested")
+  succeed(rest.lines()[0].replace("SENSOR ROOM", "T-0001 Loft"))
+}
+
+test "whatever the file of rooms is called, pasting what status suggests makes all well" (
+  parts: NameParts,
+) with scenarios {
+  name = parts.map(part => name_parts[part % name_parts.size]).join("") + "x"
+  command = "status - {an_hour} --rooms={shlex.quote(name)}"
+  heard = recording_text(loft_is_renamed, 1h)
+  with_tool(() => {
+    paste(run_command(command, input: heard))
+    paste(run_command(command, input: heard))
+    expect run_command(command, input: heard).exit_code == 0
+    expect read_file("rooms.json") is none
   })
 }
