@@ -84,7 +84,9 @@ Rooms
   no sensor needs attention, its last line names the damage.
 - An alarm that has passed is noted in status, but doesn't need attention. The note is of the last
   time that the sensor was FREEZING or WET in this recording, or failing that, COLD.
-- The commands that status suggests leave out `--rooms`, so add it if you use it.
+- If I gave `--rooms`, the commands that status suggests begin `pulses --rooms FILE`, as I typed it.
+  A name with anything but ASCII letters, digits and `._/-` is in single quotes, with `'\''` for
+  each of its own. One that begins with a dash is written `--rooms=FILE`, or it would be refused.
 - A damaged file of rooms is an error, and is never overwritten.
 
 Suggestions

@@ -112,7 +112,7 @@ fn warn_about(heard: Recording) {
 
 fn warn(message: Str) { io.print_error("pulses: {message}") }
 
-fn print_status(file: cli.FileOrDash, review: Review, rooms: Path) -> Exit {
+fn print_status(file: cli.FileOrDash, review: Review, rooms: Path, program: Str) -> Exit {
   // A recording may be slow to arrive, so the clock is read after it.
   claim before Clock.now() { read_recording returned _ }
 
@@ -122,7 +122,13 @@ fn print_status(file: cli.FileOrDash, review: Review, rooms: Path) -> Exit {
       and last read_recording(file, review.start) returned heard
       and last standards_for(heard, review) returned standards
       and io.printed() is some(page)
-      and page == status_page.render(status.survey(heard, home, standards), heard, home, standards)
+      and page == status_page.render(
+        status.survey(heard, home, standards),
+        heard,
+        home,
+        standards,
+        program,
+      )
       and result
         == if page.ends_with("All is well now.\n") { Exit.fine } else { Exit.needs_attention }
   }
@@ -131,7 +137,7 @@ fn print_status(file: cli.FileOrDash, review: Review, rooms: Path) -> Exit {
   heard = read_recording(file, review.start)
   standards = standards_for(heard, review)
   rows = status.survey(heard, home, standards)
-  io.with_stdout(print => print(status_page.render(rows, heard, home, standards)))
+  io.with_stdout(print => print(status_page.render(rows, heard, home, standards, program)))
   warn_about(heard)
   if status.judge(rows, heard, standards) == :all_is_well { :fine } else { :needs_attention }
 }
@@ -145,7 +151,7 @@ fn print_log(file: cli.FileOrDash, review: Review, rooms: Path) -> Exit {
   if heard.damage is none { :fine } else { :needs_attention }
 }
 
-fn run(command: Command, rooms: Path) -> Exit {
+fn run(command: Command, rooms: Path, program: Str) -> Exit {
   // Only the owner's own commands change the rooms.
   claim if command is :status(_, _) | :log(_, _) { io.update never called }
 
@@ -155,11 +161,11 @@ fn run(command: Command, rooms: Path) -> Exit {
 
   // Status is given what was typed, and its outcome is passed on.
   claim if succeeds and command is :status(file, review) {
-    last print_status(file, review, rooms) returned exit and exit == result
+    last print_status(file, review, rooms, program) returned exit and exit == result
   }
 
   match command {
-    :status(file, review) => return print_status(file, review, rooms)
+    :status(file, review) => return print_status(file, review, rooms, program)
     :log(file, review) => return print_log(file, review, rooms)
     :assign(id, room) => {
       house_file.save_change(rooms, :assign(id, room))
@@ -205,12 +211,13 @@ fn main() -> u8 {
   // The exit code is 0 only if the command that was typed ended well.
   claim if result == 0 {
     any cli.read<Options>(_, _, _, _, _) returned options {
-      run(options.command, options.rooms_path()) returned :fine
+      run(options.command, options.rooms_path(), _) returned :fine
     }
   }
 
   options = cli.read<Options>("pulses") catch e { return cli.report(e) }
-  exit = run(options.command, options.rooms_path()) catch e {
+  program = wording.program(options.rooms?.text())
+  exit = run(options.command, options.rooms_path(), program) catch e {
     return io.report(Exit.failed.code, "pulses: {system.unquoted_line("{e}")}")
   }
 

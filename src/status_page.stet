@@ -8,19 +8,26 @@ import ./status { Row, Standards }
 import ./suggestion { Suggestion }
 import ./wording
 
-pub fn render(rows: [Row], heard: Recording, home: House, standards: Standards) -> Text {
+// The commands that it suggests begin with `program`.
+pub fn render(
+  rows: [Row],
+  heard: Recording,
+  home: House,
+  standards: Standards,
+  program: Str,
+) -> Text {
   claim result.starts_with(title(standards) + table_of(lines_for(rows, home, standards)))
   claim result.ends_with("All is well now.\n")
     == (status.judge(rows, heard, standards) == :all_is_well)
 
   var page = title(standards) + table_of(lines_for(rows, home, standards))
-  for one in suggestion.suggest(heard, home, standards) { page += advice(one) }
+  for one in suggestion.suggest(heard, home, standards) { page += advice(one, program) }
 
   if standards.is_silence(heard.end, standards.now) {
     page += "The recording stops at {wording.when(heard.end)}. Check the receiver, and --start.\n"
   }
 
-  page + last_line(rows, heard, standards) + "\n"
+  page + last_line(rows, heard, standards, program) + "\n"
 }
 
 fn title(standards: Standards) -> Text { "Status at {wording.when(standards.now)}\n\n" }
@@ -136,20 +143,20 @@ fn past_alarm(row: Row, standards: Standards) -> Text {
   "at {wording.when(alarm.at)} it was {wording.reading(alarm.frame, standards.cold_below)}"
 }
 
-fn advice(one: Suggestion) -> Text {
+fn advice(one: Suggestion, program: Str) -> Text {
   pair = one.pair
   likelihood = if one.is_probable { "probably" } else { "possibly" }
   clues = pair.clues.map(clue => clue.phrase).join(", ")
   """
     {pair.id} is {likelihood} {pair.room} ({pair.former}) after a battery change.
       Clues: {clues}.
-      If it is, run: pulses confirm {pair.id} --replaces {pair.former}
+      If it is, run: {program} confirm {pair.id} --replaces {pair.former}
 
 
     """
 }
 
-fn last_line(rows: [Row], heard: Recording, standards: Standards) -> Text {
+fn last_line(rows: [Row], heard: Recording, standards: Standards, program: Str) -> Text {
   claim if status.judge(rows, heard, standards) == :all_is_well {
     result == "All is well now."
   } else {
@@ -160,7 +167,7 @@ fn last_line(rows: [Row], heard: Recording, standards: Standards) -> Text {
   match status.judge(rows, heard, standards) {
     :all_is_well => "All is well now."
     :urgent => "NEEDS ATTENTION: {urgent_names(rows, standards)}"
-    :no_rooms => "No sensor has a room yet. Run: pulses assign SENSOR ROOM"
+    :no_rooms => "No sensor has a room yet. Run: {program} assign SENSOR ROOM"
     :damaged_recording =>
       "NEEDS ATTENTION: the recording has damaged lines, so an alarm may be missing."
   }

@@ -1,4 +1,4 @@
-// How times and readings are worded for the owner.
+// How times, readings and commands are worded for the owner.
 import time
 import ./condition { Condition }
 import ./frame { Frame }
@@ -43,6 +43,28 @@ pub fn reading(frame: Frame, cold_below: Celsius) -> Text {
   if frame.measure() is :temperature(degrees) { text += ", {degrees} °C" }
   if frame.has_low_battery() { text += ", battery low" }
   text
+}
+
+const needs_no_quotes = ascii_set_where(c => c.is_letter() or c.is_digit() or "._/-".has(c))
+
+// What a command has to begin with, in a shell, to use this file of rooms.
+pub fn program(rooms_file: Str?) -> Text {
+  name = rooms_file else return "pulses"
+  is_plain = name.bytes.all(byte => needs_no_quotes.has(byte))
+  word: Text = if is_plain { name } else { "'{name.replace("'", `'\''`)}'" }
+
+  // By itself, a name that begins with a dash would be taken for an option.
+  if name.starts_with("-") { "pulses --rooms={word}" } else { "pulses --rooms {word}" }
+}
+
+test program {
+  none            => "pulses"
+  "rooms.json"    => "pulses --rooms rooms.json"
+  "..//A_z-9/./b" => "pulses --rooms ..//A_z-9/./b"
+  "a+b=c,d:e@f%"  => "pulses --rooms 'a+b=c,d:e@f%'"
+  "hütte"         => "pulses --rooms 'hütte'"
+  "'a'"           => `pulses --rooms ''\''a'\'''`
+  "-x"            => "pulses --rooms=-x"
 }
 
 expect when(Moment.epoch() + 61.9s) == "1970-01-01T00:01:01Z"

@@ -44,6 +44,13 @@ expect_text out 'L-77E4  Bathroom  still SILENT for 5h 9m'
 [ ! -s err ]
 rm winter.txt
 
+# A real shell reads a suggested command back as the same file of rooms.
+pulses() { "$PROGRAM" "$@"; }
+cabin='the "cabin'\''s" $HOME *.json'
+expect_exit 1 "$PROGRAM" status /dev/null $times --rooms "$cabin"
+expect_exit 0 eval "$(sed -n 's/.*Run: \(.*\) SENSOR ROOM$/\1 T-0001 Porch/p' out)"
+expect_text "$cabin" Porch
+
 expect_exit 2 "$PROGRAM" log missing $times
 expect_text err 'no such file or folder'
 
