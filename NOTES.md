@@ -2,29 +2,7 @@
 
 ## Open questions
 
-- **Which sensors and which receiver?** SPEC.md names neither, so the radio format and the
-  recording's layout are our own. No real sensor has been tried. Another make needs changes to
-  src/frame.stet and src/timing.stet.
-- **When did a recording begin?** It holds only lengths, so the owner says, with `--start`. We don't
-  guess from the file's date, since a fresh copy of a dead receiver's file would then look current.
-- **How long is silent, and how cold is cold?** We chose over 30 minutes, and below 5 °C. Both are
-  options.
-- **Should an old damaged line still need attention?** It does, until it's removed or a new file is
-  started, so one power cut can keep status at exit code 1 all winter. Instead it could stop
-  counting once every room has been heard since, but an alarm lost in the damage would then go
-  unmentioned.
-- **Should these keep status from saying that all is well?** Each shows in the table, but today
-  none does, since they may be over, or a neighbor's:
-  - A room froze or was wet earlier in the recording, and is warm or dry now.
-- **Should two sensors with one number be told apart?** They aren't, so a neighbor's "dry" can
-  follow your WET and leave it as just a note, or speak for your dead sensor. Status could warn when
-  one identifier has two speeds, but speeds also drift with the cold.
-- **Do your sensors repeat the preamble before each copy?** We take each preamble for a new burst,
-  so they'd give a reading for each copy, as would noise that's just like the sender's preamble.
-  Equal readings within a second could be merged instead.
-- **How well does your receiver keep time?** Its lengths are the only clock. If they're out by
-  0.02%, then after about 100 days every room is SILENT (too slow) or the recording is refused (too
-  fast). Until then a fast one delays the news of its death. A new file each week avoids both.
+None.
 
 ## Rules that must always hold
 
@@ -63,8 +41,6 @@ Decoding
   since the receiver may be writing it. A length over 10^15 µs is damage.
 
 Time
-- A recording that ends in the future is judged at its own end, which can delay the news of a dead
-  receiver by that much. If it's further ahead than `--silent-after`, it's refused.
 - The log lists a silent period where it ends. A room's sensor can be silent from the recording's
   start, and any other only once it has been heard. After a `confirm`, the new identifier's first
   silence begins at the old one's last reading, unless only the old one is heard and it's still
@@ -72,7 +48,6 @@ Time
 
 Rooms
 - A room may have several sensors. A sensor has to be forgotten before it can go to another room.
-- Two sensors of one kind that pick the same number are taken for one. Refit a battery to part them.
 - `confirm` needs a new identifier that has no room, and is of the same kind as the old one.
 - A replaced identifier's good news no longer counts for the room, and its silence or low battery
   needs no attention. Status hides it once it's silent, unless it raised an alarm in this recording.
@@ -80,10 +55,9 @@ Rooms
 - A low battery needs attention, and so does having no rooms at all. A sensor with no room may be a
   neighbor's, so it needs attention only if its last reading in this recording is WET, even once
   it's silent.
-- Status never says that all is well of a recording with a damaged line, however old the line is. If
-  no sensor needs attention, its last line names the damage.
-- An alarm that has passed is noted in status, but doesn't need attention. The note is of the last
-  time that the sensor was FREEZING or WET in this recording, or failing that, COLD.
+- If a line is damaged and no sensor needs attention, status's last line names the damage.
+- The note of a past alarm is of the last time that the sensor was FREEZING or WET in this
+  recording, or failing that, COLD.
 - If I gave `--rooms`, the commands that status suggests begin `pulses --rooms FILE`, as I typed it.
   A name with anything but ASCII letters, digits and `._/-` is in single quotes, with `'\''` for
   each of its own. One that begins with a dash is written `--rooms=FILE`, or it would be refused.
