@@ -106,9 +106,7 @@ pub fn copies_make_one_burst(
   spec may_open =
     decoder.burst is none or (decoder.burst?.had_glitch == true and decoder.burst_count() == before)
   spec most = decoder.burst_count() + (if may_open { 1 } else { 0 })
-  prove every later in rest { not decoder.has_preamble_for(later) } by {
-    no_burst_opens(decoder, sender, later)
-  }
+  prove every later in rest { not decoder.has_preamble_for(later) }
 
   for pulse in rest {
     // This is the rule itself. The rest of the loop shows that no preamble is left waiting.

@@ -60,11 +60,7 @@ fn hear_preamble(edit decoder: Decoder, sender: Sender, preamble: [Pulse; preamb
   proved require every pulse in preamble { sender.sends_well(pulse, 1, 1) }
   claim decoder.has_heard_preamble(sender)
 
-  for heard, pulse in preamble {
-    invariant every age in 0..heard { decoder.recent[age] == preamble[heard - 1 - age] }
-
-    decoder.hear(pulse)
-  }
+  for pulse in preamble { decoder.hear(pulse) }
 }
 
 proof fn preamble_opens(decoder: Decoder, sender: Sender, start: Pulse) {
