@@ -183,7 +183,7 @@ pub proof fn silence_never_clears_water(
   id: SensorId,
 ) {
   require heard.readings_of(id).last() is some(last) and last.frame.measure() == :wet
-  require not home.replaced_by.has(id)
+  require not (home.replaced_by.get(id) is some(now) and home.rooms.has(now))
 
   claim judge(survey(heard, home, standards), heard, standards) == :urgent
 }
