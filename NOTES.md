@@ -12,8 +12,11 @@ None.
 4. A sensor that has gone silent is never shown as dry or warm, even if it's the receiver that died.
 5. I'm never told that all is well while one of my rooms is wet, cold or unheard, nor while a
    sensor that I replaced, perhaps by mistake, is reporting cold or water.
-6. A crash, or two commands at once, never loses the rooms that I've confirmed.
-7. Going silent never clears a WET alarm, unless I've replaced that sensor.
+6. A crash, or two commands at once, never loses a room or an acknowledgment.
+7. Going silent never clears a WET alarm. If the sensor has no room, my acknowledgment then can.
+8. I'm never told that all is well while an incident is unacknowledged.
+9. An acknowledgment never hides an incident that's ongoing, that ended later, or that has another
+   name.
 
 ## Other rules
 
@@ -53,15 +56,28 @@ Rooms
   needs no attention. Status hides it once it's silent, unless it raised an alarm in this recording.
 - Forgetting a sensor forgets the identifiers that it replaced, so they then just have no room.
 - A low battery needs attention, and so does having no rooms at all. A sensor with no room may be a
-  neighbor's, so it needs attention only if its last reading in this recording is WET, even once
-  it's silent.
-- If a line is damaged and no sensor needs attention, status's last line names the damage.
+  neighbor's, so it needs attention only for an unacknowledged incident.
+- If damage is unacknowledged and no sensor needs attention, status's last line names the damage.
 - The note of a past alarm is of the last time that the sensor was FREEZING or WET in this
   recording, or failing that, COLD.
 - If I gave `--rooms`, the commands that status suggests begin `pulses --rooms FILE`, as I typed it.
   A name with anything but ASCII letters, digits and `._/-` is in single quotes, with `'\''` for
   each of its own. One that begins with a dash is written `--rooms=FILE`, or it would be refused.
 - A damaged file of rooms is an error, and is never overwritten.
+
+Incidents
+- An alarm runs from a COLD, FREEZING or WET reading to that identifier's next warm or dry one, and
+  goes on if another begins at most an hour later. A thermometer counts only if it has a room or was
+  replaced. If an identifier has no room and is silent now, its open alarm ended `--silent-after`
+  after its last reading.
+- Each silent period of a sensor that has a room is an incident. All damaged lines are one, which is
+  always over.
+- They're listed by their beginnings, then by identifier, with an alarm before a silence and damage
+  last. That order, the hour between alarms and LASTED go by exact times, and not the printed ones.
+- An incident is acknowledged if it's over, and its UNTIL, as printed, is at or before the last TIME
+  that I gave for its name. A TIME after the clock, or after `--now` in its place, is refused.
+- Any identifier can be acknowledged, even one that has no room or was never heard.
+- Status lists those that are over and unacknowledged, with one command for each name.
 
 Suggestions
 - The new identifier has to be reporting, of the same kind, and first heard after the last reading of
