@@ -31,7 +31,8 @@ pub fn Recording.of(
   }
 }
 
-pub data Damage { first_line: Size, line_count: Size }
+// `from` and `until` are the times of the first damaged line and the last.
+pub data Damage { first_line: Size, line_count: Size, from: Moment, until: Moment }
 
 pub spec fn Recording.readings_of(self, id: SensorId) -> [Reading] {
   @readings.filter(reading => reading.frame.sensor() == id)
@@ -107,8 +108,9 @@ spec fn is_garbled(content: [u8]) -> Bool {
 }
 
 fn Reader.note_damage(edit self) {
-  so_far = @damage else Damage { first_line: @line_number, line_count: 0 }
-  @damage = Damage { ..so_far, line_count: so_far.line_count + 1 }
+  now = @decoder.now
+  so_far = @damage else Damage { first_line: @line_number, line_count: 0, from: now, until: now }
+  @damage = Damage { ..so_far, line_count: so_far.line_count + 1, until: now }
 }
 
 pub fn Reader.finish(take self) -> Recording {

@@ -12,14 +12,18 @@ test "a recording lasts as long as its lengths add up to" {
   expect recording.damage is none
 }
 
-test "a damaged line is counted and skipped" {
+test "a damaged line is counted, timed and skipped" {
   damaged = each("x", "5", "-5 5", "5 5 5", "5.0 5", "5 1000000000000001", "5 99999999999999999999")
   recording = read("1 2\n{damaged}\n3 4\n?\n")
-  expect recording.damage == Damage { first_line: 2, line_count: 2 }
+  (from, until) = (recording.start + 3us, recording.start + 10us)
+  expect recording.damage == Damage { first_line: 2, line_count: 2, from, until }
   expect recording.end - recording.start == 10us
 }
 
 expect read(each("", "1 2\n50", "1 2\n500 ")).damage is none
+
+// A lone number is only found to be damage at the next line, but it's timed by those before it.
+expect read("1 2\n5\n3 4\n").damage?.until == Moment.epoch() + 3us
 
 test "any bytes can be read" (lines: List<List<u8>>) {
   var reader = Reader.new(Moment.epoch())
