@@ -3,7 +3,7 @@
 import crc
 import ./decoder { Decoded, Reading }
 import ./frame { Frame }
-import ./recording { Recording }
+import ./recording { Damage, Recording }
 import ./sensor { SensorId }
 import ./timing { Pulse }
 
@@ -63,7 +63,7 @@ pub fn recording_text(sent: [Sent], length: Duration) -> Text {
 }
 
 // What the decoder should make of that file, if it starts at the epoch.
-pub fn recording_of(sent: [Sent], length: Duration) -> Recording {
+pub fn recording_of(sent: [Sent], length: Duration, damage: Damage? = none) -> Recording {
   readings = sent.sorted_by(one => one.after).map(one => Reading {
     at: Moment.epoch() + one.after,
     frame: Frame.of(one.message.bits()) else panic("a wrong checksum"),
@@ -71,5 +71,5 @@ pub fn recording_of(sent: [Sent], length: Duration) -> Recording {
   })
 
   start = Moment.epoch()
-  Recording.of(start, start + length, Decoded { readings }, none)
+  Recording.of(start, start + length, Decoded { readings }, damage)
 }
