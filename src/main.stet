@@ -4,6 +4,8 @@ import io
 import system
 import ./house { Room }
 import ./house_file
+import ./incident
+import ./incident_page
 import ./log_page
 import ./recording { Recording }
 import ./sensor { Celsius, SensorId }
@@ -18,11 +20,12 @@ data Options {
 }
 
 type Command =
-  | status(recording: cli.FileOrDash, Review)  // show how each room is doing now
-  | log(recording: cli.FileOrDash, Review)     // print every reading and silent period
-  | assign(id: SensorId, room: Room)           // say which room a sensor is in
-  | confirm(id: SensorId, Confirm)             // say that a new identifier is a known sensor
-  | forget(id: SensorId)                       // stop watching a sensor
+  | status(recording: cli.FileOrDash, Review)     // show how each room is doing now
+  | log(recording: cli.FileOrDash, Review)        // print every reading and silent period
+  | incidents(recording: cli.FileOrDash, Review)  // list alarms, silences and damage
+  | assign(id: SensorId, room: Room)              // say which room a sensor is in
+  | confirm(id: SensorId, Confirm)                // say that a new identifier is a known sensor
+  | forget(id: SensorId)                          // stop watching a sensor
 
 data Review {
   start: Moment,                 // when the recording began, such as 2027-01-05T18:00:00Z
@@ -105,7 +108,7 @@ fn warn_about(heard: Recording) {
   }
 
   if heard.damage is some(damage) {
-    lines = damage.line_count.with_noun("damaged line", "damaged lines")
+    lines = wording.damaged_lines(damage.line_count)
     warn("skipped {lines}, starting at line {damage.first_line}, so later times may be too early")
   }
 }
@@ -151,9 +154,19 @@ fn print_log(file: cli.FileOrDash, review: Review, rooms: Path) -> Exit {
   if heard.damage is none { :fine } else { :needs_attention }
 }
 
+fn print_incidents(file: cli.FileOrDash, review: Review, rooms: Path) -> Exit {
+  home = house_file.load(rooms)
+  heard = read_recording(file, review.start)
+  standards = standards_for(heard, review)
+  incidents = incident.find_all(heard, home, standards)
+  io.with_stdout(print => print(incident_page.render(incidents, home, standards)))
+  warn_about(heard)
+  if incidents.is_empty() { :fine } else { :needs_attention }
+}
+
 fn run(command: Command, rooms: Path, program: Str) -> Exit {
   // Only the owner's own commands change the rooms.
-  claim if command is :status(_, _) | :log(_, _) { io.update never called }
+  claim if command is :status(_, _) | :log(_, _) | :incidents(_, _) { io.update never called }
 
   // The owner isn't told of a change until it's saved.
   claim before Console.print(_) { house_file.save_change returned _ }
@@ -167,6 +180,7 @@ fn run(command: Command, rooms: Path, program: Str) -> Exit {
   match command {
     :status(file, review) => return print_status(file, review, rooms, program)
     :log(file, review) => return print_log(file, review, rooms)
+    :incidents(file, review) => return print_incidents(file, review, rooms)
     :assign(id, room) => {
       house_file.save_change(rooms, :assign(id, room))
       Console.print("{id} is in {room}.")
@@ -186,7 +200,7 @@ fn run(command: Command, rooms: Path, program: Str) -> Exit {
 
 spec fn Command.change(self) -> house.Change? {
   match self {
-    :status(_, _) | :log(_, _) => none
+    :status(_, _) | :log(_, _) | :incidents(_, _) => none
     :assign(id, room) => :assign(id, room)
     :confirm(id, confirm) => :confirm(id, confirm.replaces)
     :forget(id) => :forget(id)

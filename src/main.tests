@@ -135,7 +135,8 @@ test "a damaged file of rooms is neither used nor overwritten" with scenarios {
     twice = `{"rooms":{"T-3A7F":"Loft","t-3a7f":"Hall"}}`
     damaged = each("", `{"rooms":{"3A7F":"Loft"}}`, `{"name":"some other file"}`, twice)
     write_file("rooms.json", damaged)
-    outcome = run_command(each("assign L-0C21 Cellar", "log night {times}"))
+    outcome =
+      run_command(each("assign L-0C21 Cellar", "log night {times}", "incidents night {times}"))
     expect outcome.exit_code == 2 and outcome.stderr.contains("the file of rooms is damaged")
     expect read_file("rooms.json") == damaged
   })
@@ -674,5 +675,80 @@ test "whatever the file of rooms is called, pasting what status suggests makes a
     paste(run_command(command, input: heard))
     expect run_command(command, input: heard).exit_code == 0
     expect read_file("rooms.json") is none
+  })
+}
+
+const six_hours = start + " --now 2027-01-05T06:00:00Z --silent-after 2h"
+
+// The loft is warm for exactly an hour, and the cellar is dry for a second more.
+fn write_troubled_night() {
+  sent = [
+    said(0m, thermometer(1), 90),
+    said(1m, leak_sensor(2), 0),
+    said(31m, leak_sensor(2), 1),
+    said(60m, thermometer(1), 40),
+    said(61m, leak_sensor(2), 0),
+    said(90m, thermometer(1), -60, has_low_battery: true),
+    said(100m, thermometer(3), 70),
+    said(120m, thermometer(1), 60),
+    said(121m + 1s, leak_sensor(2), 1),
+    said(151m, leak_sensor(2), 1),
+    said(180m, thermometer(1), 49),
+    said(200m, thermometer(3), -10),
+    said(210m, thermometer(1), 70),
+    said(300m, thermometer(1), 80),
+    said(310m, thermometer(3), 30),
+    said(331m, leak_sensor(2), 0),
+  ]
+  write_file("r.txt", recording_text(sent, 6h))
+  rooms = `{"rooms": {"T-0001": "Loft", "L-0002": "Cellar", "T-0003": "Porch"}, "replaced_by": {}}`
+  write_file("rooms.json", rooms)
+}
+
+const troubled_incidents = """
+  ROOM    SENSOR  WORST              FROM                  UNTIL                 LASTED  NOTE
+  Cellar  L-0002  WET                2027-01-05T00:31:00Z  2027-01-05T01:01:00Z  30m 0s
+  Loft    T-0001  FREEZING, -6.0 °C  2027-01-05T01:00:00Z  2027-01-05T03:30:00Z  2h 30m
+  Cellar  L-0002  WET                2027-01-05T02:01:01Z  2027-01-05T05:31:00Z  3h 29m
+  Cellar  L-0002  SILENT             2027-01-05T02:31:00Z  2027-01-05T05:31:00Z  3h 0m
+  Porch   T-0003  FREEZING, -1.0 °C  2027-01-05T03:20:00Z  ongoing               2h 39m
+
+  """
+
+test "incidents lists the trouble in a recording, and saves nothing" with scenarios {
+  with_tool(() => {
+    write_troubled_night()
+    saved = read_file("rooms.json")
+    expect run_command("incidents r.txt {six_hours}")
+      == CommandResult { exit_code: 1, stdout: troubled_incidents }
+    expect read_file("rooms.json") == saved
+  })
+}
+
+test "a calm night has no incidents, unless the owner counts it as cold" with scenarios {
+  with_tool(() => {
+    assign_rooms()
+    expect run_command("incidents - {times}", input: calm_night())
+      == CommandResult { stdout: "No incidents.\n" }
+    chilly = run_command("incidents - {times} --cold-below 13", input: calm_night())
+    expect chilly.stdout.ends_with("COLD, 12.0 °C  2027-01-05T00:01:00Z  ongoing  18m 59s\n")
+  })
+}
+
+test "incidents warns and refuses as status does" with scenarios {
+  with_tool(() => {
+    stdout = """
+      ROOM         SENSOR  WORST           FROM                  UNTIL                 LASTED  NOTE
+      (recording)  damage  1 damaged line  2027-01-05T00:03:00Z  2027-01-05T00:03:00Z  0m 0s
+
+      """
+    expect run_command("incidents - {times}", input: "0 180000000\noops\n") == CommandResult {
+      exit_code: 1,
+      stdout,
+      stderr: "pulses: skipped 1 damaged line, starting at line 2, so later times may be too early\n",
+    }
+
+    expect run_command("incidents - {times}", input: "0 {2h.micros()}\n")
+      == refused("the recording ends 1h 40m in the future; check --start and its lengths")
   })
 }

@@ -39,11 +39,18 @@ pub spec fn word_for(measure: Measure, cold_below: Celsius) -> Str {
 pub fn reading(frame: Frame, cold_below: Celsius) -> Text {
   claim result.starts_with(word_for(frame.measure(), cold_below))
 
-  var text = "{Condition.of(frame.measure(), cold_below).word}"
-  if frame.measure() is :temperature(degrees) { text += ", {degrees} °C" }
+  var text = measurement(frame.measure(), cold_below)
   if frame.has_low_battery() { text += ", battery low" }
   text
 }
+
+pub fn measurement(measure: Measure, cold_below: Celsius) -> Text {
+  var text = "{Condition.of(measure, cold_below).word}"
+  if measure is :temperature(degrees) { text += ", {degrees} °C" }
+  text
+}
+
+pub fn damaged_lines(count: Size) -> Text { count.with_noun("damaged line", "damaged lines") }
 
 const needs_no_quotes = ascii_set_where(c => c.is_letter() or c.is_digit() or "._/-".has(c))
 
