@@ -1,7 +1,9 @@
-// Which sensor is in which room. All of it comes from the owner, and none from the radio.
+// Which sensor is in which room, and what has been acknowledged. All of it comes from the owner,
+// and none from the radio.
 import json { Json }
 import unicode
 import ./sensor { SensorId }
+import ./subject { Subject }
 
 pub type Room = Text where is_room_name(it), "must be a name on one line"
 
@@ -13,12 +15,14 @@ pub type House {
   pub readonly rooms: Map<SensorId, Room> = Map(),
   // For each identifier that a sensor used to have, the one that it has now.
   pub readonly replaced_by: Map<SensorId, SensorId> = Map(),
+  // This is none until it's first used, so that a file with only rooms doesn't mention it.
+  pub readonly acknowledged: Map<Subject, Moment>? = none,
 }
 
 pub House is Json { is_saved = true }
 
 pub fn House.new() -> House {
-  claim result.rooms.is_empty() and result.replaced_by.is_empty()
+  claim result.rooms.is_empty() and result.replaced_by.is_empty() and result.acknowledged is none
 
   House {}
 }
@@ -97,8 +101,21 @@ pub fn House.forget(edit self, id: SensorId) {
   @replaced_by.retain((_, current) => current != id)
 }
 
+// This replaces the subject's time even if that was later, so that a mistake can be undone.
+pub fn House.acknowledge(edit self, subject: Subject, until: Moment) {
+  var times = @acknowledged.take() else Map()
+  times[subject] = until
+  @acknowledged = times
+}
+
+pub fn House.acknowledged_until(self, subject: Subject) -> Moment? { @acknowledged?.get(subject) }
+
 // What the owner can ask for.
-pub type Change = assign(SensorId, Room) | confirm(SensorId, former: SensorId) | forget(SensorId)
+pub type Change =
+  | assign(SensorId, Room)
+  | confirm(SensorId, former: SensorId)
+  | forget(SensorId)
+  | acknowledge(Subject, until: Moment)
 
 pub fn House.apply(edit self, change: Change) {
   claim succeeds == (old self).allows(change)
@@ -108,6 +125,7 @@ pub fn House.apply(edit self, change: Change) {
     :assign(id, room) => @assign(id, room)
     :confirm(id, former) => @confirm(id, former)
     :forget(id) => @forget(id)
+    :acknowledge(subject, until) => @acknowledge(subject, until)
   }
 }
 
@@ -116,15 +134,19 @@ pub spec fn House.allows(self, change: Change) -> Bool {
     :assign(id, room) => not @rooms.has(id) or @rooms.get(id) == room
     :confirm(id, former) => @rooms.has(former) and not @rooms.has(id) and id.kind == former.kind
     :forget(id) => @rooms.has(id)
+    :acknowledge(_, _) => true
   }
 }
 
 // The two houses differ by this change, and by nothing else.
 pub spec fn House.becomes(self, after: House, change: Change) -> Bool {
-  every id: SensorId {
+  (every id: SensorId {
     after.rooms.get(id) == @room_after(change, id)
       and after.replaced_by.get(id) == @successor_after(change, id)
-  }
+  })
+    and every subject: Subject {
+      after.acknowledged_until(subject) == @acknowledged_after(change, subject)
+    }
 }
 
 spec fn House.room_after(self, change: Change, id: SensorId) -> Room? {
@@ -144,6 +166,13 @@ spec fn House.successor_after(self, change: Change, id: SensorId) -> SensorId? {
     :confirm(named, former) if id == former or had == former => named
     :forget(named) if had == named => none
     else => had
+  }
+}
+
+spec fn House.acknowledged_after(self, change: Change, subject: Subject) -> Moment? {
+  match change {
+    :acknowledge(named, until) if subject == named => until
+    else => @acknowledged_until(subject)
   }
 }
 

@@ -12,7 +12,8 @@ pub Damaged is Shown {
 
 // Whether the file stands for this house. Its contents are none if it's missing.
 spec fn holds(contents: [u8]?, home: House) -> Bool {
-  saved = contents else return home.rooms.is_empty() and home.replaced_by.is_empty()
+  saved = contents
+    else return home.rooms.is_empty() and home.replaced_by.is_empty() and home.acknowledged is none
   json.means_as_saved(json.unmarked(saved), home)
 }
 

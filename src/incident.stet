@@ -12,6 +12,12 @@ pub data Incident { subject: Subject, trouble: Trouble, from: Moment, until: Mom
 
 pub type Trouble = alarm(worst: Measure) | silence | damage(line_count: Size)
 
+// It goes by the end as it's printed, to the second, since that's the time that the owner copies.
+pub fn Incident.is_acknowledged(self, home: House) -> Bool {
+  ended = @until else return false
+  home.acknowledged_until(@subject) is some(time) and ended.round_down(1s) <= time
+}
+
 // The earliest is first. Ties go by name, which puts damage last, and the sort is stable, so an
 // alarm stays ahead of a silence.
 pub fn find_all(heard: Recording, home: House, standards: Standards) -> List<Incident> {

@@ -22,5 +22,6 @@ fn cells(one: Incident, home: House, standards: Standards) -> List<Text> {
 
   until: Text = if one.until is some(ended) { wording.when(ended) } else { "ongoing" }
   lasted = wording.span((one.until else standards.now) - one.from)
-  [room, one.subject.text(), worst, wording.when(one.from), until, lasted, ""]
+  note: Text = if one.is_acknowledged(home) { "acknowledged" } else { "" }
+  [room, one.subject.text(), worst, wording.when(one.from), until, lasted, note]
 }

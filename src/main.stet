@@ -11,6 +11,7 @@ import ./recording { Recording }
 import ./sensor { Celsius, SensorId }
 import ./status { Standards }
 import ./status_page
+import ./subject { Subject }
 import ./wording
 
 // Decodes the radio pulses of a house's thermometers and leak sensors.
@@ -23,6 +24,7 @@ type Command =
   | status(recording: cli.FileOrDash, Review)     // show how each room is doing now
   | log(recording: cli.FileOrDash, Review)        // print every reading and silent period
   | incidents(recording: cli.FileOrDash, Review)  // list alarms, silences and damage
+  | acknowledge(name: Subject, Acknowledge)       // say that you've looked into incidents
   | assign(id: SensorId, room: Room)              // say which room a sensor is in
   | confirm(id: SensorId, Confirm)                // say that a new identifier is a known sensor
   | forget(id: SensorId)                          // stop watching a sensor
@@ -34,6 +36,11 @@ data Review {
   cold_below: Celsius = 5.0,     // a room below this many °C is cold
 }
 
+data Acknowledge {
+  until: Moment,  // it covers the incidents that were over by this time
+  now: Moment?,   // stands in for the clock
+}
+
 data Confirm {
   replaces: SensorId,  // the identifier that it had before
 }
@@ -41,6 +48,8 @@ data Confirm {
 type Patience = Duration where it > 0s, "must be more than 0s"
 
 Options is cli.Cli { rooms as "--rooms FILE", command as "COMMAND" }
+
+Acknowledge is cli.Cli { until as "--until TIME", now as "--now TIME" }
 
 Confirm is cli.Cli { replaces as "--replaces ID" }
 
@@ -161,7 +170,19 @@ fn print_incidents(file: cli.FileOrDash, review: Review, rooms: Path) -> Exit {
   incidents = incident.find_all(heard, home, standards)
   io.with_stdout(print => print(incident_page.render(incidents, home, standards)))
   warn_about(heard)
-  if incidents.is_empty() { :fine } else { :needs_attention }
+  if incidents.all(one => one.is_acknowledged(home)) { :fine } else { :needs_attention }
+}
+
+data NotYet { now: Moment }
+
+NotYet is Shown {
+  fn text(self) -> Text { "--until is in the future; it's only {wording.when(@now)}" }
+}
+
+// A time to come would hide trouble that hasn't happened yet.
+fn Acknowledge.refuse_future(self) {
+  now = @now else Clock.now()
+  if @until > now { fail NotYet { now } }
 }
 
 fn run(command: Command, rooms: Path, program: Str) -> Exit {
@@ -181,6 +202,11 @@ fn run(command: Command, rooms: Path, program: Str) -> Exit {
     :status(file, review) => return print_status(file, review, rooms, program)
     :log(file, review) => return print_log(file, review, rooms)
     :incidents(file, review) => return print_incidents(file, review, rooms)
+    :acknowledge(subject, asked) => {
+      asked.refuse_future()
+      house_file.save_change(rooms, :acknowledge(subject, asked.until))
+      Console.print("Acknowledged {subject} until {wording.when(asked.until)}.")
+    }
     :assign(id, room) => {
       house_file.save_change(rooms, :assign(id, room))
       Console.print("{id} is in {room}.")
@@ -201,6 +227,7 @@ fn run(command: Command, rooms: Path, program: Str) -> Exit {
 spec fn Command.change(self) -> house.Change? {
   match self {
     :status(_, _) | :log(_, _) | :incidents(_, _) => none
+    :acknowledge(subject, asked) => :acknowledge(subject, asked.until)
     :assign(id, room) => :assign(id, room)
     :confirm(id, confirm) => :confirm(id, confirm.replaces)
     :forget(id) => :forget(id)

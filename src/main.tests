@@ -135,24 +135,33 @@ test "a damaged file of rooms is neither used nor overwritten" with scenarios {
     twice = `{"rooms":{"T-3A7F":"Loft","t-3a7f":"Hall"}}`
     damaged = each("", `{"rooms":{"3A7F":"Loft"}}`, `{"name":"some other file"}`, twice)
     write_file("rooms.json", damaged)
-    outcome =
-      run_command(each("assign L-0C21 Cellar", "log night {times}", "incidents night {times}"))
+    outcome = run_command(
+      each(
+        "assign L-0C21 Cellar",
+        "log night {times}",
+        "incidents night {times}",
+        acknowledge("damage", "00:00:00"),
+      )
+    )
     expect outcome.exit_code == 2 and outcome.stderr.contains("the file of rooms is damaged")
     expect read_file("rooms.json") == damaged
   })
 }
 
-// These run in a house that has the loft's thermometer.
+// These run in a house that has the loft's thermometer, and an acknowledgment.
 table Change     | arguments: Str {
   assign_cellar  | "assign L-0C21 Cellar"
   assign_kitchen | "assign L-0C21 Kitchen"
   confirm_loft   | "confirm T-91C2 --replaces T-3A7F"
   forget_loft    | "forget T-3A7F"
+  seen_loft      | "acknowledge T-3A7F --until 2027-01-05T01:00:00Z --now 2027-01-05T06:00:00Z"
+  seen_damage    | "acknowledge damage --until 2027-01-05T02:00:00Z --now 2027-01-05T06:00:00Z"
 }
 
 test "two commands at once act as if one ran after the other" with scenarios {
   with_tool(() => {
     succeed("assign T-3A7F Loft")
+    succeed(acknowledge("T-3A7F", "00:00:00"))
     check_concurrent(each(Change.all).arguments, each(Change.all).arguments)
   })
 }
@@ -160,6 +169,7 @@ test "two commands at once act as if one ran after the other" with scenarios {
 test "whatever fails, the rooms are the old ones or the new ones" with scenarios {
   with_tool(() => {
     succeed("assign T-3A7F Loft")
+    succeed(acknowledge("T-3A7F", "00:00:00"))
     check_all_or_nothing(each(Change.all).arguments)
   })
 }
@@ -750,5 +760,85 @@ test "incidents warns and refuses as status does" with scenarios {
 
     expect run_command("incidents - {times}", input: "0 {2h.micros()}\n")
       == refused("the recording ends 1h 40m in the future; check --start and its lengths")
+  })
+}
+
+fn acknowledge(name: Str, time: Str) -> Text {
+  "acknowledge {name} --until 2027-01-05T{time}Z --now 2027-01-05T06:00:00Z"
+}
+
+test "an acknowledged incident is marked, and a time to come is refused" with scenarios {
+  with_tool(() => {
+    write_troubled_night()
+    expect run_command(acknowledge("L-0002", "01:01:00"))
+      == CommandResult { stdout: "Acknowledged L-0002 until 2027-01-05T01:01:00Z.\n" }
+
+    saved = read_file("rooms.json")
+    expect run_command(acknowledge("T-0001", each("06:00:01", "06:00:00.001")))
+      == refused("--until is in the future; it's only 2027-01-05T06:00:00Z")
+    expect read_file("rooms.json") == saved
+
+    stdout = troubled_incidents.replace("30m 0s", "30m 0s  acknowledged")
+    expect run_command("incidents r.txt {six_hours}") == CommandResult { exit_code: 1, stdout }
+  })
+}
+
+test "without --now, a time can be acknowledged once the clock reaches it" with scenarios {
+  with_tool(() => {
+    command = "acknowledge damage --until {Clock.now() + 1m}"
+    expect run_command(command).exit_code == 2 and read_file("rooms.json") is none
+    expect tasks.sleep(1m) == :woke
+    succeed(command)
+  })
+}
+
+test "a bad name or time isn't acknowledged" with scenarios {
+  with_tool(() => {
+    command =
+      each(acknowledge("Loft", "01:00:00"), acknowledge("damage", "1"), "acknowledge damage")
+    expect run_command(command).exit_code == 2 and read_file("rooms.json") is none
+  })
+}
+
+test "an acknowledgment is worded in UTC, and can be read back whatever its year" with scenarios {
+  (typed, printed) = each(
+    ("2027-01-05T03:01:00.5+02:00", "2027-01-05T01:01:00Z"),
+    ("0000-01-01T00:00:00+01:00", "0000-01-01T00:00:00Z"),
+    ("9999-12-31T23:59:59-01:00", "9999-12-31T23:59:59Z"),
+  )
+  with_tool(() => {
+    expect run_command("acknowledge l-0c21 --until {typed} --now {typed}")
+      == CommandResult { stdout: "Acknowledged L-0C21 until {printed}.\n" }
+    assign_rooms()
+  })
+}
+
+// Whether each of the troubled night's incidents is marked as acknowledged.
+fn marks() -> List<Bool> {
+  page = run_command("incidents r.txt {six_hours}").stdout
+  page.lines()[1..].map(line => line.ends_with("  acknowledged"))
+}
+
+test "an acknowledgment covers what its name had over by then, until it's replaced" with scenarios {
+  with_tool(() => {
+    write_troubled_night()
+    for name in ["T-0003", "T-0002", "L-0001", "damage"] { succeed(acknowledge(name, "06:00:00")) }
+    expect marks() == [false, false, false, false, false]
+    succeed(acknowledge("L-0002", "05:31:00"))
+    expect marks() == [true, false, true, true, false]
+    succeed(acknowledge("L-0002", "05:30:59.999"))
+    expect marks() == [true, false, false, false, false]
+  })
+}
+
+test "assign, confirm and forget leave acknowledgments alone" with scenarios {
+  with_tool(() => {
+    succeed(acknowledge("T-0001", "01:00:00"))
+    succeed(acknowledge("T-0009", "02:00:00"))
+    replace_loft()
+    succeed("forget T-0009")
+    expect saved_in("rooms.json")
+      == `{"rooms":{},"replaced_by":{},"acknowledged":`
+        + `{"T-0001":"2027-01-05T01:00:00.000Z","T-0009":"2027-01-05T02:00:00.000Z"}}`
   })
 }
