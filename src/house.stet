@@ -110,6 +110,11 @@ pub fn House.acknowledge(edit self, subject: Subject, until: Moment) {
 
 pub fn House.acknowledged_until(self, subject: Subject) -> Moment? { @acknowledged?.get(subject) }
 
+// Whether the owner's time for this subject has reached the second in which something ended.
+pub spec fn House.has_acknowledged(self, subject: Subject, ended: Moment) -> Bool {
+  @acknowledged_until(subject) is some(time) and ended.seconds() <= time.seconds()
+}
+
 // What the owner can ask for.
 pub type Change =
   | assign(SensorId, Room)

@@ -25,6 +25,10 @@ pub fn find_all(heard: Recording, home: House, standards: Standards) -> List<Inc
   found.sorted_by(one => (one.from, one.subject.text()))
 }
 
+pub fn find_unacknowledged(heard: Recording, home: House, standards: Standards) -> List<Incident> {
+  find_all(heard, home, standards).filter(one => not one.is_acknowledged(home))
+}
+
 fn alarms(heard: Recording, home: House, standards: Standards) -> List<Incident> {
   var found = List<Incident>()
   for id, track in heard.tracks() {

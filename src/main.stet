@@ -136,6 +136,7 @@ fn print_status(file: cli.FileOrDash, review: Review, rooms: Path, program: Str)
       and io.printed() is some(page)
       and page == status_page.render(
         status.survey(heard, home, standards),
+        incident.find_unacknowledged(heard, home, standards),
         heard,
         home,
         standards,
@@ -149,9 +150,15 @@ fn print_status(file: cli.FileOrDash, review: Review, rooms: Path, program: Str)
   heard = read_recording(file, review.start)
   standards = standards_for(heard, review)
   rows = status.survey(heard, home, standards)
-  io.with_stdout(print => print(status_page.render(rows, heard, home, standards, program)))
+  unacknowledged = incident.find_unacknowledged(heard, home, standards)
+  page = status_page.render(rows, unacknowledged, heard, home, standards, program)
+  io.with_stdout(print => print(page))
   warn_about(heard)
-  if status.judge(rows, heard, standards) == :all_is_well { :fine } else { :needs_attention }
+  if status.judge(rows, unacknowledged, standards) == :all_is_well {
+    :fine
+  } else {
+    :needs_attention
+  }
 }
 
 fn print_log(file: cli.FileOrDash, review: Review, rooms: Path) -> Exit {

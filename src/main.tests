@@ -264,6 +264,13 @@ test "all isn't well with no rooms, or with a damaged recording" with scenarios 
       Loft    T-3A7F  warm, 12.0 °C  2027-01-05T00:01:00Z
       Cellar  L-0C21  dry            2027-01-05T00:02:00Z
 
+      Over, but not acknowledged:
+      ROOM         SENSOR  WORST           FROM                  UNTIL                 LASTED  NOTE
+      (recording)  damage  1 damaged line  2027-01-05T00:00:00Z  2027-01-05T00:00:00Z  0m 0s
+
+      Once you've looked into these, run:
+        pulses acknowledge damage --until 2027-01-05T00:00:00Z
+
       NEEDS ATTENTION: the recording has damaged lines, so an alarm may be missing.
 
       """
@@ -296,6 +303,18 @@ test "a recording that runs into the future can't make old readings look new" wi
   })
 }
 
+// Runs the acknowledgments that a page of status suggests.
+fn acknowledge_all(page: Str) {
+  for line in page.lines() {
+    if line.strip_prefix("  pulses ") is some(arguments) { succeed(arguments) }
+  }
+}
+
+// What status gives once this page's incidents are acknowledged, if nothing else is wrong.
+fn well_after(page: Str) -> CommandResult {
+  CommandResult { stdout: page.cut_text("Over, but not acknowledged:").0 + "All is well now.\n" }
+}
+
 table Event | message: Message                 | words: Str {
   warm      | Message { id: loft, value: 50 }  | "warm, 5.0 °C"
   cold      | Message { id: loft, value: 49 }  | "COLD, 4.9 °C"
@@ -312,7 +331,10 @@ type Events = List<(Event, Minutes)> where it.size <= 6
 test "status and log agree with a plain list of events" (events: Events, dead_for: Minutes)
     with scenarios {
   var sent = List<Sent>(), length = 0s, latest = Map<SensorId, (Event, Duration)>()
+  var troubled = Set<SensorId>()
   for (event, minutes) in [(Event.warm, 1), (Event.dry, 1)] + events {
+    was_silent = latest.get(event.message.id) is some((_, at)) and length - at > 30m
+    if was_silent or event is not (:warm | :dry) { troubled.add(event.message.id) }
     sent.push(Sent { after: length, message: event.message })
     latest[event.message.id] = (event, length)
     length += minutes * 1m
@@ -322,6 +344,8 @@ test "status and log agree with a plain list of events" (events: Events, dead_fo
   arguments = "- --start {Moment.epoch()} --now {Moment.epoch() + age}"
   with_tool(() => {
     assign_rooms()
+    first_page = run_command("status {arguments}", input: recording_text(sent, length))
+    acknowledge_all(first_page.stdout)
     page = run_command("status {arguments}", input: recording_text(sent, length))
     log = run_command("log {arguments}", input: recording_text(sent, length))
     var is_well = true
@@ -338,9 +362,12 @@ test "status and log agree with a plain list of events" (events: Events, dead_fo
 
       is_fine = not is_silent and event is :warm | :dry
       expect page.stdout.contains("({id})") == not is_fine
+      expect first_page.stdout.contains("({id})") == (not is_fine or troubled.has(id))
       if not is_fine { is_well = false }
     }
 
+    expect first_page.exit_code == if is_well and troubled.is_empty() { 0 } else { 1 }
+    expect not page.stdout.contains("acknowledge")
     expect page.stdout.contains("All is well") == is_well
     expect page.exit_code == (if is_well { 0 } else { 1 }) and log.exit_code == 0
   })
@@ -399,10 +426,20 @@ test "a room follows its sensor's new identifier once the owner confirms it" wit
       ROOM  SENSOR  STATE          LAST HEARD            NOTE
       Loft  T-91C2  warm, 12.5 °C  2027-01-05T01:15:00Z
 
-      All is well now.
+      Over, but not acknowledged:
+      ROOM  SENSOR  WORST   FROM                  UNTIL                 LASTED  NOTE
+      Loft  T-91C2  SILENT  2027-01-05T00:06:00Z  2027-01-05T01:10:00Z  1h 4m
+
+      Once you've looked into these, run:
+        pulses acknowledge T-91C2 --until 2027-01-05T01:10:00Z
+
+      NEEDS ATTENTION: Loft (T-91C2)
 
       """
-    expect run_command("status - {later}", input: battery_change()) == CommandResult { stdout }
+    expect run_command("status - {later}", input: battery_change())
+      == CommandResult { exit_code: 1, stdout }
+    acknowledge_all(stdout)
+    expect run_command("status - {later}", input: battery_change()) == well_after(stdout)
   })
 }
 
@@ -466,7 +503,14 @@ test "a sensor that was replaced by mistake needs attention when it freezes" wit
       Loft        T-0009  warm, 11.0 °C      2027-01-05T00:50:00Z
       (was Loft)  T-0001  FREEZING, -6.0 °C  2027-01-05T00:55:00Z
 
-      NEEDS ATTENTION: T-0001
+      Over, but not acknowledged:
+      ROOM  SENSOR  WORST   FROM                  UNTIL                 LASTED  NOTE
+      Loft  T-0009  SILENT  2027-01-05T00:00:00Z  2027-01-05T00:50:00Z  50m 0s
+
+      Once you've looked into these, run:
+        pulses acknowledge T-0009 --until 2027-01-05T00:50:00Z
+
+      NEEDS ATTENTION: Loft (T-0009), T-0001
 
       """
     expect status_after_an_hour(loft_comes_back) == CommandResult { exit_code: 1, stdout }
@@ -485,7 +529,14 @@ test "a replaced identifier that's cold is named after the rooms" with scenarios
       Cellar      L-0002  SILENT         never
       (was Loft)  T-0001  COLD, 4.9 °C   2027-01-05T00:55:00Z
 
-      NEEDS ATTENTION: Cellar (L-0002), T-0001
+      Over, but not acknowledged:
+      ROOM  SENSOR  WORST   FROM                  UNTIL                 LASTED  NOTE
+      Loft  T-0009  SILENT  2027-01-05T00:00:00Z  2027-01-05T00:50:00Z  50m 0s
+
+      Once you've looked into these, run:
+        pulses acknowledge T-0009 --until 2027-01-05T00:50:00Z
+
+      NEEDS ATTENTION: Loft (T-0009), Cellar (L-0002), T-0001
 
       """
     expect status_after_an_hour([said(50m, thermometer(9), 110), said(55m, thermometer(1), 49)])
@@ -493,7 +544,8 @@ test "a replaced identifier that's cold is named after the rooms" with scenarios
   })
 }
 
-test "a replaced identifier needs no attention when it's warm or silent" with scenarios {
+test "a replaced identifier that's warm or silent needs attention only for an incident"
+    with scenarios {
   with_tool(() => {
     replace_loft()
     succeed("assign L-0002 Cellar")
@@ -513,10 +565,21 @@ test "a replaced identifier needs no attention when it's warm or silent" with sc
       (was Cellar)  L-0002  SILENT for 59m 59s         2027-01-05T00:00:00Z  at 2027-01-05T00:00:00Z it was WET
       (was Loft)    T-0001  warm, 5.0 °C, battery low  2027-01-05T00:45:00Z
 
-      All is well now.
+      Over, but not acknowledged:
+      ROOM          SENSOR  WORST   FROM                  UNTIL                 LASTED  NOTE
+      (was Cellar)  L-0002  WET     2027-01-05T00:00:00Z  2027-01-05T00:30:00Z  30m 0s
+      Cellar        L-0003  SILENT  2027-01-05T00:00:00Z  2027-01-05T00:55:00Z  55m 0s
+
+      Once you've looked into these, run:
+        pulses acknowledge L-0002 --until 2027-01-05T00:30:00Z
+        pulses acknowledge L-0003 --until 2027-01-05T00:55:00Z
+
+      NEEDS ATTENTION: Cellar (L-0003), L-0002
 
       """
-    expect status_after_an_hour(sent) == CommandResult { stdout }
+    expect status_after_an_hour(sent) == CommandResult { exit_code: 1, stdout }
+    acknowledge_all(stdout)
+    expect status_after_an_hour(sent) == well_after(stdout)
   })
 }
 
@@ -549,7 +612,18 @@ test "a sensor with no room that drowns keeps needing attention" with scenarios 
       (no room)  L-0006  SILENT for 49m 59s  2027-01-05T00:10:00Z  at 2027-01-05T00:05:00Z it was WET
       (no room)  T-0007  SILENT for 44m 59s  2027-01-05T00:15:00Z  at 2027-01-05T00:15:00Z it was FREEZING, -3.0 °C
 
-      NEEDS ATTENTION: L-0005
+      Over, but not acknowledged:
+      ROOM       SENSOR  WORST   FROM                  UNTIL                 LASTED  NOTE
+      Loft       T-0001  SILENT  2027-01-05T00:00:00Z  2027-01-05T00:55:00Z  55m 0s
+      (no room)  L-0005  WET     2027-01-05T00:00:00Z  2027-01-05T00:30:00Z  30m 0s
+      (no room)  L-0006  WET     2027-01-05T00:05:00Z  2027-01-05T00:10:00Z  5m 0s
+
+      Once you've looked into these, run:
+        pulses acknowledge T-0001 --until 2027-01-05T00:55:00Z
+        pulses acknowledge L-0005 --until 2027-01-05T00:30:00Z
+        pulses acknowledge L-0006 --until 2027-01-05T00:10:00Z
+
+      NEEDS ATTENTION: Loft (T-0001), L-0005, L-0006
 
       """
     expect status_after_an_hour(sent) == CommandResult { exit_code: 1, stdout }
@@ -570,12 +644,18 @@ fn Report.needs_attention(self) -> Bool {
   match @role {
     :own => is_alarm or @has_low_battery or not @is_recent
     :replaced => is_alarm and @is_recent
-    :stranger => @event == :wet
+    :stranger => @event == :wet and @is_recent
   }
 }
 
-test "status names just those whose last report needs attention, in the table's order" (
+// Nothing is sent from the 10th minute to the 40th, so a room has always had a silence.
+fn Report.shows_an_incident(self) -> Bool {
+  @role == :own or @event == :wet or @role == :replaced and @event is :cold | :freezing
+}
+
+test "status names just those with a bad last report or an incident, in the table's order" (
   reports: Reports,
+  acknowledged: Set<Role>,
 ) with scenarios {
   calm = [Event.warm, :dry].map(event => Report {
     role: :own,
@@ -585,23 +665,25 @@ test "status names just those whose last report needs attention, in the table's 
   })
 
   others = calm.filter(one => reports.all(report => report.id() != one.id()))
-  var sent = List<Sent>(), latest = Map<SensorId, Report>()
+  var sent = List<Sent>(), latest = Map<SensorId, Report>(), troubled = Set<SensorId>()
   for index, one in (others + reports).sorted_by(one => one.is_recent) {
     after = index * 1m + (if one.is_recent { 40m } else { 0m })
     sent.push(said(after, one.id(), one.event.message.value, one.has_low_battery))
     latest[one.id()] = one
+    if one.shows_an_incident() and not acknowledged.has(one.role) { troubled.add(one.id()) }
   }
 
   with_tool(() => {
     for letter in ["T", "L"] {
       succeed("assign {letter}-0001 Hall")
       succeed("confirm {letter}-0000 --replaces {letter}-0001")
+      for role in acknowledged { succeed(acknowledge("{letter}-000{Int(role)}", "01:00:00")) }
     }
 
     page = status_after_an_hour(sent)
     lines = page.stdout.lines()
     names = latest.values()
-      .filter(one => one.needs_attention())
+      .filter(one => one.needs_attention() or troubled.has(one.id()))
       .sorted_by(
         one => lines.find_where(line => line.contains("  {one.id()}  ")) else panic("no row")
       )
@@ -683,6 +765,7 @@ test "whatever the file of rooms is called, pasting what status suggests makes a
   with_tool(() => {
     paste(run_command(command, input: heard))
     paste(run_command(command, input: heard))
+    acknowledge_all(run_command(command, input: heard).stdout)
     expect run_command(command, input: heard).exit_code == 0
     expect read_file("rooms.json") is none
   })
@@ -840,5 +923,102 @@ test "assign, confirm and forget leave acknowledgments alone" with scenarios {
     expect saved_in("rooms.json")
       == `{"rooms":{},"replaced_by":{},"acknowledged":`
         + `{"T-0001":"2027-01-05T01:00:00.000Z","T-0009":"2027-01-05T02:00:00.000Z"}}`
+  })
+}
+
+test "status lists the incidents that are over, with a command for each name" with scenarios {
+  with_tool(() => {
+    write_troubled_night()
+    stdout = """
+      Status at 2027-01-05T06:00:00Z
+
+      ROOM    SENSOR  STATE         LAST HEARD            NOTE
+      Loft    T-0001  warm, 8.0 °C  2027-01-05T05:00:00Z  at 2027-01-05T01:30:00Z it was FREEZING, -6.0 °C, battery low
+      Cellar  L-0002  dry           2027-01-05T05:31:00Z  at 2027-01-05T02:31:00Z it was WET
+      Porch   T-0003  COLD, 3.0 °C  2027-01-05T05:10:00Z  at 2027-01-05T03:20:00Z it was FREEZING, -1.0 °C
+
+      Over, but not acknowledged:
+      ROOM    SENSOR  WORST              FROM                  UNTIL                 LASTED  NOTE
+      Cellar  L-0002  WET                2027-01-05T00:31:00Z  2027-01-05T01:01:00Z  30m 0s
+      Loft    T-0001  FREEZING, -6.0 °C  2027-01-05T01:00:00Z  2027-01-05T03:30:00Z  2h 30m
+      Cellar  L-0002  WET                2027-01-05T02:01:01Z  2027-01-05T05:31:00Z  3h 29m
+      Cellar  L-0002  SILENT             2027-01-05T02:31:00Z  2027-01-05T05:31:00Z  3h 0m
+
+      Once you've looked into these, run:
+        pulses acknowledge L-0002 --until 2027-01-05T05:31:00Z
+        pulses acknowledge T-0001 --until 2027-01-05T03:30:00Z
+
+      NEEDS ATTENTION: Loft (T-0001), Cellar (L-0002), Porch (T-0003)
+
+      """
+    expect run_command("status r.txt {six_hours}") == CommandResult { exit_code: 1, stdout }
+  })
+}
+
+test "acknowledging damage and a drowned stranger makes all well, but the warning stays"
+    with scenarios {
+  heard = recording_text([said(0m, thermometer(1), 90), said(5m, leak_sensor(5), 1)], 10m)
+    + "5x0 1440\n"
+    + recording_text([said(15m, thermometer(1), 90), said(30m, thermometer(7), -30)], 35m)
+    + "560 14 40\n"
+    + recording_text([said(5m, thermometer(1), 85), said(10m, thermometer(7), 60)], 15m)
+  with_tool(() => {
+    write_file("cabin.json", `{"rooms": {"T-0001": "Loft"}, "replaced_by": {}}`)
+    arguments = "- {an_hour} --rooms cabin.json"
+    stdout = """
+      Status at 2027-01-05T01:00:00Z
+
+      ROOM       SENSOR  STATE               LAST HEARD            NOTE
+      Loft       T-0001  warm, 8.5 °C        2027-01-05T00:50:00Z
+      (no room)  L-0005  SILENT for 54m 59s  2027-01-05T00:05:00Z  at 2027-01-05T00:05:00Z it was WET
+      (no room)  T-0007  warm, 6.0 °C        2027-01-05T00:55:00Z  at 2027-01-05T00:40:00Z it was FREEZING, -3.0 °C
+
+      Over, but not acknowledged:
+      ROOM         SENSOR  WORST            FROM                  UNTIL                 LASTED  NOTE
+      (no room)    L-0005  WET              2027-01-05T00:05:00Z  2027-01-05T00:35:00Z  30m 0s
+      (recording)  damage  2 damaged lines  2027-01-05T00:10:00Z  2027-01-05T00:45:00Z  35m 0s
+
+      Once you've looked into these, run:
+        pulses --rooms cabin.json acknowledge L-0005 --until 2027-01-05T00:35:00Z
+        pulses --rooms cabin.json acknowledge damage --until 2027-01-05T00:45:00Z
+
+      NEEDS ATTENTION: L-0005
+
+      """
+    stderr =
+      "pulses: skipped 2 damaged lines, starting at line 216, so later times may be too early\n"
+    expect run_command("status {arguments}", input: heard)
+      == CommandResult { exit_code: 1, stdout, stderr }
+
+    acknowledge_all(stdout)
+    expect run_command("status {arguments}", input: heard)
+      == CommandResult { ..well_after(stdout), stderr }
+    expect run_command("incidents {arguments}", input: heard).exit_code == 0
+
+    // More damage reopens that incident.
+    again = run_command("status {arguments}", input: heard + "oops\n")
+    expect again.exit_code == 1 and again.stdout.contains("damage --until 2027-01-05T01:00:00Z\n")
+  })
+}
+
+test "an alarm that reopens needs acknowledging again" with scenarios {
+  with_tool(() => {
+    succeed("assign L-0C21 Cellar")
+    succeed(acknowledge("L-0C21", "00:40:00"))
+    sent = [said(5m, cellar, 1), said(10m, cellar, 0), said(35m, cellar, 0)]
+    expect status_after_an_hour(sent).exit_code == 0
+    again = status_after_an_hour(sent + [said(45m, cellar, 1), said(50m, cellar, 0)])
+    expect again.exit_code == 1
+    expect again.stdout.contains("  2027-01-05T00:05:00Z  2027-01-05T00:50:00Z  45m 0s\n")
+  })
+}
+
+test "a name's command has its latest end, even if that isn't in its last row" with scenarios {
+  with_tool(() => {
+    succeed("assign L-0C21 Cellar")
+    page = status_after_an_hour([said(1m, cellar, 1), said(40m, cellar, 1), said(50m, cellar, 0)])
+    expect page.stdout.contains(
+      "run:\n  pulses acknowledge L-0C21 --until 2027-01-05T00:50:00Z\n\n"
+    )
   })
 }

@@ -2,6 +2,7 @@
 import ./condition { Condition }
 import ./decoder { Reading }
 import ./house { House, Room }
+import ./incident { Incident }
 import ./recording { Recording }
 import ./sensor { Celsius, SensorId }
 
@@ -22,14 +23,7 @@ pub fn Standards.is_alarm(self, reading: Reading) -> Bool { @condition(reading).
 pub type State = never_heard | silent(since: Moment) | reporting(Reading)
 
 // `worst_alarm` is kept because a pipe that froze and thawed may have burst.
-pub data Row {
-  id: SensorId,
-  room: Room?,
-  is_replaced: Bool,
-  state: State,
-  last_said_wet: Bool,
-  worst_alarm: Reading?,
-}
+pub data Row { id: SensorId, room: Room?, is_replaced: Bool, state: State, worst_alarm: Reading? }
 
 // `track` is one sensor's readings, oldest first.
 pub fn state_of(track: [Reading], standards: Standards) -> State {
@@ -67,10 +61,6 @@ pub fn survey(heard: Recording, home: House, standards: Standards) -> List<Row> 
     is_true_of(row.state, heard.readings_of(row.id).last(), standards)
   }
 
-  claim every row in result {
-    row.last_said_wet == (heard.readings_of(row.id).last()?.frame.measure() == :wet)
-  }
-
   // The only older reading that a row keeps is an alarm of its own sensor's.
   claim every row in result {
     if row.worst_alarm is some(alarm) {
@@ -103,7 +93,6 @@ pub fn survey(heard: Recording, home: House, standards: Standards) -> List<Row> 
       room: home.rooms.get(id),
       is_replaced: home.is_replaced(id),
       state: state_of(track, standards),
-      last_said_wet: track.last()?.frame.measure() == :wet,
       worst_alarm: worst_alarm(track, standards),
     }
   })
@@ -120,36 +109,47 @@ fn worst_alarm(track: [Reading], standards: Standards) -> Reading? {
     else track.last_where(reading => standards.is_alarm(reading))
 }
 
-pub fn Row.needs_attention(self, standards: Standards) -> Bool {
+// Whether it needs attention whatever has been acknowledged.
+fn Row.is_in_trouble(self, standards: Standards) -> Bool {
   // A replaced identifier is meant to be silent. If it isn't, it may still be in its room.
   if @is_replaced {
     return @state is :reporting(reading) and standards.is_alarm(reading)
   }
 
-  // A sensor with no room may be a neighbor's outdoor thermometer, so only water makes it urgent.
-  // It stays so in silence, since it may have drowned.
-  if @room is none { return @last_said_wet }
+  // A sensor with no room may be a neighbor's, so only its incidents count.
+  if @room is none { return false }
 
   :reporting(reading) = @state else return true
   standards.is_alarm(reading) or reading.frame.has_low_battery()
+}
+
+// The rows that need attention.
+pub fn urgent_rows(rows: [Row], unacknowledged: [Incident], standards: Standards) -> List<Row> {
+  subjects = Set.of(unacknowledged.map(one => one.subject))
+  rows.filter(row => row.is_in_trouble(standards) or subjects.has(:sensor(row.id)))
 }
 
 // The page's last line and the exit code both come from this, so that they can't disagree.
 pub type Verdict = all_is_well | urgent | no_rooms | damaged_recording
 
 // With no rooms nothing is being watched, and a damaged line may have been part of an alarm.
-pub fn judge(rows: [Row], heard: Recording, standards: Standards) -> Verdict {
-  if rows.any(row => row.needs_attention(standards)) { return :urgent }
+pub fn judge(rows: [Row], unacknowledged: [Incident], standards: Standards) -> Verdict {
+  if not urgent_rows(rows, unacknowledged, standards).is_empty() { return :urgent }
   if not rows.any(row => row.room is not none) { return :no_rooms }
-  if heard.damage is none { :all_is_well } else { :damaged_recording }
+  if unacknowledged.is_empty() { :all_is_well } else { :damaged_recording }
+}
+
+spec fn verdict_on(heard: Recording, home: House, standards: Standards) -> Verdict {
+  unacknowledged = incident.find_unacknowledged(heard, home, standards)
+  judge(survey(heard, home, standards), unacknowledged, standards)
 }
 
 // The harm that the rules above exist to prevent, stated on the readings themselves.
 pub proof fn good_news_is_true(heard: Recording, home: House, standards: Standards, id: SensorId) {
   require home.rooms.has(id)
 
-  claim if judge(survey(heard, home, standards), heard, standards) == :all_is_well {
-    heard.damage is none
+  claim if verdict_on(heard, home, standards) == :all_is_well {
+    (if heard.damage is some(lines) { home.has_acknowledged(:damage, lines.until) })
       and heard.readings_of(id).last() is some(last)
       and standards.now - last.at <= standards.silent_after
       and not last.frame.has_low_battery()
@@ -172,20 +172,23 @@ pub proof fn water_is_never_good_news(
     and last.frame.measure() == :wet
     and standards.now - last.at <= standards.silent_after
 
-  claim judge(survey(heard, home, standards), heard, standards) == :urgent
+  claim verdict_on(heard, home, standards) == :urgent
 }
 
-// A sensor that falls silent after saying WET may have drowned, however long ago that was.
+// A sensor that falls silent after saying WET may have drowned, however long ago that was. Only the
+// owner can clear that, and only if it has no room.
 pub proof fn silence_never_clears_water(
   heard: Recording,
   home: House,
   standards: Standards,
   id: SensorId,
 ) {
-  require heard.readings_of(id).last() is some(last) and last.frame.measure() == :wet
-  require not (home.replaced_by.get(id) is some(now) and home.rooms.has(now))
+  require heard.readings_of(id).last() is some(last)
+    and last.frame.measure() == :wet
+    and (home.rooms.has(id)
+      or not home.has_acknowledged(:sensor(id), last.at + standards.silent_after))
 
-  claim judge(survey(heard, home, standards), heard, standards) == :urgent
+  claim verdict_on(heard, home, standards) == :urgent
 }
 
 // A `confirm` may have been a mistake, so a room is as cold or as wet as any sensor that it has
@@ -205,12 +208,13 @@ pub proof fn no_alarm_from_a_room_is_ignored(
       :dry => false
     }
 
-  claim judge(survey(heard, home, standards), heard, standards) == :urgent
+  claim verdict_on(heard, home, standards) == :urgent
 }
 
 // Status doesn't cry wolf either.
 pub proof fn calm_is_good_news(heard: Recording, home: House, standards: Standards) {
-  require heard.damage is none and not home.rooms.is_empty()
+  require not home.rooms.is_empty()
+  require every one in incident.find_all(heard, home, standards) { one.is_acknowledged(home) }
   require every id, _ in home.rooms {
     heard.readings_of(id).last() is some(last)
       and standards.now - last.at <= standards.silent_after
@@ -222,13 +226,11 @@ pub proof fn calm_is_good_news(heard: Recording, home: House, standards: Standar
     if heard.readings_of(id).last() is some(last) {
       if home.replaced_by.get(id) is some(now) and home.rooms.has(now) {
         standards.now - last.at > standards.silent_after or not standards.is_alarm(last)
-      } else {
-        last.frame.measure() != :wet
       }
     }
   }
 
-  claim judge(survey(heard, home, standards), heard, standards) == :all_is_well
+  claim verdict_on(heard, home, standards) == :all_is_well
 
   spec rows = survey(heard, home, standards)
   prove every row in rows {
@@ -236,7 +238,7 @@ pub proof fn calm_is_good_news(heard: Recording, home: House, standards: Standar
   }
 
   prove every row in rows {
-    if row.room is none { not row.needs_attention(standards) }
+    if row.room is none { not row.is_in_trouble(standards) }
   }
 
   prove home.rooms.keys().first() is some(id) and home.rooms.has(id)

@@ -8,18 +8,30 @@ fn sent(after: Duration, id: SensorId, value: Value, has_low_battery: Bool = fal
   Sent { after, message: Message { id, value, has_low_battery } }
 }
 
-fn rows(messages: [Sent]) -> List<Row> {
+fn two_rooms() -> House {
   var home = House.new()
   home.assign(loft, "Loft")
   home.assign(cellar, "Cellar")
-  survey(recording_of(messages, 1h), home, standards)
+  home
 }
 
-fn is_well(messages: [Sent]) -> Bool {
-  judge(rows(messages), recording_of(messages, 1h), standards) == :all_is_well
+fn rows(messages: [Sent]) -> List<Row> {
+  survey(recording_of(messages, 1h), two_rooms(), standards)
 }
 
-const calm: List<Sent> = [sent(50m, loft, 80), sent(51m, cellar, 0)]
+fn verdict(messages: [Sent], home: House) -> Verdict {
+  heard = recording_of(messages, 1h)
+  unacknowledged = incident.find_unacknowledged(heard, home, standards)
+  judge(survey(heard, home, standards), unacknowledged, standards)
+}
+
+fn is_well(messages: [Sent], acknowledged: SensorId? = none) -> Bool {
+  var home = two_rooms()
+  if acknowledged is some(id) { home.acknowledge(:sensor(id), standards.now) }
+  verdict(messages, home) == :all_is_well
+}
+
+const calm: List<Sent> = [sent(30m, loft, 80), sent(30m, cellar, 0)]
 
 expect is_well(calm)
 expect not is_well(calm[..1])
@@ -27,15 +39,25 @@ expect not is_well(calm + [sent(55m, loft, 49)])
 expect not is_well(calm + [sent(55m, loft, 80, has_low_battery: true)])
 expect not is_well(calm + [sent(55m, cellar, 1)])
 
-test "all isn't well with no rooms" {
-  heard = recording_of(calm, 1h)
-  expect judge(survey(heard, House.new(), standards), heard, standards) == :no_rooms
+test "all isn't well with no rooms" { expect verdict(calm, House.new()) == :no_rooms }
+
+// Of the sensors that never had a room, only one that said WET matters.
+expect is_well(calm + [sent(55m, thermometer(9), -100)])
+expect not is_well(calm + [sent(each(5m, 55m), leak_sensor(9), 1)])
+
+test "a stranger's water can be acknowledged once it's dry or silent, and not before" {
+  stranger = leak_sensor(9)
+  dried = calm + [sent(5m, stranger, 1), sent(each(6m, 55m), stranger, 0)]
+  expect not is_well(dried) and is_well(dried, acknowledged: stranger)
+  expect is_well(calm + [sent(5m, stranger, 1)], acknowledged: stranger)
+  expect not is_well(calm + [sent(55m, stranger, 1)], acknowledged: stranger)
 }
 
-// Of the sensors that never had a room, only one that last said WET matters.
-expect is_well(calm + [sent(55m, thermometer(9), -100)])
-expect is_well(calm + [sent(5m, leak_sensor(9), 1), sent(each(6m, 55m), leak_sensor(9), 0)])
-expect not is_well(calm + [sent(each(5m, 55m), leak_sensor(9), 1)])
+test "no acknowledgment hides a room that's cold or silent now, or a low battery" {
+  last = each(sent(55m, loft, 49), sent(55m, loft, 80, has_low_battery: true))
+  expect not is_well(calm + [last], acknowledged: loft)
+  expect not is_well(calm[..1], acknowledged: cellar)
+}
 
 expect rows([sent(30m, loft, 80)])[0].state is :reporting(_)
 expect rows([sent(30m - 1us, loft, 80)])[0].state == :silent(Moment.epoch() + 30m - 1us)
@@ -43,10 +65,10 @@ expect rows([sent(30m - 1us, loft, 80)])[0].state == :silent(Moment.epoch() + 30
 // A thermometer with the leak sensor's number doesn't speak for it.
 expect rows([sent(55m, thermometer(2), 80)])[1].state == :never_heard
 
-test "an alarm that has passed is remembered, but isn't urgent" {
+test "an alarm that has passed is remembered, and is urgent until it's acknowledged" {
   messages = [sent(5m, cellar, 1), sent(10m, cellar, 1)] + calm
   expect rows(messages)[1].worst_alarm?.at == Moment.epoch() + 10m
-  expect is_well(messages)
+  expect not is_well(messages) and is_well(messages, acknowledged: cellar)
 }
 
 test "a room's note is of its last frost, or failing that its last cold reading" {

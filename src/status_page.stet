@@ -2,6 +2,8 @@
 import unicode
 import ./decoder { Reading }
 import ./house { House }
+import ./incident { Incident }
+import ./incident_page
 import ./recording { Recording }
 import ./sensor { SensorId }
 import ./status { Row, Standards }
@@ -11,6 +13,7 @@ import ./wording
 // The commands that it suggests begin with `program`.
 pub fn render(
   rows: [Row],
+  unacknowledged: [Incident],
   heard: Recording,
   home: House,
   standards: Standards,
@@ -18,16 +21,17 @@ pub fn render(
 ) -> Text {
   claim result.starts_with(title(standards) + table_of(lines_for(rows, home, standards)))
   claim result.ends_with("All is well now.\n")
-    == (status.judge(rows, heard, standards) == :all_is_well)
+    == (status.judge(rows, unacknowledged, standards) == :all_is_well)
 
   var page = title(standards) + table_of(lines_for(rows, home, standards))
+  page += incident_page.reminder(unacknowledged, home, standards, program)
   for one in suggestion.suggest(heard, home, standards) { page += advice(one, program) }
 
   if standards.is_silence(heard.end, standards.now) {
     page += "The recording stops at {wording.when(heard.end)}. Check the receiver, and --start.\n"
   }
 
-  page + last_line(rows, heard, standards, program) + "\n"
+  page + last_line(rows, unacknowledged, standards, program) + "\n"
 }
 
 fn title(standards: Standards) -> Text { "Status at {wording.when(standards.now)}\n\n" }
@@ -156,27 +160,27 @@ fn advice(one: Suggestion, program: Str) -> Text {
     """
 }
 
-fn last_line(rows: [Row], heard: Recording, standards: Standards, program: Str) -> Text {
-  claim if status.judge(rows, heard, standards) == :all_is_well {
+fn last_line(rows: [Row], unacknowledged: [Incident], standards: Standards, program: Str) -> Text {
+  claim if status.judge(rows, unacknowledged, standards) == :all_is_well {
     result == "All is well now."
   } else {
     (result.starts_with("NEEDS ATTENTION: ") or result.starts_with("No sensor has a room"))
       and not result.ends_with("now.")
   }
 
-  match status.judge(rows, heard, standards) {
+  match status.judge(rows, unacknowledged, standards) {
     :all_is_well => "All is well now."
-    :urgent => "NEEDS ATTENTION: {urgent_names(rows, standards)}"
+    :urgent => "NEEDS ATTENTION: {urgent_names(rows, unacknowledged, standards)}"
     :no_rooms => "No sensor has a room yet. Run: {program} assign SENSOR ROOM"
     :damaged_recording =>
       "NEEDS ATTENTION: the recording has damaged lines, so an alarm may be missing."
   }
 }
 
-fn urgent_names(rows: [Row], standards: Standards) -> Text {
+fn urgent_names(rows: [Row], unacknowledged: [Incident], standards: Standards) -> Text {
   claim not result.ends_with(".")
 
-  rows.filter(row => row.needs_attention(standards)).map(row => name_of(row)).join(", ")
+  status.urgent_rows(rows, unacknowledged, standards).map(row => name_of(row)).join(", ")
 }
 
 // The identifier comes last, so that no name of a room can make the page end as good news does.
