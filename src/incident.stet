@@ -14,6 +14,8 @@ pub type Trouble = alarm(worst: Measure) | silence | damage(line_count: Size)
 
 // It goes by the end as it's printed, to the second, since that's the time that the owner copies.
 pub fn Incident.is_acknowledged(self, home: House) -> Bool {
+  claim result == (@until is some(end) and home.has_acknowledged(@subject, end))
+
   ended = @until else return false
   home.acknowledged_until(@subject) is some(time) and ended.round_down(1s) <= time
 }
@@ -21,6 +23,8 @@ pub fn Incident.is_acknowledged(self, home: House) -> Bool {
 // The earliest is first. Ties go by name, which puts damage last, and the sort is stable, so an
 // alarm stays ahead of a silence.
 pub fn find_all(heard: Recording, home: House, standards: Standards) -> List<Incident> {
+  claim miss_no_alarm(result, heard, home, standards)
+
   found = alarms(heard, home, standards) + silences(heard, home, standards) + damage(heard)
   found.sorted_by(one => (one.from, one.subject.text()))
 }
@@ -29,19 +33,68 @@ pub fn find_unacknowledged(heard: Recording, home: House, standards: Standards) 
   find_all(heard, home, standards).filter(one => not one.is_acknowledged(home))
 }
 
-fn alarms(heard: Recording, home: House, standards: Standards) -> List<Incident> {
-  var found = List<Incident>()
-  for id, track in heard.tracks() {
-    // A thermometer that never had a room may be a neighbor's, outdoors.
-    if id.kind == :leak or home.rooms.has(id) or home.is_replaced(id) {
-      found += alarms_of(id, track, home, standards)
+// Every alarm that counts is part of an incident.
+spec fn miss_no_alarm(
+  found: [Incident],
+  heard: Recording,
+  home: House,
+  standards: Standards,
+) -> Bool {
+  every id: SensorId {
+    if raises_alarms(id, home) {
+      cover_track(found, id, heard.readings_of(id), home, standards)
     }
+  }
+}
+
+// Only good news ends an alarm's incident, or else the silence of an identifier that has no room.
+pub spec fn cover_track(
+  found: [Incident],
+  id: SensorId,
+  track: [Reading],
+  home: House,
+  standards: Standards,
+) -> Bool {
+  every index, reading in track {
+    if standards.is_alarm(reading) {
+      any one in found {
+        one.subject == :sensor(id)
+          and if one.until is some(ended) {
+            recovers_at(track, index, ended, standards)
+              or ended == given_up_at(id, track, home, standards)
+          }
+      }
+    }
+  }
+}
+
+fn alarms(heard: Recording, home: House, standards: Standards) -> List<Incident> {
+  claim miss_no_alarm(result, heard, home, standards)
+
+  tracks = heard.tracks()
+  ids = tracks.keys().filter(id => raises_alarms(id, home))
+  found = ids.flat_map(id => alarms_of(id, tracks[id], home, standards))
+
+  prove every id in ids {
+    every one in alarms_of(id, tracks[id], home, standards) { found.has(one) }
+  }
+
+  prove every id in ids { cover_track(found, id, tracks[id], home, standards) }
+  prove every id: SensorId {
+    if raises_alarms(id, home) and not heard.readings_of(id).is_empty() { ids.has(id) }
   }
 
   found
 }
 
+// A thermometer that never had a room may be a neighbor's, outdoors.
+fn raises_alarms(id: SensorId, home: House) -> Bool {
+  id.kind == :leak or home.rooms.has(id) or home.is_replaced(id)
+}
+
 fn alarms_of(id: SensorId, track: [Reading], home: House, standards: Standards) -> List<Incident> {
+  claim cover_track(result, id, track, home, standards)
+
   gave_up = given_up_at(id, track, home, standards)
   spells_in(track, standards).map(spell => Incident {
     subject: :sensor(id),
@@ -69,10 +122,36 @@ fn Spell.takes_in(self, at: Moment) -> Bool {
   at - ended <= max_lull
 }
 
+// Each alarm among the first `count` readings has a spell that's open, or that a later warm or dry
+// reading ended.
+spec fn cover_alarms(spells: [Spell], track: [Reading], count: Int, standards: Standards) -> Bool {
+  every index, reading in track {
+    if index < count and standards.is_alarm(reading) {
+      any spell in spells {
+        if spell.until is some(ended) { recovers_at(track, index, ended, standards) }
+      }
+    }
+  }
+}
+
+// Whether a warm or dry reading that follows the one at `index` has this time.
+spec fn recovers_at(track: [Reading], index: Int, at: Moment, standards: Standards) -> Bool {
+  any later, reading in track {
+    later > index and reading.at == at and not standards.is_alarm(reading)
+  }
+}
+
 // `track` is one sensor's readings, oldest first.
 fn spells_in(track: [Reading], standards: Standards) -> List<Spell> {
+  claim cover_alarms(result, track, track.size, standards)
+
   var spells = List<Spell>()
-  for reading in track {
+  for done, reading in track {
+    invariant cover_alarms(spells, track, done, standards)
+    invariant every index, spell in spells {
+      if spell.until is none { index == spells.size - 1 }
+    }
+
     measure = reading.frame.measure()
     if not standards.is_alarm(reading) {
       if edit spells.last() is some(last) and last.until is none { last.until = reading.at }

@@ -125,6 +125,11 @@ fn Row.is_in_trouble(self, standards: Standards) -> Bool {
 
 // The rows that need attention.
 pub fn urgent_rows(rows: [Row], unacknowledged: [Incident], standards: Standards) -> List<Row> {
+  claim every row in rows {
+    result.has(row)
+      == (row.is_in_trouble(standards) or unacknowledged.any(one => one.subject == :sensor(row.id)))
+  }
+
   subjects = Set.of(unacknowledged.map(one => one.subject))
   rows.filter(row => row.is_in_trouble(standards) or subjects.has(:sensor(row.id)))
 }
@@ -161,6 +166,41 @@ pub proof fn good_news_is_true(heard: Recording, home: House, standards: Standar
   }
 }
 
+// However long ago it was, cold or water is urgent until the owner has acknowledged that very
+// sensor, up to when it recovered or, if it has no room, fell silent for good.
+pub proof fn no_alarm_goes_unseen(
+  heard: Recording,
+  home: House,
+  standards: Standards,
+  id: SensorId,
+  index: Int,
+) {
+  require heard.readings_of(id).get(index) is some(alarm)
+    and (alarm.frame.measure() == :wet
+      or standards.is_alarm(alarm) and (home.rooms.has(id) or home.is_replaced(id)))
+
+  spec track = heard.readings_of(id)
+  claim verdict_on(heard, home, standards) == :urgent
+    or (any later, reading in track {
+      later > index
+        and not standards.is_alarm(reading)
+        and home.has_acknowledged(:sensor(id), reading.at)
+    })
+    or (not home.rooms.has(id)
+      and track.last() is some(last)
+      and standards.now - last.at > standards.silent_after
+      and home.has_acknowledged(:sensor(id), last.at + standards.silent_after))
+
+  prove track[index].frame.sensor() == id
+  prove standards.is_alarm(track[index])
+  prove incident.cover_track(incident.find_all(heard, home, standards), id, track, home, standards)
+  prove every one in incident.find_all(heard, home, standards) {
+    if one.subject == :sensor(id) and not one.is_acknowledged(home) {
+      verdict_on(heard, home, standards) == :urgent
+    }
+  }
+}
+
 // A leak sensor's battery may have been changed, and its new identifier not yet confirmed.
 pub proof fn water_is_never_good_news(
   heard: Recording,
@@ -173,6 +213,8 @@ pub proof fn water_is_never_good_news(
     and standards.now - last.at <= standards.silent_after
 
   claim verdict_on(heard, home, standards) == :urgent
+
+  no_alarm_goes_unseen(heard, home, standards, id, heard.readings_of(id).size - 1)
 }
 
 // A sensor that falls silent after saying WET may have drowned, however long ago that was. Only the
@@ -189,6 +231,8 @@ pub proof fn silence_never_clears_water(
       or not home.has_acknowledged(:sensor(id), last.at + standards.silent_after))
 
   claim verdict_on(heard, home, standards) == :urgent
+
+  no_alarm_goes_unseen(heard, home, standards, id, heard.readings_of(id).size - 1)
 }
 
 // A `confirm` may have been a mistake, so a room is as cold or as wet as any sensor that it has
