@@ -24,6 +24,14 @@ pub fn Incident.is_acknowledged(self, home: House) -> Bool {
 // alarm stays ahead of a silence.
 pub fn find_all(heard: Recording, home: House, standards: Standards) -> List<Incident> {
   claim miss_no_alarm(result, heard, home, standards)
+  claim every period in silence.find_all(heard, home, standards) {
+    if home.rooms.has(period.id) {
+      any one in result {
+        one.subject == :sensor(period.id)
+          and one.until == if period.is_ongoing { none } else { period.until }
+      }
+    }
+  }
 
   found = alarms(heard, home, standards) + silences(heard, home, standards) + damage(heard)
   found.sorted_by(one => (one.from, one.subject.text()))

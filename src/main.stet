@@ -188,6 +188,12 @@ NotYet is Shown {
 
 // A time to come would hide trouble that hasn't happened yet.
 fn Acknowledge.refuse_future(self) {
+  claim if @now is some(now) {
+    fails == (@until > now)
+  } else {
+    last Clock.now returned now and fails == (@until > now)
+  }
+
   now = @now else Clock.now()
   if @until > now { fail NotYet { now } }
 }
@@ -199,6 +205,11 @@ fn run(command: Command, rooms: Path, program: Str) -> Exit {
   // The owner isn't told of a change until it's saved.
   claim before Console.print(_) { house_file.save_change returned _ }
   claim if succeeds and command.change() is not none { house_file.save_change returned _ }
+
+  // A time to come is never saved.
+  claim before house_file.save_change(_, _) {
+    if command is :acknowledge(_, asked) { Acknowledge.refuse_future(asked) returned _ }
+  }
 
   // Status is given what was typed, and its outcome is passed on.
   claim if succeeds and command is :status(file, review) {

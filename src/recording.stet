@@ -83,6 +83,15 @@ pub fn Reader.add_line(edit self, line: [u8]) {
     == (old @damage is not none or old @is_mid_line or is_garbled(line.trim()))
   claim @is_mid_line == (parse_length(line.trim()) is not none)
 
+  // Damage runs from the time of the first such line to that of the latest.
+  claim if old @is_mid_line or is_garbled(line.trim()) {
+    @damage is some(lines)
+      and lines.from == ((old @damage)?.from else old @decoder.now)
+      and lines.until == old @decoder.now
+  } else {
+    @damage == old @damage
+  }
+
   // A receiver that's still running may have written only half of its last line, so a lone number
   // isn't damage until another line follows it.
   if @is_mid_line { @note_damage() }

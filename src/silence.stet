@@ -9,15 +9,32 @@ pub data Silence { id: SensorId, from: Moment, until: Moment, is_ongoing: Bool }
 
 // Returns them in the order that they ended, so those that haven't are last.
 pub fn find_all(heard: Recording, home: House, standards: Standards) -> List<Silence> {
+  claim every id, _ in home.rooms { cover_gaps(result, id, heard.readings_of(id), standards) }
+
   tracks = heard.tracks()
+  ids = home.own_sensors_and(tracks.keys())
   var found = List<Silence>()
-  for id in home.own_sensors_and(tracks.keys()) {
+  for done, id in ids {
+    invariant every earlier in ids[..done] {
+      cover_gaps(found, earlier, heard.readings_of(earlier), standards)
+    }
+
     var times = (tracks.get(id) else []).map(reading => reading.at)
     if awaited_since(id, times.first(), heard.start, tracks, home, standards) is some(since) {
       times.insert(0, since)
     }
 
+    spec before = found
+    spec track = heard.readings_of(id)
+    spec shift = times.size - track.size
+    prove every index, reading in track { times[index + shift] == reading.at }
+
     for index in 1..times.size {
+      invariant every period in before { found.has(period) }
+      invariant every later in 1..min(index - shift, track.size) {
+        has_gap(found, id, track[later - 1].at, track[later].at, standards)
+      }
+
       (from, until) = (times[index - 1], times[index])
       if standards.is_silence(from, until) {
         found.push(Silence { id, from, until, is_ongoing: false })
@@ -32,6 +49,24 @@ pub fn find_all(heard: Recording, home: House, standards: Standards) -> List<Sil
   }
 
   found.sorted_by(silence => (silence.until, silence.is_ongoing))
+}
+
+// Each gap between two of a sensor's readings is listed if it's too long.
+spec fn cover_gaps(found: [Silence], id: SensorId, track: [Reading], standards: Standards) -> Bool {
+  every later in 1..track.size {
+    has_gap(found, id, track[later - 1].at, track[later].at, standards)
+  }
+}
+
+spec fn has_gap(
+  found: [Silence],
+  id: SensorId,
+  from: Moment,
+  until: Moment,
+  standards: Standards,
+) -> Bool {
+  until - from <= standards.silent_after
+    or found.has(Silence { id, from, until, is_ongoing: false })
 }
 
 // A room waits for its sensor from the recording's start, or from when it was last heard under

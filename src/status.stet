@@ -5,6 +5,7 @@ import ./house { House, Room }
 import ./incident { Incident }
 import ./recording { Recording }
 import ./sensor { Celsius, SensorId }
+import ./silence
 
 // What a recording is judged by.
 pub data Standards { now: Moment, silent_after: Duration, cold_below: Celsius }
@@ -163,6 +164,39 @@ pub proof fn good_news_is_true(heard: Recording, home: House, standards: Standar
         :wet => false
         :dry => true
       }
+  }
+}
+
+// An acknowledgment counts only for its own name, and only for what was over by its time.
+pub proof fn no_incident_goes_unseen(heard: Recording, home: House, standards: Standards) {
+  claim if verdict_on(heard, home, standards) == :all_is_well {
+    every one in incident.find_all(heard, home, standards) {
+      one.until is some(ended) and home.has_acknowledged(one.subject, ended)
+    }
+  }
+}
+
+// A room that went unheard between two readings has to be acknowledged up to the second of them.
+pub proof fn no_gap_goes_unseen(
+  heard: Recording,
+  home: House,
+  standards: Standards,
+  id: SensorId,
+  later: Int,
+) {
+  require home.rooms.has(id) and 1 <= later < heard.readings_of(id).size
+
+  spec track = heard.readings_of(id)
+  claim if verdict_on(heard, home, standards) == :all_is_well {
+    track[later].at - track[later - 1].at <= standards.silent_after
+      or home.has_acknowledged(:sensor(id), track[later].at)
+  }
+
+  spec from = track[later - 1].at
+  spec until = track[later].at
+  if until - from > standards.silent_after {
+    prove silence.find_all(heard, home, standards)
+      .has(silence.Silence { id, from, until, is_ongoing: false })
   }
 }
 
