@@ -319,5 +319,9 @@ pub proof fn calm_is_good_news(heard: Recording, home: House, standards: Standar
     if row.room is none { not row.is_in_trouble(standards) }
   }
 
+  prove every row in rows { not row.is_in_trouble(standards) }
+  spec unacknowledged = incident.find_unacknowledged(heard, home, standards)
+  prove unacknowledged.is_empty()
+  prove urgent_rows(rows, unacknowledged, standards).is_empty()
   prove home.rooms.keys().first() is some(id) and home.rooms.has(id)
 }
