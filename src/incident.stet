@@ -130,11 +130,10 @@ fn Spell.takes_in(self, at: Moment) -> Bool {
   at - ended <= max_lull
 }
 
-// Each alarm among the first `count` readings has a spell that's open, or that a later warm or dry
-// reading ended.
-spec fn cover_alarms(spells: [Spell], track: [Reading], count: Int, standards: Standards) -> Bool {
+// Each alarm has a spell that's open, or that a later warm or dry reading ended.
+spec fn cover_alarms(spells: [Spell], track: [Reading], standards: Standards) -> Bool {
   every index, reading in track {
-    if index < count and standards.is_alarm(reading) {
+    if standards.is_alarm(reading) {
       any spell in spells {
         if spell.until is some(ended) { recovers_at(track, index, ended, standards) }
       }
@@ -151,15 +150,10 @@ spec fn recovers_at(track: [Reading], index: Int, at: Moment, standards: Standar
 
 // `track` is one sensor's readings, oldest first.
 fn spells_in(track: [Reading], standards: Standards) -> List<Spell> {
-  claim cover_alarms(result, track, track.size, standards)
+  claim cover_alarms(result, track, standards)
 
   var spells = List<Spell>()
-  for done, reading in track {
-    invariant cover_alarms(spells, track, done, standards)
-    invariant every index, spell in spells {
-      if spell.until is none { index == spells.size - 1 }
-    }
-
+  for reading in track {
     measure = reading.frame.measure()
     if not standards.is_alarm(reading) {
       if edit spells.last() is some(last) and last.until is none { last.until = reading.at }

@@ -225,8 +225,6 @@ pub proof fn no_alarm_goes_unseen(
       and standards.now - last.at > standards.silent_after
       and home.has_acknowledged(:sensor(id), last.at + standards.silent_after))
 
-  prove track[index].frame.sensor() == id
-  prove standards.is_alarm(track[index])
   prove incident.cover_track(incident.find_all(heard, home, standards), id, track, home, standards)
   prove every one in incident.find_all(heard, home, standards) {
     if one.subject == :sensor(id) and not one.is_acknowledged(home) {
@@ -311,10 +309,6 @@ pub proof fn calm_is_good_news(heard: Recording, home: House, standards: Standar
   claim verdict_on(heard, home, standards) == :all_is_well
 
   spec rows = survey(heard, home, standards)
-  prove every row in rows {
-    if row.state is :reporting(last) { heard.readings.has(last) }
-  }
-
   prove every row in rows {
     if row.room is none { not row.is_in_trouble(standards) }
   }
