@@ -42,6 +42,15 @@ expect_text out 'L-77E4  Bathroom  still SILENT for 5h 9m'
 # A line for each burst, at 936 on a calm day and 876 on the last, and one for each silence.
 [ "$(wc -l < out)" -eq $((179 * 936 + 876 + 2)) ]
 [ ! -s err ]
+
+# The kitchen's silence is over, so status keeps it until it's acknowledged.
+expect_exit 1 "$PROGRAM" status winter.txt $times
+expect_text out '  pulses acknowledge T-91C2 --until 2027-01-05T16:00:15Z'
+expect_exit 0 "$PROGRAM" acknowledge T-91C2 --until 2027-01-05T16:00:15Z --now 2027-01-06T00:00:00Z
+expect_exit 1 "$PROGRAM" incidents winter.txt $times
+expect_text out '2027-01-05T13:56:15Z  2027-01-05T16:00:15Z  2h 4m    acknowledged'
+expect_text out 'Loft      T-3A7F  FREEZING, -1.5 °C  2027-01-05T09:15:05Z  ongoing'
+[ "$(wc -l < out)" -eq 5 ]
 rm winter.txt
 
 # A real shell reads a suggested command back as the same file of rooms.
