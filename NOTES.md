@@ -2,7 +2,10 @@
 
 ## Open questions
 
-None.
+- Should `confirm` keep the old identifier's past silences? Only a sensor that has a room has
+  silences as incidents, so today they drop off status unacknowledged. Its alarms stay.
+- Should `acknowledge` refuse a TIME after the real clock even with `--now`? Today `--now` takes the
+  clock's place, as it does for status.
 
 ## Rules that must always hold
 
