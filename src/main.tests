@@ -648,9 +648,21 @@ fn Report.needs_attention(self) -> Bool {
   }
 }
 
-// Nothing is sent from the 10th minute to the 40th, so a room has always had a silence.
-fn Report.shows_an_incident(self) -> Bool {
-  @role == :own or @event == :wet or @role == :replaced and @event is :cold | :freezing
+// Nothing is sent from the 10th minute to the 40th. So a recent report from a room's sensor ends a
+// silence, unless its previous one, or failing that its predecessor's, was recent too.
+fn Report.shows_an_incident(self, latest: Map<SensorId, Report>) -> Bool {
+  previous = latest.get(@id()) else latest.get(Report { ..self, role: :replaced }.id())
+  ends_silence = @role == :own and @is_recent and previous?.is_recent != true
+  ends_silence or @event == :wet or @role != :stranger and @event is :cold | :freezing
+}
+
+test "a silence that log lists for a replaced identifier isn't an incident" with scenarios {
+  with_tool(() => {
+    replace_loft()
+    heard = recording_text([said(41m, thermometer(1), 90), said(42m, thermometer(9), 90)], 1h)
+    expect run_command("log - {an_hour}", input: heard).stdout.contains("(was Loft)  was SILENT")
+    expect run_command("incidents - {an_hour}", input: heard).stdout == "No incidents.\n"
+  })
 }
 
 test "status names just those with a bad last report or an incident, in the table's order" (
@@ -669,8 +681,8 @@ test "status names just those with a bad last report or an incident, in the tabl
   for index, one in (others + reports).sorted_by(one => one.is_recent) {
     after = index * 1m + (if one.is_recent { 40m } else { 0m })
     sent.push(said(after, one.id(), one.event.message.value, one.has_low_battery))
+    if one.shows_an_incident(latest) and not acknowledged.has(one.role) { troubled.add(one.id()) }
     latest[one.id()] = one
-    if one.shows_an_incident() and not acknowledged.has(one.role) { troubled.add(one.id()) }
   }
 
   with_tool(() => {
