@@ -2,10 +2,10 @@
 
 ## Open questions
 
-- Should `confirm` keep the old identifier's past silences? Only a sensor that has a room has
-  silences as incidents, so today they drop off status unacknowledged. Its alarms stay.
-- Should `acknowledge` refuse a TIME after the real clock even with `--now`? Today `--now` takes the
-  clock's place, as it does for status.
+- What should `status --brief` say of a silent sensor? The ticket asks for its latest reading, but
+  if that's warm or dry, rule 4 forbids it. So just those items say `SILENT for 5h 9m`, as the table
+  does. A silent sensor that last said COLD, FREEZING or WET shows that reading, as asked, with no
+  word that it's old. Should it say SILENT too?
 
 ## Rules that must always hold
 
@@ -20,6 +20,8 @@
 8. I'm never told that all is well while an incident is unacknowledged.
 9. An acknowledgment never hides an incident that's ongoing, that ended later, or that has another
    name.
+10. With or without `--brief`, status gives the same verdict and the same exit code.
+11. A `confirm` never clears an unacknowledged silence between two of the old identifier's readings.
 
 ## Other rules
 
@@ -55,8 +57,9 @@ Time
 Rooms
 - A room may have several sensors. A sensor has to be forgotten before it can go to another room.
 - `confirm` needs a new identifier that has no room, and is of the same kind as the old one.
-- A replaced identifier's good news no longer counts for the room, and its silence or low battery
-  needs no attention. Status hides it once it's silent, unless it raised an alarm in this recording.
+- A replaced identifier's good news no longer counts for the room, and its low battery or being
+  silent now needs no attention. Status's first table hides it once it's silent, unless it raised an
+  alarm in this recording. The last line still names it for an unacknowledged incident.
 - Forgetting a sensor forgets the identifiers that it replaced, so they then just have no room.
 - A low battery needs attention, and so does having no rooms at all. A sensor with no room may be a
   neighbor's, so it needs attention only for an unacknowledged incident.
@@ -73,14 +76,21 @@ Incidents
   goes on if another begins at most an hour later. A thermometer counts only if it has a room or was
   replaced. If an identifier has no room and is silent now, its open alarm ended `--silent-after`
   after its last reading.
-- Each silent period of a sensor that has a room is an incident. All damaged lines are one, which is
-  always over.
+- Each silent period that `log` lists for a sensor that has a room, or for a replaced identifier, is
+  an incident under that identifier. All damaged lines are one, which is always over.
 - They're listed by their beginnings, then by identifier, with an alarm before a silence and damage
   last. That order, the hour between alarms and LASTED go by exact times, and not the printed ones.
 - An incident is acknowledged if it's over, and its UNTIL, as printed, is at or before the last TIME
   that I gave for its name. A TIME after the clock, or after `--now` in its place, is refused.
 - Any identifier can be acknowledged, even one that has no room or was never heard.
 - Status lists those that are over and unacknowledged, with one command for each name.
+
+Status in one line
+- `--brief` gives `OK: ` or `ATTENTION: `, an item for each sensor that has a room or else
+  `no rooms`, and a count of any unacknowledged incidents, ongoing or over. Only status takes it.
+- A sensor's item goes by its own readings, so it's `never heard` even if an identifier that it
+  replaced was heard.
+- A count from 1,000 up has commas, as that of damaged lines does.
 
 Suggestions
 - The new identifier has to be reporting, of the same kind, and first heard after the last reading of
