@@ -25,7 +25,7 @@ pub fn Incident.is_acknowledged(self, home: House) -> Bool {
 pub fn find_all(heard: Recording, home: House, standards: Standards) -> List<Incident> {
   claim miss_no_alarm(result, heard, home, standards)
   claim every period in silence.find_all(heard, home, standards) {
-    if home.rooms.has(period.id) {
+    if home.rooms.has(period.id) or home.is_replaced(period.id) {
       any one in result {
         one.subject == :sensor(period.id)
           and one.until == if period.is_ongoing { none } else { period.until }
@@ -175,9 +175,10 @@ fn worse_of(one: Measure, other: Measure) -> Measure {
   }
 }
 
+// Those of a replaced identifier count too, or a `confirm` would wipe them out.
 fn silences(heard: Recording, home: House, standards: Standards) -> List<Incident> {
   silence.find_all(heard, home, standards)
-    .filter(period => home.rooms.has(period.id))
+    .filter(period => home.rooms.has(period.id) or home.is_replaced(period.id))
     .map(period => Incident {
       subject: :sensor(period.id),
       trouble: :silence,

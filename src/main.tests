@@ -504,10 +504,12 @@ test "a sensor that was replaced by mistake needs attention when it freezes" wit
       (was Loft)  T-0001  FREEZING, -6.0 °C  2027-01-05T00:55:00Z
 
       Over, but not acknowledged:
-      ROOM  SENSOR  WORST   FROM                  UNTIL                 LASTED  NOTE
-      Loft  T-0009  SILENT  2027-01-05T00:00:00Z  2027-01-05T00:50:00Z  50m 0s
+      ROOM        SENSOR  WORST   FROM                  UNTIL                 LASTED  NOTE
+      (was Loft)  T-0001  SILENT  2027-01-05T00:00:00Z  2027-01-05T00:55:00Z  55m 0s
+      Loft        T-0009  SILENT  2027-01-05T00:00:00Z  2027-01-05T00:50:00Z  50m 0s
 
       Once you've looked into these, run:
+        pulses acknowledge T-0001 --until 2027-01-05T00:55:00Z
         pulses acknowledge T-0009 --until 2027-01-05T00:50:00Z
 
       NEEDS ATTENTION: Loft (T-0009), T-0001
@@ -567,14 +569,16 @@ test "a replaced identifier that's warm or silent needs attention only for an in
 
       Over, but not acknowledged:
       ROOM          SENSOR  WORST   FROM                  UNTIL                 LASTED  NOTE
+      (was Loft)    T-0001  SILENT  2027-01-05T00:00:00Z  2027-01-05T00:45:00Z  45m 0s
       (was Cellar)  L-0002  WET     2027-01-05T00:00:00Z  2027-01-05T00:30:00Z  30m 0s
       Cellar        L-0003  SILENT  2027-01-05T00:00:00Z  2027-01-05T00:55:00Z  55m 0s
 
       Once you've looked into these, run:
+        pulses acknowledge T-0001 --until 2027-01-05T00:45:00Z
         pulses acknowledge L-0002 --until 2027-01-05T00:30:00Z
         pulses acknowledge L-0003 --until 2027-01-05T00:55:00Z
 
-      NEEDS ATTENTION: Cellar (L-0003), L-0002
+      NEEDS ATTENTION: Cellar (L-0003), L-0002, T-0001
 
       """
     expect status_after_an_hour(sent) == CommandResult { exit_code: 1, stdout }
@@ -648,20 +652,27 @@ fn Report.needs_attention(self) -> Bool {
   }
 }
 
-// Nothing is sent from the 10th minute to the 40th. So a recent report from a room's sensor ends a
-// silence, unless its previous one, or failing that its predecessor's, was recent too.
+// Nothing is sent from the 10th minute to the 40th. So a recent report under either of a room's
+// identifiers ends a silence, unless its previous one, or failing that the other's, was recent too.
 fn Report.shows_an_incident(self, latest: Map<SensorId, Report>) -> Bool {
-  previous = latest.get(@id()) else latest.get(Report { ..self, role: :replaced }.id())
-  ends_silence = @role == :own and @is_recent and previous?.is_recent != true
+  other = Report { ..self, role: if @role == :own { :replaced } else { :own } }
+  previous = latest.get(@id()) else latest.get(other.id())
+  ends_silence = @role != :stranger and @is_recent and previous?.is_recent != true
   ends_silence or @event == :wet or @role != :stranger and @event is :cold | :freezing
 }
 
-test "a silence that log lists for a replaced identifier isn't an incident" with scenarios {
+test "a silence that log lists for a replaced identifier is an incident" with scenarios {
   with_tool(() => {
     replace_loft()
     heard = recording_text([said(41m, thermometer(1), 90), said(42m, thermometer(9), 90)], 1h)
     expect run_command("log - {an_hour}", input: heard).stdout.contains("(was Loft)  was SILENT")
-    expect run_command("incidents - {an_hour}", input: heard).stdout == "No incidents.\n"
+    stdout = """
+      ROOM        SENSOR  WORST   FROM                  UNTIL                 LASTED  NOTE
+      (was Loft)  T-0001  SILENT  2027-01-05T00:00:00Z  2027-01-05T00:41:00Z  41m 0s
+
+      """
+    expect run_command("incidents - {an_hour}", input: heard)
+      == CommandResult { exit_code: 1, stdout }
   })
 }
 
@@ -1032,5 +1043,59 @@ test "a name's command has its latest end, even if that isn't in its last row" w
     expect page.stdout.contains(
       "run:\n  pulses acknowledge L-0C21 --until 2027-01-05T00:50:00Z\n\n"
     )
+  })
+}
+
+const that_evening = start + " --now 2027-01-05T18:20:00Z"
+
+// The loft goes unheard for eighteen hours, and then gets a new battery.
+fn write_long_silence() {
+  sent = [
+    said(1m, thermometer(1), 90),
+    said(18h + 1m, thermometer(1), 88),
+    said(18h + 10m, thermometer(9), 89),
+  ]
+  write_file("r.txt", recording_text(sent, 18h + 20m))
+}
+
+test "a confirm keeps the old identifier's silence until it's acknowledged" with scenarios {
+  with_tool(() => {
+    write_long_silence()
+    replace_loft()
+    stdout = """
+      Status at 2027-01-05T18:20:00Z
+
+      ROOM        SENSOR  STATE         LAST HEARD            NOTE
+      Loft        T-0009  warm, 8.9 °C  2027-01-05T18:10:00Z
+      (was Loft)  T-0001  warm, 8.8 °C  2027-01-05T18:01:00Z
+
+      Over, but not acknowledged:
+      ROOM        SENSOR  WORST   FROM                  UNTIL                 LASTED  NOTE
+      (was Loft)  T-0001  SILENT  2027-01-05T00:01:00Z  2027-01-05T18:01:00Z  18h 0m
+
+      Once you've looked into these, run:
+        pulses acknowledge T-0001 --until 2027-01-05T18:01:00Z
+
+      NEEDS ATTENTION: T-0001
+
+      """
+    expect run_command("status r.txt {that_evening}") == CommandResult { exit_code: 1, stdout }
+    expect run_command("acknowledge T-0001 --until 2027-01-05T18:01:00Z --now 2027-01-05T18:20:00Z")
+      == CommandResult { stdout: "Acknowledged T-0001 until 2027-01-05T18:01:00Z.\n" }
+    expect run_command("status r.txt {that_evening}") == well_after(stdout)
+  })
+}
+
+test "that silence outlasts the old identifier's row, and a second confirm" with scenarios {
+  with_tool(() => {
+    write_long_silence()
+    replace_loft()
+    command = "status r.txt {that_evening} --silent-after 15m"
+    page = run_command(command)
+    expect page.exit_code == 1 and page.stdout.ends_with("\nNEEDS ATTENTION: T-0001\n")
+    expect not page.stdout.cut_text("Over, but not acknowledged:").0.contains("T-0001")
+
+    succeed("confirm T-0005 --replaces T-0009")
+    expect run_command(command).stdout.ends_with("\nNEEDS ATTENTION: Loft (T-0005), T-0001\n")
   })
 }
