@@ -10,6 +10,7 @@ import ./log_page
 import ./recording { Recording }
 import ./sensor { Celsius, SensorId }
 import ./status { Standards }
+import ./status_line
 import ./status_page
 import ./subject { Subject }
 import ./wording
@@ -21,19 +22,23 @@ data Options {
 }
 
 type Command =
-  | status(recording: cli.FileOrDash, Review)     // show how each room is doing now
-  | log(recording: cli.FileOrDash, Review)        // print every reading and silent period
+  | status(recording: cli.FileOrDash, Review, Layout)  // show how each room is doing now
+  | log(recording: cli.FileOrDash, Review)  // print every reading and silent period
   | incidents(recording: cli.FileOrDash, Review)  // list alarms, silences and damage
-  | acknowledge(name: Subject, Acknowledge)       // say that you've looked into incidents
-  | assign(id: SensorId, room: Room)              // say which room a sensor is in
-  | confirm(id: SensorId, Confirm)                // say that a new identifier is a known sensor
-  | forget(id: SensorId)                          // stop watching a sensor
+  | acknowledge(name: Subject, Acknowledge)  // say that you've looked into incidents
+  | assign(id: SensorId, room: Room)  // say which room a sensor is in
+  | confirm(id: SensorId, Confirm)  // say that a new identifier is a known sensor
+  | forget(id: SensorId)  // stop watching a sensor
 
 data Review {
   start: Moment,                 // when the recording began, such as 2027-01-05T18:00:00Z
   now: Moment?,                  // judge silence as if it were this time
   silent_after: Patience = 30m,  // a sensor that's unheard for longer than this is silent
   cold_below: Celsius = 5.0,     // a room below this many °C is cold
+}
+
+data Layout {
+  brief: Bool,  // print one line, for a text message
 }
 
 data Acknowledge {
@@ -124,26 +129,41 @@ fn warn_about(heard: Recording) {
 
 fn warn(message: Str) { io.print_error("pulses: {message}") }
 
-fn print_status(file: cli.FileOrDash, review: Review, rooms: Path, program: Str) -> Exit {
+fn print_status(
+  file: cli.FileOrDash,
+  review: Review,
+  layout: Layout,
+  rooms: Path,
+  program: Str,
+) -> Exit {
   // A recording may be slow to arrive, so the clock is read after it.
   claim before Clock.now() { read_recording returned _ }
 
-  // It prints just the page for these rooms and this recording, and ends well only if that does.
+  // It prints just the page or the line for these rooms and this recording, and ends well only if
+  // that does.
   claim if succeeds {
     last house_file.load(rooms) returned home
       and last read_recording(file, review.start) returned heard
       and last standards_for(heard, review) returned standards
       and io.printed() is some(page)
-      and page == status_page.render(
-        status.survey(heard, home, standards),
-        incident.find_unacknowledged(heard, home, standards),
-        heard,
-        home,
-        standards,
-        program,
-      )
-      and result
-        == if page.ends_with("All is well now.\n") { Exit.fine } else { Exit.needs_attention }
+      and if layout.brief {
+        page == status_line.render(
+          status.survey(heard, home, standards),
+          incident.find_unacknowledged(heard, home, standards),
+          standards,
+        ) and result == if page.starts_with("OK: ") { Exit.fine } else { Exit.needs_attention }
+      } else {
+        page == status_page.render(
+          status.survey(heard, home, standards),
+          incident.find_unacknowledged(heard, home, standards),
+          heard,
+          home,
+          standards,
+          program,
+        )
+          and result
+            == if page.ends_with("All is well now.\n") { Exit.fine } else { Exit.needs_attention }
+      }
   }
 
   home = house_file.load(rooms)
@@ -151,7 +171,12 @@ fn print_status(file: cli.FileOrDash, review: Review, rooms: Path, program: Str)
   standards = standards_for(heard, review)
   rows = status.survey(heard, home, standards)
   unacknowledged = incident.find_unacknowledged(heard, home, standards)
-  page = status_page.render(rows, unacknowledged, heard, home, standards, program)
+  page = if layout.brief {
+    status_line.render(rows, unacknowledged, standards)
+  } else {
+    status_page.render(rows, unacknowledged, heard, home, standards, program)
+  }
+
   io.with_stdout(print => print(page))
   warn_about(heard)
   if status.judge(rows, unacknowledged, standards) == :all_is_well {
@@ -200,7 +225,7 @@ fn Acknowledge.refuse_future(self) {
 
 fn run(command: Command, rooms: Path, program: Str) -> Exit {
   // Only the owner's own commands change the rooms.
-  claim if command is :status(_, _) | :log(_, _) | :incidents(_, _) { io.update never called }
+  claim if command is :status(_, _, _) | :log(_, _) | :incidents(_, _) { io.update never called }
 
   // The owner isn't told of a change until it's saved.
   claim before Console.print(_) { house_file.save_change returned _ }
@@ -212,12 +237,12 @@ fn run(command: Command, rooms: Path, program: Str) -> Exit {
   }
 
   // Status is given what was typed, and its outcome is passed on.
-  claim if succeeds and command is :status(file, review) {
-    last print_status(file, review, rooms, program) returned exit and exit == result
+  claim if succeeds and command is :status(file, review, layout) {
+    last print_status(file, review, layout, rooms, program) returned exit and exit == result
   }
 
   match command {
-    :status(file, review) => return print_status(file, review, rooms, program)
+    :status(file, review, layout) => return print_status(file, review, layout, rooms, program)
     :log(file, review) => return print_log(file, review, rooms)
     :incidents(file, review) => return print_incidents(file, review, rooms)
     :acknowledge(subject, asked) => {
@@ -244,7 +269,7 @@ fn run(command: Command, rooms: Path, program: Str) -> Exit {
 
 spec fn Command.change(self) -> house.Change? {
   match self {
-    :status(_, _) | :log(_, _) | :incidents(_, _) => none
+    :status(_, _, _) | :log(_, _) | :incidents(_, _) => none
     :acknowledge(subject, asked) => :acknowledge(subject, asked.until)
     :assign(id, room) => :assign(id, room)
     :confirm(id, confirm) => :confirm(id, confirm.replaces)

@@ -345,10 +345,12 @@ test "status and log agree with a plain list of events" (events: Events, dead_fo
   with_tool(() => {
     assign_rooms()
     first_page = run_command("status {arguments}", input: recording_text(sent, length))
+    first_line = run_command("status {arguments} --brief", input: recording_text(sent, length))
+    listed = run_command("incidents {arguments}", input: recording_text(sent, length))
     acknowledge_all(first_page.stdout)
     page = run_command("status {arguments}", input: recording_text(sent, length))
     log = run_command("log {arguments}", input: recording_text(sent, length))
-    var is_well = true
+    var is_well = true, items = List<Text>()
     for id, (event, at) in latest {
       row = page.stdout.lines().first_where(line => line.contains("  {id}  ")) else ""
       last_word = log.stdout.lines().last_where(line => line.contains("  {id}  ")) else ""
@@ -364,7 +366,23 @@ test "status and log agree with a plain list of events" (events: Events, dead_fo
       expect page.stdout.contains("({id})") == not is_fine
       expect first_page.stdout.contains("({id})") == (not is_fine or troubled.has(id))
       if not is_fine { is_well = false }
+
+      news: Text = if is_silent and event is :warm | :dry {
+        row.cut_text("{id}  ").1?.cut_text("  ").0 else panic("no state")
+      } else {
+        event.words
+      }
+
+      items.push("{if id == loft { "Loft" } else { "Cellar" }} {news}")
     }
+
+    count = listed.stdout.lines().size - 1
+    if count > 0 {
+      items.push("{count} unacknowledged incident{if count > 1 { "s" } else { "" }}")
+    }
+
+    verdict = if first_page.exit_code == 0 { "OK" } else { "ATTENTION" }
+    expect first_line == CommandResult { ..first_page, stdout: "{verdict}: {items.join("; ")}\n" }
 
     expect first_page.exit_code == if is_well and troubled.is_empty() { 0 } else { 1 }
     expect not page.stdout.contains("acknowledge")
@@ -711,6 +729,9 @@ test "status names just those with a bad last report or an incident, in the tabl
         one => lines.find_where(line => line.contains("  {one.id()}  ")) else panic("no row")
       )
       .map(one => if one.role == :own { "Hall ({one.id()})" } else { "{one.id()}" })
+    line = run_command("status - {an_hour} --brief", input: recording_text(sent, 1h))
+    expect line.exit_code == page.exit_code
+    expect line.stdout.starts_with(if names.is_empty() { "OK: " } else { "ATTENTION: " })
     if names.is_empty() {
       expect page.exit_code == 0 and lines.last() == "All is well now."
     } else {
@@ -1083,6 +1104,8 @@ test "a confirm keeps the old identifier's silence until it's acknowledged" with
     expect run_command("acknowledge T-0001 --until 2027-01-05T18:01:00Z --now 2027-01-05T18:20:00Z")
       == CommandResult { stdout: "Acknowledged T-0001 until 2027-01-05T18:01:00Z.\n" }
     expect run_command("status r.txt {that_evening}") == well_after(stdout)
+    expect run_command("status r.txt {that_evening} --brief")
+      == CommandResult { stdout: "OK: Loft warm, 8.9 °C\n" }
   })
 }
 
@@ -1097,5 +1120,97 @@ test "that silence outlasts the old identifier's row, and a second confirm" with
 
     succeed("confirm T-0005 --replaces T-0009")
     expect run_command(command).stdout.ends_with("\nNEEDS ATTENTION: Loft (T-0005), T-0001\n")
+  })
+}
+
+const in_brief = start + " --now 2027-01-05T00:25:00Z --brief"
+
+fn attention(items: Str) -> CommandResult {
+  CommandResult { exit_code: 1, stdout: "ATTENTION: {items}\n" }
+}
+
+test "status --brief prints one line, by status's other options" with scenarios {
+  with_tool(() => {
+    assign_rooms()
+    sent = [said(1m, cellar, 0), said(2m, loft, 85), said(20m, loft, 90), said(21m, cellar, 0)]
+    write_file("r.txt", recording_text(sent, 25m))
+    expect run_command("status r.txt {in_brief}")
+      == CommandResult { stdout: "OK: Loft warm, 9.0 °C; Cellar dry\n" }
+    expect run_command("status r.txt {in_brief} --cold-below 10")
+      == attention("Loft COLD, 9.0 °C; Cellar dry; 1 unacknowledged incident")
+  })
+}
+
+test "the line has an item for each of a room's sensors, and status's warnings" with scenarios {
+  heard = recording_text([said(1m, leak_sensor(2), 1), said(10m, leak_sensor(2), 0)], 11m)
+    + recording_text([said(0m, thermometer(3), 120)], 1m)
+    + "5x0 1440\n"
+    + recording_text([said(8m, thermometer(1), -15, has_low_battery: true)], 13m)
+  with_tool(() => {
+    rooms = `{"T-0001": "Loft", "L-0002": "Utility room", "T-0003": "Utility room"}`
+    write_file("cabin.json", "\{\"rooms\": {rooms}, \"replaced_by\": \{}}")
+    expect run_command("status - {in_brief} --rooms cabin.json", input: heard) == CommandResult {
+      exit_code: 1,
+      stdout: "ATTENTION: Loft FREEZING, -1.5 °C, battery low; Utility room dry; "
+        + "Utility room warm, 12.0 °C; 3 unacknowledged incidents\n",
+      stderr: "pulses: skipped 1 damaged line, starting at line 324, so later times may be too early\n",
+    }
+  })
+}
+
+test "the line says if there are no rooms" with scenarios {
+  with_tool(() => {
+    expect run_command("status - {in_brief}", input: calm_night()) == attention("no rooms")
+    flood = recording_text([said(1m, leak_sensor(5), 1)], 10m)
+    expect run_command("status - {in_brief}", input: flood)
+      == attention("no rooms; 1 unacknowledged incident")
+  })
+}
+
+test "a sensor is never heard even if the identifier that it replaced was" with scenarios {
+  with_tool(() => {
+    assign_rooms()
+    succeed("confirm L-0001 --replaces L-0C21")
+    expect run_command("status - {in_brief}", input: calm_night())
+      == attention("Loft warm, 12.0 °C; Cellar never heard")
+  })
+}
+
+test "the line never shows a silent sensor as dry or warm, but keeps its last alarm"
+    with scenarios {
+  with_tool(() => {
+    assign_rooms()
+    command = "status - {an_hour} --brief"
+    expect run_command(command, input: calm_night())
+      == attention("Loft SILENT for 58m 59s; Cellar SILENT for 57m 59s; 2 unacknowledged incidents")
+    expect run_command(command, input: bad_night())
+      == attention("Loft FREEZING, -0.4 °C, battery low; Cellar WET; 4 unacknowledged incidents")
+
+    // It's the last reading that counts, and not the worst.
+    sent = [said(1m, loft, -30), said(2m, cellar, 1), said(3m, loft, 20), said(4m, cellar, 0)]
+    expect run_command(command, input: recording_text(sent, 5m))
+      == attention("Loft COLD, 2.0 °C; Cellar SILENT for 55m 59s; 4 unacknowledged incidents")
+  })
+}
+
+test "status refuses the same things with --brief" with scenarios {
+  with_tool(() => {
+    write_file("bad.json", "oops")
+    write_file("long", "0 {2h.micros()}\n")
+    command =
+      "status " + each("x {times}", "long {times}", "night", "night {times} --rooms bad.json")
+    refusal = run_command(command)
+    expect refusal.exit_code == 2 and run_command("{command} --brief") == refusal
+  })
+}
+
+test "the other commands refuse --brief" with scenarios {
+  with_tool(() => {
+    succeed("assign T-3A7F Loft")
+    saved = read_file("rooms.json")
+    command: Text = each("log night {times}", "incidents night {times}", each(Change.all).arguments)
+    outcome = run_command("{command} --brief")
+    expect outcome.exit_code == 2 and outcome.stdout == ""
+    expect outcome.stderr.contains("unknown option --brief") and read_file("rooms.json") == saved
   })
 }

@@ -23,8 +23,14 @@ pub fn Standards.is_alarm(self, reading: Reading) -> Bool { @condition(reading).
 // A silent sensor's state holds no reading, so there's nothing to show it as dry or warm by.
 pub type State = never_heard | silent(since: Moment) | reporting(Reading)
 
-// `worst_alarm` is kept because a pipe that froze and thawed may have burst.
-pub data Row { id: SensorId, room: Room?, is_replaced: Bool, state: State, worst_alarm: Reading? }
+pub data Row {
+  id: SensorId,
+  room: Room?,
+  is_replaced: Bool,
+  state: State,
+  worst_alarm: Reading?,  // This is kept because a pipe that froze and thawed may have burst.
+  open_alarm: Reading?,   // Its last reading if that's an alarm, however old it is.
+}
 
 // `track` is one sensor's readings, oldest first.
 pub fn state_of(track: [Reading], standards: Standards) -> State {
@@ -95,6 +101,7 @@ pub fn survey(heard: Recording, home: House, standards: Standards) -> List<Row> 
       is_replaced: home.is_replaced(id),
       state: state_of(track, standards),
       worst_alarm: worst_alarm(track, standards),
+      open_alarm: open_alarm(track, standards),
     }
   })
 }
@@ -108,6 +115,11 @@ fn worst_alarm(track: [Reading], standards: Standards) -> Reading? {
 
   track.last_where(reading => standards.condition(reading) is :freezing | :wet)
     else track.last_where(reading => standards.is_alarm(reading))
+}
+
+fn open_alarm(track: [Reading], standards: Standards) -> Reading? {
+  last = try track.last()
+  if standards.is_alarm(last) { last } else { none }
 }
 
 // Whether it needs attention whatever has been acknowledged.
