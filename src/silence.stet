@@ -9,7 +9,7 @@ pub data Silence { id: SensorId, from: Moment, until: Moment, is_ongoing: Bool }
 
 // Returns them in the order that they ended, so those that haven't are last.
 pub fn find_all(heard: Recording, home: House, standards: Standards) -> List<Silence> {
-  claim every id, _ in home.rooms { cover_gaps(result, id, heard.readings_of(id), standards) }
+  claim every id: SensorId { cover_gaps(result, id, heard.readings_of(id), standards) }
 
   tracks = heard.tracks()
   ids = home.own_sensors_and(tracks.keys())
@@ -47,6 +47,12 @@ pub fn find_all(heard: Recording, home: House, standards: Standards) -> List<Sil
       found.push(Silence { id, from: last, until: standards.now, is_ongoing: true })
     }
   }
+
+  prove every id: SensorId {
+    if not heard.readings_of(id).is_empty() { ids.has(id) }
+  }
+
+  prove every id: SensorId { cover_gaps(found, id, heard.readings_of(id), standards) }
 
   found.sorted_by(silence => (silence.until, silence.is_ongoing))
 }

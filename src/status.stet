@@ -68,7 +68,15 @@ pub fn survey(heard: Recording, home: House, standards: Standards) -> List<Row> 
     is_true_of(row.state, heard.readings_of(row.id).last(), standards)
   }
 
-  // The only older reading that a row keeps is an alarm of its own sensor's.
+  // The only older readings that a row keeps are alarms of its own sensor's.
+  claim every row in result {
+    if heard.readings_of(row.id).last() is some(last) and standards.is_alarm(last) {
+      row.open_alarm == last
+    } else {
+      row.open_alarm is none
+    }
+  }
+
   claim every row in result {
     if row.worst_alarm is some(alarm) {
       standards.is_alarm(alarm) and heard.readings_of(row.id).has(alarm)
@@ -188,7 +196,8 @@ pub proof fn no_incident_goes_unseen(heard: Recording, home: House, standards: S
   }
 }
 
-// A room that went unheard between two readings has to be acknowledged up to the second of them.
+// A room that went unheard between two readings has to be acknowledged up to the second of them,
+// even if that identifier has since been replaced.
 pub proof fn no_gap_goes_unseen(
   heard: Recording,
   home: House,
@@ -196,7 +205,8 @@ pub proof fn no_gap_goes_unseen(
   id: SensorId,
   later: Int,
 ) {
-  require home.rooms.has(id) and 1 <= later < heard.readings_of(id).size
+  require home.rooms.has(id) or home.is_replaced(id)
+  require 1 <= later < heard.readings_of(id).size
 
   spec track = heard.readings_of(id)
   claim if verdict_on(heard, home, standards) == :all_is_well {
@@ -210,6 +220,31 @@ pub proof fn no_gap_goes_unseen(
     prove silence.find_all(heard, home, standards)
       .has(silence.Silence { id, from, until, is_ongoing: false })
   }
+}
+
+// No `confirm` clears such a gap, whether it replaces that identifier, its successor or another.
+pub proof fn confirm_never_clears_a_gap(
+  heard: Recording,
+  before: House,
+  after: House,
+  standards: Standards,
+  successor: SensorId,
+  former: SensorId,
+  id: SensorId,
+  later: Int,
+) {
+  require before.allows(:confirm(successor, former))
+    and before.becomes(after, :confirm(successor, former))
+  require before.rooms.has(id) or before.is_replaced(id)
+  require 1 <= later < heard.readings_of(id).size
+
+  spec track = heard.readings_of(id)
+  claim if verdict_on(heard, after, standards) == :all_is_well {
+    track[later].at - track[later - 1].at <= standards.silent_after
+      or before.has_acknowledged(:sensor(id), track[later].at)
+  }
+
+  no_gap_goes_unseen(heard, after, standards, id, later)
 }
 
 // However long ago it was, cold or water is urgent until the owner has acknowledged that very

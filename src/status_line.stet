@@ -1,9 +1,19 @@
 // What the status command prints with --brief.
+import ./house { House }
 import ./incident { Incident }
+import ./recording { Recording }
 import ./status { Row, Standards }
 import ./wording
 
 pub fn render(rows: [Row], unacknowledged: [Incident], standards: Standards) -> Text {
+  claim result.starts_with(
+    if status.judge(rows, unacknowledged, standards) == :all_is_well {
+      "OK: "
+    } else {
+      "ATTENTION: "
+    }
+  )
+
   var items = room_items(rows, standards)
   if items.is_empty() { items.push("no rooms") }
   if not unacknowledged.is_empty() {
@@ -29,4 +39,38 @@ fn latest_news(row: Row, standards: Standards) -> Text {
       "SILENT for {wording.span(standards.now - since)}"
     }
   }
+}
+
+// A sensor's item goes by its own last reading, and good news is shown only while it's recent.
+pub proof fn news_is_true(heard: Recording, home: House, standards: Standards, row: Row) {
+  require status.survey(heard, home, standards).has(row)
+
+  claim if heard.readings_of(row.id).last() is some(last) {
+    if standards.now - last.at <= standards.silent_after or standards.is_alarm(last) {
+      latest_news(row, standards)
+        .starts_with(wording.word_for(last.frame.measure(), standards.cold_below))
+    } else {
+      latest_news(row, standards) == "SILENT for {wording.span(standards.now - last.at)}"
+    }
+  } else {
+    latest_news(row, standards) == "never heard"
+  }
+}
+
+// The harm, stated on the readings and the words themselves.
+pub proof fn silence_is_never_good_news(
+  heard: Recording,
+  home: House,
+  standards: Standards,
+  row: Row,
+) {
+  require status.survey(heard, home, standards).has(row)
+  require every reading in heard.readings_of(row.id) {
+    standards.now - reading.at > standards.silent_after
+  }
+
+  claim not latest_news(row, standards).starts_with("warm")
+    and not latest_news(row, standards).starts_with("dry")
+
+  news_is_true(heard, home, standards, row)
 }
