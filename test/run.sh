@@ -51,6 +51,10 @@ expect_exit 1 "$PROGRAM" incidents winter.txt $times
 expect_text out '2027-01-05T13:56:15Z  2027-01-05T16:00:15Z  2h 4m    acknowledged'
 expect_text out 'Loft      T-3A7F  FREEZING, -1.5 °C  2027-01-05T09:15:05Z  ongoing'
 [ "$(wc -l < out)" -eq 5 ]
+
+expect_exit 1 "$PROGRAM" status winter.txt $times --brief
+rooms='Loft FREEZING, -1.5 °C; Cellar WET; Bathroom SILENT for 5h 9m; Kitchen warm, 11.7 °C'
+[ "$(cat out)" = "ATTENTION: $rooms; 3 unacknowledged incidents" ]
 rm winter.txt
 
 # A real shell reads a suggested command back as the same file of rooms.
