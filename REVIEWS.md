@@ -94,3 +94,90 @@ These follow the written rules, or aren't covered by them. I saw each one, and e
    two files or the recording runs 29 minutes ahead.
 9. **Two sensors with one number are taken for one.** A neighbor's dry after your WET shows as
    `Cellar dry`, though the incident is kept until you acknowledge it.
+
+## 2027-01-07, a second review, of 1a2b32f
+
+The code hasn't changed since the review above, so I looked where it didn't, and found two more
+bugs. Its conventions for times and bursts apply, and the numbers go on from its own. I tried:
+
+- A receiver that hears noise all the time, of six kinds. Undamaged bursts were all read, and a day
+  of noise (204 MB) took 1 s. Bursts with a damaged start pulse led to bug 3.
+- 30,000 pairs of sensors that send at once or nearly so, with their signals merged, or with the
+  later one drowning the earlier. None gave a wrong value, but 85 gave a reading twice: bug 4.
+- 1,500 random houses with confirms and acknowledgments, against a model of the rules in Python. It
+  agreed on the names and times of all 15,554 incidents, on which were acknowledged, and on all
+  1,165 suggestions.
+- A burst cut short at each of its 1,390 bytes, a speed that drifts by 40% within a burst, long
+  preambles, and a stuck transmitter's 500,000 copies (1 s). All were fine.
+- A recording that's a named pipe, a folder, gzip, UTF-16 or has only CRs. Closed input and a full
+  disk for output. A file of rooms with repeated or unknown keys, behind a dangling link, or that's
+  the recording itself. None gave a false `OK: ` or lost anything.
+
+### Bugs
+
+**3. With noise between them, bursts that are ten minutes apart are taken for one, and WET is lost.**
+
+Input: after `assign L-0C21 Cellar`, run `log` and `status --brief` at 00:25 on these, in order:
+
+- an undamaged burst in which L-0C21 is WET
+- ten minutes of noise: the two lines `4000 2000` and `0 194000`, 3,000 times
+- a burst in which L-0C21 is dry. Its first start pulse has a dropout, so `4000 2000` becomes the two
+  lines `2000 100` and `1900 2000`.
+- that noise and that dry burst again, and `0 60000000`
+
+Right answer: WET at 00:00, dry at 00:10 and 00:20, and `ATTENTION: Cellar dry; 1 unacknowledged
+incident`, which is what it gives with `0 600000000` in place of the noise. The WET burst has three
+valid copies. By NOTES.md it ends when no copy has begun for 900 units, or 0.45 s, and the noise
+holds no copy, nor even a bit.
+
+What it did: `OK: Cellar dry`, exit 0, no warning, and `No incidents.` The log's only line is
+`2027-01-05T00:00:00Z  L-0C21  Cellar  dry`, which is the very time at which the sensor said WET.
+
+- One dropout is enough. An undamaged dry burst, the noise, and a WET burst with the dropout also
+  give `OK: Cellar dry` and no warning, while the cellar is wet. Unlike bug 2, this needs no second
+  preamble or speed.
+- The noise needn't be regular. With every length drawn evenly from 20 to 5,000 µs, both cases gave
+  that false `OK: ` for 20 seeds out of 20. The sample's noise, which is never on for more than
+  900 µs, doesn't do it.
+
+**4. A burst gives two readings if another sensor sends in the middle of it.**
+
+Input: after `assign L-0C21 Cellar` and `assign T-000A Loft`, run `log` at 00:25 on these, in order:
+
+- a burst in which L-0C21 is dry, and `0 600000000`
+- the preamble and first copy of a burst in which T-000A says 9.0 °C
+- in place of its second copy, and lasting just as long: a burst of one copy at 450 µs in which
+  L-0C21 is WET, with its first bit wrong (`1350 450`), and then `0 3000`
+- T-000A's third copy, and `0 60000000`
+
+Right answer: one reading for the loft, since SPEC.md says that "repeated copies in one burst produce
+one reading" (rule 1 in NOTES.md). The cellar's preamble is whole, so there should also be the
+warning `1 burst gave no valid reading`. It does both if the loft's third copy is left out. README.md
+says that its proof stops at noise that looks like a preamble, but this is just two of the house's
+sensors, each with one preamble.
+
+What it did: it printed `2027-01-05T00:10:00Z  T-000A  Loft  warm, 9.0 °C` twice, with no warning. So
+nothing shows that a burst was lost, and `--brief` says `OK: Cellar dry; Loft warm, 9.0 °C`.
+
+Two undamaged bursts do it too, if the receiver is on whenever either sensor is. Give T-000A six
+copies, and begin an ordinary WET burst of L-0C21's 112,100 µs after T-000A's begins. Of the 6,200
+overlaps of those two that I tried, 163 doubled the loft's reading.
+
+### For the owner to decide
+
+10. **Just after a battery change, status can say "probably" of the wrong room.** The loft's
+    thermometer died at 02:00. The kitchen's, of the same model, stops at 10:00 with a low battery,
+    and a new identifier begins at 10:05. At 10:20 that "is probably Loft", with the command to
+    confirm it, since the kitchen isn't silent yet. At 10:40 it "is probably Kitchen". The first is
+    when someone who has just changed a battery would look.
+11. **Acknowledging in a new file covers what you never saw in the old one.** The old file has water
+    from 00:35 to 00:50, and the new one a silence until 01:41. Run the command that status suggests
+    for the silence, and then the last check of the old file that README.md asks for says
+    `OK: Cellar dry`. So that check has to come first.
+12. **Frost under an identifier that's never confirmed is no incident.** The loft's sensor changes
+    identifier twice between checks, and says -2.0 °C for two hours under the middle one. Status
+    suggests only the last, and lists just a silence. After its two commands it's `OK: Loft warm,
+    9.0 °C`, and only a `(no room)` row in the table notes the frost. Also, until the old identifier
+    is silent, it's `OK: Loft warm, 9.0 °C` while the new one is saying -2.0 °C.
+13. **Moving a sensor moves its past.** After `forget` and `assign` to the kitchen, `incidents` lists
+    the loft's frost as the kitchen's, so you'd check the wrong pipes.
