@@ -1,5 +1,5 @@
 import random
-import ./transmitter { Message, burst_of, leak_sensor, thermometer }
+import ./transmitter { Message, burst_of, leak_sensor, quiet, thermometer }
 
 const loft = Message { id: thermometer(0x3A7F), value: 125 }
 const cellar = Message { id: leak_sensor(0x0C21), value: 1 }
@@ -13,8 +13,6 @@ fn decode(pulses: [Pulse]) -> Decoded {
 fn frames(pulses: [Pulse]) -> List<u64> {
   decode(pulses).readings.map(reading => u64(reading.frame.bits))
 }
-
-fn quiet(length: Duration) -> List<Pulse> { [Pulse { on: 0, off: length.micros() }] }
 
 test "any number of copies make one reading" {
   expect frames(loft.burst(each(1, 2, 3, 12, 500))) == [loft.bits()]

@@ -5,7 +5,10 @@ import server/scenarios {
   CommandResult, check_all_or_nothing, check_concurrent, read_file, run_command, start_command,
   write_file,
 }
-import ./transmitter { Message, Sent, Value, leak_sensor, recording_text, thermometer }
+import ./timing { Pulse }
+import ./transmitter {
+  Message, Sent, Value, hiss, leak_sensor, quiet, recording_text, repeated, text_of, thermometer,
+}
 
 const loft = thermometer(0x3A7F)
 const cellar = leak_sensor(0x0C21)
@@ -1212,5 +1215,39 @@ test "the other commands refuse --brief" with scenarios {
     outcome = run_command("{command} --brief")
     expect outcome.exit_code == 2 and outcome.stdout == ""
     expect outcome.stderr.contains("unknown option --brief") and read_file("rooms.json") == saved
+  })
+}
+
+const dry_burst: List<Pulse> = Message { id: cellar, value: 0 }.burst()
+const wet_burst: List<Pulse> = Message { id: cellar, value: 1 }.burst()
+const dropout: List<Pulse> = [Pulse { on: 2000, off: 100 }, Pulse { on: 1900, off: 2000 }]
+
+fn with_first_start(burst: [Pulse], heard: [Pulse]) -> List<Pulse> {
+  burst[..8] + heard + burst[9..]
+}
+
+test "bursts with noise between them are each read" with scenarios {
+  false_starts = repeated([Pulse { on: 4000, off: 2000 }] + quiet(194ms), 1m)
+  heard = wet_burst
+    + false_starts
+    + with_first_start(dry_burst, dropout)
+    + false_starts
+    + with_first_start(dry_burst, dropout)
+    + quiet(59_058ms)
+    + dry_burst
+    + hiss(10s, each(1, 2, 3))
+    + with_first_start(wet_burst, dropout)
+    + quiet(1m)
+  with_tool(() => {
+    succeed("assign L-0C21 Cellar")
+    stdout = """
+      2027-01-05T00:00:00Z  L-0C21  Cellar  WET
+      2027-01-05T00:01:00Z  L-0C21  Cellar  dry
+      2027-01-05T00:02:00Z  L-0C21  Cellar  dry
+      2027-01-05T00:03:00Z  L-0C21  Cellar  dry
+      2027-01-05T00:03:10Z  L-0C21  Cellar  WET
+
+      """
+    expect run_command("log - {times}", input: text_of(heard)) == CommandResult { stdout }
   })
 }

@@ -1,6 +1,7 @@
 // A sensor for tests. It's written from the format's description, and shares no code with the
 // decoder.
 import crc
+import random
 import ./decoder { Decoded, Reading }
 import ./frame { Frame }
 import ./recording { Damage, Recording }
@@ -44,6 +45,29 @@ pub fn burst_of(copies: [u64], unit: Int = 500) -> List<Pulse> {
 pub fn Message.burst(self, copies: Size = 3, unit: Int = 500) -> List<Pulse> {
   burst_of(List.filled(copies, @bits()), unit)
 }
+
+pub fn quiet(length: Duration) -> List<Pulse> { [Pulse { on: 0, off: length.micros() }] }
+
+// The pattern over and over, for at least this long.
+pub fn repeated(pattern: [Pulse], length: Duration) -> List<Pulse> {
+  var pulses = List<Pulse>()
+  for _ in 0..length.micros().ceil_div(pattern.sum(one => one.on + one.off)) { pulses += pattern }
+  pulses
+}
+
+// Noise with each length from 20 µs to `longest`, for at least this long.
+pub fn hiss(length: Duration, seed: u32, longest: Int = 5000) -> List<Pulse> {
+  var rng = random.new(seed), pulses = List<Pulse>(), left = length.micros()
+  while left > 0 {
+    (on, off) = (rng.between(20, longest), rng.between(20, longest))
+    pulses.push(Pulse { on, off })
+    left -= on + off
+  }
+
+  pulses
+}
+
+pub fn text_of(pulses: [Pulse]) -> Text { pulses.map(one => "{one.on} {one.off}\n").join("") }
 
 // A message, and how long after the recording's start it's sent.
 pub data Sent { after: Duration, message: Message, unit: Int = 500 }
