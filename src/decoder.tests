@@ -1,5 +1,5 @@
 import random
-import ./transmitter { Message, burst_of, leak_sensor, quiet, thermometer }
+import ./transmitter { Message, burst_of, hiss, leak_sensor, quiet, repeated, thermometer }
 
 const loft = Message { id: thermometer(0x3A7F), value: 125 }
 const cellar = Message { id: leak_sensor(0x0C21), value: 1 }
@@ -427,4 +427,75 @@ test "noise alone gives no reading" {
 
 test "any pulses at all can be heard" (pulses: List<Pulse>) {
   expect decode(pulses).readings.size <= pulses.size / 49
+}
+
+test "a valid copy counts after twenty broken ones" {
+  (at, glitch) = (each(1, 5, 25, 47), each(Glitch.faded, Glitch.split, Glitch.extra_blip))
+  var pulses = burst_of(List.filled(each(0, 1), loft.bits() ^ 1))
+  for _ in 0..20 { pulses += with_glitch(loft.burst(1)[8..], at, glitch) }
+  expect frames(pulses + loft.burst(1)[8..]) == [loft.bits()]
+}
+
+test "copies that lost their preamble don't outvote a burst from before a second of noise" {
+  false_starts = repeated([Pulse { on: 4000, off: 2000 }] + quiet(194ms), 1s)
+  dry = Message { ..cellar, value: 0 }.burst(5)[8..]
+  expect frames(cellar.burst() + each(false_starts, hiss(1s, 1)) + dry) == [cellar.bits()]
+}
+
+type TooFewBits = Int where 0 <= it < bit_count
+
+// What a receiver hears while nobody is sending.
+type Lull = quiet | hiss | false_starts(bits: TooFewBits, gap_units: u8)
+
+// Six seconds' worth, if the unit is 500 µs. It's fitted to the unit, so as to look like that
+// sensor. Its last pulses are empty, so that no preamble that the noise itself made is left
+// waiting.
+fn Lull.pulses(self, unit: Int, seed: u32) -> List<Pulse> {
+  length = 12_000 * unit * 1us
+  heard = match self {
+    :quiet => quiet(length)
+    :hiss => hiss(length, seed, 10 * unit)
+    :false_starts(bits, gap_units) =>
+      repeated(burst_of([seed], unit)[8..9 + bits] + quiet(gap_units * unit * 1us), length)
+  }
+
+  heard + repeated(quiet(1ms), 5ms)
+}
+
+// None of these loses a burst of two copies that's heard by itself.
+type Mishap = nothing | in_preamble(PreambleIndex, Flaw) | in_first_start(Glitch)
+
+fn Transmission.with_mishap(self, mishap: Mishap, seed: u32) -> List<Pulse> {
+  pulses = Transmission { ..self, copies: max(@copies, 2) }.as_heard(seed)
+  match mishap {
+    :nothing => pulses
+    :in_preamble(at, flaw) => with_flaw(pulses, 1 + at, flaw)
+    :in_first_start(glitch) => with_glitch(pulses, 9, glitch)
+  }
+}
+
+// The later pulses add just the reading that they give alone, with its time and its speed.
+fn expect_independent(before: [Pulse], later: [Pulse]) {
+  (first, second, both) = (decode(before), decode(later), decode(before + later))
+  expect second.readings.size == 1
+  expect both.readings
+    == first.readings
+      + second.readings.map(one => Reading { ..one, at: one.at + length_of(before) })
+}
+
+test "a burst is read long after another has stopped, whatever noise is between them" (
+  earlier: Transmission,
+  cut_at: u8,
+  lull: Lull,
+  other: Transmission,
+  mishap: Mishap,
+  seed: u32,
+) {
+  whole = earlier.as_heard(seed)
+  for sent in [whole[..], whole.first_items(cut_at)] {
+    before = sent + lull.pulses(earlier.unit, seed)
+    for later in [earlier, Transmission { ..other, unit: earlier.unit }, other] {
+      expect_independent(before, later.with_mishap(mishap, seed))
+    }
+  }
 }
