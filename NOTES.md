@@ -27,7 +27,7 @@
 
 Decoding
 - A burst needs six pulses of its preamble, and then a start pulse. Bits and up to four other pulses
-  may come between them, unless an earlier burst with a clean preamble hasn't ended yet.
+  may come between them, unless an earlier burst with a clean preamble is neither over nor overdue.
 - The six may have one glitch among them: one or two pulses in a row, of up to five units in all.
   Such a preamble doesn't count within 900 units of the start of an earlier burst's last whole copy,
   or among the bits of a burst that has none yet.
@@ -35,6 +35,9 @@ Decoding
   reading again, it's counted as a burst that gave no reading.
 - A burst ends when the next one begins, or when no copy has begun for 900 units. Its reading's time
   is when its first start pulse was heard.
+- A burst is overdue 900 units after the start of its last whole copy, or of its first if none is
+  whole. Start pulses then keep it going only if its last whole copy wasn't valid, and nothing but a
+  whole copy keeps it going past 5,000 units.
 - Pulses that a burst can read as the end of one copy and the start of its next are never a preamble.
 - If noise opens a burst inside one that has no reading yet, the sender's next copy is still read.
   The part before the noise is counted as a burst that gave no reading.

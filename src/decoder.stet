@@ -6,6 +6,7 @@ part one_burst, whole_burst
 
 import ./copies
 import ./frame { Bits, Frame, bit_count }
+import ./presence { Presence }
 import ./timing { Microseconds, Pulse, Recent, Timing, preamble_pulses, recent_pulses }
 
 // `unit` is the speed that the burst was sent at.
@@ -20,12 +21,10 @@ pub spec fn are_in_order(readings: [Reading], from: Moment, until: Moment) -> Bo
     }
 }
 
-// A copy lasts 204 units, so this lets a burst fade out for three copies and come back.
-const max_units_between_copies = 900
-
 type Burst {
   began: Moment,
   timing: Timing,
+  presence: Presence,
   last_copy_began: Moment,
   arriving: PartialCopy?,
   copies: List<WholeCopy> = [],
@@ -55,16 +54,25 @@ fn Burst.frame(self) -> Frame? {
     else copies.agreed_frame(@copies.map(one => one.bits))
 }
 
-fn Burst.patience(self) -> Duration { max_units_between_copies * @timing.unit * 1us }
+fn Burst.is_overdue(self, now: Moment) -> Bool { @presence.is_overdue(@timing, now) }
 
-fn Burst.is_over(self, now: Moment) -> Bool { now - @last_copy_began > @patience() }
+fn Burst.is_over(self, now: Moment) -> Bool { @presence.is_over(@timing, now) }
+
+// A long run of broken copies is worth waiting through only for the sake of a valid one.
+fn Burst.awaits_copy(self, now: Moment) -> Bool {
+  last = @copies.last() else return true
+  not @is_overdue(now) or not frame.has_valid_checksum(last.bits)
+}
 
 // Noise can open a burst, or keep one open with what look like start pulses. So this goes by whole
 // copies, and until there is one, by bits.
 fn Burst.is_still_sent(self, recent: Recent, now: Moment) -> Bool {
-  if @copies.last() is some(last) { return now - last.began <= @patience() }
+  if @is_overdue(now) { return false }
+  if not @copies.is_empty() { return true }
   recent.count(pulse => @timing.bit(pulse, is_last: false) is not none) > timing.max_glitch_pulses
 }
+
+fn Burst.may_be_noise(self, now: Moment) -> Bool { @had_glitch or @is_overdue(now) }
 
 // Six zeros are a square wave too, so the end of one copy and the start of the next can look like a
 // slower burst's opening. One pulse is let off, since a copy's last bit may run into a pause.
@@ -86,6 +94,7 @@ fn Burst.resumed_by(self, pulse: Pulse) -> Timing? {
 fn Burst.hear(edit self, pulse: Pulse, now: Moment) {
   if @resumed_by(pulse) is some(earlier) { @timing = earlier }
   if @timing.starts_copy(pulse) {
+    if @awaits_copy(now) { @presence.last_sign = now }
     @last_copy_began = now
     @arriving = PartialCopy {}
     return
@@ -101,7 +110,11 @@ fn Burst.hear(edit self, pulse: Pulse, now: Moment) {
   }
 
   bits = (so_far.bits << 1) | (if is_one { 1 } else { 0 })
-  if is_last { @copies.push(WholeCopy { began: @last_copy_began, bits }) }
+  if is_last {
+    @copies.push(WholeCopy { began: @last_copy_began, bits })
+    @presence = Presence.certain_at(@last_copy_began)
+  }
+
   @arriving = PartialCopy { bits, count: so_far.count + 1 }
 }
 
@@ -141,7 +154,7 @@ pub type Decoder {
 }
   claim are_in_order(@decoded.readings, @start, @arriving_since() else @now)
   claim (@arriving_since() else @now) <= @now
-  claim if @burst?.had_glitch == false { @preamble is none and @glitched_preamble is none }
+  claim if @burst?.may_be_noise(@now) == false { @preamble is none and @glitched_preamble is none }
 
 pub fn Decoder.new(start: Moment) -> Decoder {
   claim result.burst_count() == 0
@@ -266,6 +279,7 @@ pub fn Decoder.hear(edit self, pulse: Pulse) {
     @burst = Burst {
       began: @now,
       timing: opening.timing,
+      presence: Presence.certain_at(@now),
       last_copy_began: @now,
       arriving: none,
       interrupted,
@@ -279,14 +293,16 @@ pub fn Decoder.hear(edit self, pulse: Pulse) {
 
   if edit @burst is some(burst) { burst.hear(pulse, @now) }
   @recent = timing.after(@recent, pulse)
+  @now += pulse.period() * 1us
 
-  // A burst whose preamble had a glitch may be just noise, so it doesn't keep others from waiting.
-  if @burst?.had_glitch != false {
+  // A burst that may be just noise doesn't keep a preamble from waiting.
+  if @burst?.may_be_noise(@now) == false {
+    @preamble = none
+    @glitched_preamble = none
+  } else {
     @preamble = preamble_after(@preamble, timing.learn(timing.six_of(@recent)), pulse)
     @glitched_preamble = glitched_preamble_after(@glitched_preamble, @recent)
   }
-
-  @now += pulse.period() * 1us
 }
 
 pub fn Decoder.finish(take self) -> Decoded {

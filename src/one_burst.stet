@@ -102,9 +102,9 @@ pub fn copies_make_one_burst(
   decoder.hear(first)
 
   // Once the copies are part of any burst, even an earlier sensor's, they never open another,
-  // unless their preamble is waiting under an earlier burst that had a glitch in its own.
+  // unless their preamble is waiting under an earlier burst that may be just noise.
   spec may_open =
-    decoder.burst is none or (decoder.burst?.had_glitch == true and decoder.burst_count() == before)
+    decoder.burst?.may_be_noise(decoder.now) != false and decoder.burst_count() == before
   spec most = decoder.burst_count() + (if may_open { 1 } else { 0 })
   prove every later in rest { not decoder.has_preamble_for(later) }
 

@@ -109,6 +109,10 @@ pub fn may_follow_preamble(recent: Recent, pulse: Pulse) -> Bool {
   pulse.on > 2 * min(recent[0].period(), recent[2].period())
 }
 
+pub fn Timing.is_longer(self, length: Duration, than_units: Int) -> Bool {
+  length.micros() > than_units * @unit
+}
+
 pub fn Timing.starts_copy(self, pulse: Pulse) -> Bool {
   is_near(pulse.on - @stretch, 8 * @unit, 2 * @unit)
     and is_near(pulse.period(), 12 * @unit, 3 * @unit)

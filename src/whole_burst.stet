@@ -159,10 +159,13 @@ spec fn Decoder.is_following(self, sender: Sender, frame: Frame, count: Int, hea
     }
 }
 
-// A bit lasts less than five units, so the burst hasn't been given up.
+// A bit lasts less than five units, and a copy less than 253, so the burst is never overdue.
 spec fn Decoder.is_on_time(self, sender: Sender, heard: Int) -> Bool {
   @burst is some(burst)
     and (@now - burst.last_copy_began).micros() <= (13 + 5 * heard) * sender.unit
+    and burst.presence.last_sign >= burst.last_copy_began
+    and (burst.last_copy_began - burst.presence.last_certain).micros()
+      <= (if heard == bit_count { 0 } else { 253 * sender.unit })
 }
 
 spec fn Decoder.awaits_copy(self, sender: Sender, frame: Frame, count: Int) -> Bool {
