@@ -499,3 +499,24 @@ test "a burst is read long after another has stopped, whatever noise is between 
     }
   }
 }
+
+test "what passed for a preamble ten minutes ago doesn't lose a burst with a damaged start" {
+  warm = Message { id: thermometer(1), value: 90 }
+  (before, unit) =
+    each((burst_of([], 310), 525), (with_flaw(warm.burst(unit: 250), 4, :spike(40, 34)), 1000))
+  later = with_glitch(cellar.burst(3, unit), 8, each(Glitch.split, Glitch.faded))
+  expect_independent(before + quiet(10m), later)
+}
+
+test "nor does one from five seconds ago make up a burst that gave no reading" {
+  dry = Message { id: leak_sensor(0xFFFF), value: 0 }
+  freezing = Message { id: thermometer(0), value: 0 }
+  var pulses = List<Pulse>()
+  for (exact, stretch) in [(dry.burst(1, 155), 8), (freezing.burst(3, 1652), 255)] {
+    heard = exact.map(pulse => Pulse { on: pulse.on + stretch, off: pulse.off - stretch })
+    pulses += with_flaw(heard, 4, :missing) + quiet(5s)
+  }
+
+  expect frames(pulses) == [dry.bits(), freezing.bits()]
+  expect decode(pulses).unreadable_bursts == 0
+}

@@ -1251,3 +1251,24 @@ test "bursts with noise between them are each read" with scenarios {
     expect run_command("log - {times}", input: text_of(heard)) == CommandResult { stdout }
   })
 }
+
+test "a preamble from ten minutes before doesn't spoil a burst" with scenarios {
+  faded = quiet(1m) + transmitter.burst_of([], 250) + quiet(10m)
+  heard = dry_burst
+    + faded
+    + with_first_start(wet_burst, dropout)
+    + faded
+    + with_first_start(wet_burst, quiet(6ms))
+    + quiet(1m)
+  with_tool(() => {
+    succeed("assign L-0C21 Cellar")
+    stdout = """
+      2027-01-05T00:00:00Z  L-0C21  Cellar  dry
+      2027-01-05T00:11:00Z  L-0C21  Cellar  WET
+      2027-01-05T00:22:00Z  L-0C21  Cellar  WET
+
+      """
+    expect run_command("log - {start} --now 2027-01-05T00:25:00Z", input: text_of(heard))
+      == CommandResult { stdout }
+  })
+}
