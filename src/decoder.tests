@@ -453,7 +453,7 @@ type Lull = quiet | hiss | false_starts(bits: TooFewBits, gap_units: u8)
 fn Lull.pulses(self, unit: Int, seed: u32) -> List<Pulse> {
   length = 12_000 * unit * 1us
   heard = match self {
-    :quiet => quiet(length)
+    :quiet => return quiet(length)
     :hiss => hiss(length, seed, 10 * unit)
     :false_starts(bits, gap_units) =>
       repeated(burst_of([seed], unit)[8..9 + bits] + quiet(gap_units * unit * 1us), length)
@@ -474,10 +474,11 @@ fn Transmission.with_mishap(self, mishap: Mishap, seed: u32) -> List<Pulse> {
   }
 }
 
-// The later pulses add just the reading that they give alone, with its time and its speed.
+// The later pulses add just what they give alone: one reading, with its time and its speed.
 fn expect_independent(before: [Pulse], later: [Pulse]) {
   (first, second, both) = (decode(before), decode(later), decode(before + later))
   expect second.readings.size == 1
+  expect both.unreadable_bursts == first.unreadable_bursts + second.unreadable_bursts
   expect both.readings
     == first.readings
       + second.readings.map(one => Reading { ..one, at: one.at + length_of(before) })
@@ -485,18 +486,23 @@ fn expect_independent(before: [Pulse], later: [Pulse]) {
 
 test "a burst is read long after another has stopped, whatever noise is between them" (
   earlier: Transmission,
+  earlier_mishap: Mishap,
   cut_at: u8,
   lull: Lull,
   other: Transmission,
   mishap: Mishap,
   seed: u32,
 ) {
-  whole = earlier.as_heard(seed)
-  for sent in [whole[..], whole.first_items(cut_at)] {
+  // At these speeds, the later pulses are likeliest to pass for the earlier sensor's.
+  senders = [earlier, other] + [1, 2, 4, 8].filter_map(slower => {
+    Transmission { ..other, unit: try Unit.of(slower * earlier.unit) }
+  })
+
+  whole = earlier.with_mishap(earlier_mishap, seed)
+  lone_preamble = whole[..9]
+  for sent in [whole[..], lone_preamble, whole.first_items(cut_at)] {
     before = sent + lull.pulses(earlier.unit, seed)
-    for later in [earlier, Transmission { ..other, unit: earlier.unit }, other] {
-      expect_independent(before, later.with_mishap(mishap, seed))
-    }
+    for later in senders { expect_independent(before, later.with_mishap(mishap, seed)) }
   }
 }
 
@@ -519,4 +525,9 @@ test "nor does one from five seconds ago make up a burst that gave no reading" {
 
   expect frames(pulses) == [dry.bits(), freezing.bits()]
   expect decode(pulses).unreadable_bursts == 0
+}
+
+test "a preamble isn't taken for the bits of a faster one just before it" {
+  later = with_split_start(cellar.burst(2, each(400, 500, 600)))
+  expect_independent(burst_of([], 250) + quiet(10ms), later)
 }
