@@ -28,6 +28,8 @@
 Decoding
 - A burst needs six pulses of its preamble, and then a start pulse. Bits and up to four other pulses
   may come between them, unless an earlier burst with a clean preamble is neither over nor overdue.
+- A preamble waits at most 900 units for that start pulse. A newer one takes its place, unless its
+  pulses are plainly the waiting one's bits.
 - The six may have one glitch among them: one or two pulses in a row, of up to five units in all.
   Such a preamble doesn't count within 900 units of the start of an earlier burst's last whole copy,
   or among the bits of a burst that has none yet.

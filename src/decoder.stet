@@ -120,12 +120,20 @@ fn Burst.hear(edit self, pulse: Pulse, now: Moment) {
 
 // A preamble that no copy has followed yet, as when the first start pulse is damaged. `misfits`
 // counts the pulses since then that weren't bits.
-type Preamble { timing: Timing, misfits: Size = 0 }
+type Preamble { timing: Timing, misfits: Size = 0, waited: Duration = 0s }
   // So quiet is never taken for its start pulse.
   claim @timing.unit > 0 and @timing.stretch >= -@timing.unit
 
 // Enough for a glitch or two. With more, noise would often pass for a burst.
 const max_misfits = 4
+
+// It waits for its first copy no longer than a burst would for its next.
+fn Preamble.after(self, pulse: Pulse) -> Preamble? {
+  misfits = @misfits + (if @timing.bit(pulse, is_last: false) is none { 1 } else { 0 })
+  waited = @waited + pulse.period() * 1us
+  is_stale = @timing.is_longer(waited, presence.max_units_between_copies)
+  if is_stale or misfits > max_misfits { none } else { Preamble { ..self, misfits, waited } }
+}
 
 // What the bursts that have ended came to.
 pub data Decoded { readings: List<Reading> = [], unreadable_bursts: Size = 0 }
@@ -214,14 +222,11 @@ fn if_started_by(candidate: Timing?, pulse: Pulse) -> Timing? {
 fn preamble_after(had: Preamble?, learned: Timing?, newest: Pulse) -> Preamble? {
   proved require if learned is some(fresh) { fresh.unit > 0 and fresh.stretch >= -fresh.unit }
 
-  if had is some(waiting) and waiting.timing.bit(newest, is_last: false) is not none { return had }
-  if learned is some(fresh) { return Preamble { timing: fresh } }
-  waiting = try had
-  if waiting.misfits < max_misfits {
-    Preamble { ..waiting, misfits: waiting.misfits + 1 }
-  } else {
-    none
+  if learned is some(fresh) and had?.timing.is_plainly_bit(newest) != true {
+    return Preamble { timing: fresh }
   }
+
+  had?.after(newest)
 }
 
 // Zeros with a glitch after them pass for a preamble at half the speed of the one that's waiting.

@@ -529,5 +529,6 @@ test "nor does one from five seconds ago make up a burst that gave no reading" {
 
 test "a preamble isn't taken for the bits of a faster one just before it" {
   later = with_split_start(cellar.burst(2, each(400, 500, 600)))
-  expect_independent(burst_of([], 250) + quiet(10ms), later)
+  pulses = burst_of([], 250) + quiet(10ms) + later
+  expect frames(pulses) == [cellar.bits()] and decode(pulses).unreadable_bursts == 0
 }

@@ -127,6 +127,12 @@ pub fn Timing.bit(self, pulse: Pulse, is_last: Bool) -> Bool? {
   on > 2 * @unit
 }
 
+// A pulse that's on for about half its time is more like a slower sensor's preamble.
+pub fn Timing.is_plainly_bit(self, pulse: Pulse) -> Bool {
+  @bit(pulse, is_last: false) is not none
+    and not is_near(pulse.on - @stretch, pulse.period() / 2, @unit / 2)
+}
+
 fn is_near(length: Int, expected: Int, tolerance: Int) -> Bool {
   expected - tolerance <= length <= expected + tolerance
 }
