@@ -1,5 +1,7 @@
 import random
-import ./transmitter { Message, burst_of, hiss, leak_sensor, quiet, repeated, thermometer }
+import ./transmitter {
+  Message, Overlap, burst_of, hiss, leak_sensor, length_of, quiet, repeated, thermometer,
+}
 
 const loft = Message { id: thermometer(0x3A7F), value: 125 }
 const cellar = Message { id: leak_sensor(0x0C21), value: 1 }
@@ -328,8 +330,6 @@ fn Transmission.as_heard(self, seed: u32) -> List<Pulse> {
   })
 }
 
-fn length_of(pulses: [Pulse]) -> Duration { pulses.sum(pulse => pulse.period()) * 1us }
-
 // The earlier burst may have been cut off anywhere, even straight after its preamble.
 test "a burst with one flaw in its preamble is read once, at the time of its first start pulse" (
   earlier: Transmission,
@@ -531,4 +531,9 @@ test "a preamble isn't taken for the bits of a faster one just before it" {
   later = with_split_start(cellar.burst(2, each(400, 500, 600)))
   pulses = burst_of([], 250) + quiet(10ms) + later
   expect frames(pulses) == [cellar.bits()] and decode(pulses).unreadable_bursts == 0
+}
+
+test "two undamaged bursts that overlap don't double a reading" {
+  warm = Message { id: thermometer(0xA), value: 90 }
+  expect frames(Overlap.merged.of(warm.burst(6), cellar.burst(), 112_100us)) == [warm.bits()]
 }

@@ -1272,3 +1272,20 @@ test "a preamble from ten minutes before doesn't spoil a burst" with scenarios {
       == CommandResult { stdout }
   })
 }
+
+test "a damaged burst in the middle of another leaves one reading, and a warning" with scenarios {
+  warm = Message { id: thermometer(0xA), value: 90 }.burst(1)
+  damaged = transmitter.burst_of([Message { id: cellar, value: 1 }.bits() ^ (1 << 47)], 450)
+  heard = dry_burst + quiet(10m) + warm + damaged + quiet(3ms) + warm[8..] + quiet(1m)
+  with_tool(() => {
+    succeed("assign L-0C21 Cellar")
+    succeed("assign T-000A Loft")
+    stdout = """
+      2027-01-05T00:00:00Z  L-0C21  Cellar  dry
+      2027-01-05T00:10:00Z  T-000A  Loft  warm, 9.0 °C
+
+      """
+    expect run_command("log - {start} --now 2027-01-05T00:25:00Z", input: text_of(heard))
+      == CommandResult { stdout, stderr: "pulses: 1 burst gave no valid reading\n" }
+  })
+}

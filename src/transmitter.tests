@@ -67,6 +67,52 @@ pub fn hiss(length: Duration, seed: u32, longest: Int = 5000) -> List<Pulse> {
   pulses
 }
 
+pub fn length_of(pulses: [Pulse]) -> Duration { pulses.sum(one => one.on + one.off) * 1us }
+
+// When each pulse goes on, and then off, in microseconds.
+fn spans_of(pulses: [Pulse], from: Int) -> List<(Int, Int)> {
+  var spans = List<(Int, Int)>(), at = from
+  for one in pulses {
+    if one.on > 0 { spans.push((at, at + one.on)) }
+    at += one.on + one.off
+  }
+
+  spans
+}
+
+// A receiver may be on whenever either sensor is, or hear only the later one while that's sending.
+pub type Overlap = merged | drowned
+
+// What's heard if the second sensor begins this long after the first.
+pub fn Overlap.of(self, first: [Pulse], second: [Pulse], after: Duration) -> List<Pulse> {
+  (from, until) = (after.micros(), (after + length_of(second)).micros())
+  var spans = spans_of(second, from)
+  for (rise, fall) in spans_of(first, 0) {
+    match self {
+      :merged => spans.push((rise, fall))
+      :drowned => {
+        if rise < from { spans.push((rise, min(fall, from))) }
+        if fall > until { spans.push((max(rise, until), fall)) }
+      }
+    }
+  }
+
+  var heard = quiet(0s), at = 0
+  for (rise, fall) in spans.sorted() {
+    if rise > at {
+      heard[heard.size - 1].off = rise - at
+      heard.push(Pulse { on: fall - rise, off: 0 })
+    } else if fall > at {
+      heard[heard.size - 1].on += fall - at
+    }
+
+    at = max(at, fall)
+  }
+
+  heard[heard.size - 1].off = max(length_of(first).micros(), until) - at
+  heard
+}
+
 pub fn text_of(pulses: [Pulse]) -> Text { pulses.map(one => "{one.on} {one.off}\n").join("") }
 
 // A message, and how long after the recording's start it's sent.
