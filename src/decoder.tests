@@ -537,3 +537,64 @@ test "two undamaged bursts that overlap don't double a reading" {
   warm = Message { id: thermometer(0xA), value: 90 }
   expect frames(Overlap.merged.of(warm.burst(6), cellar.burst(), 112_100us)) == [warm.bits()]
 }
+
+type RivalSpeed = Int where 40 <= it <= 300
+type RivalCopies = Int where 0 <= it <= 6
+
+// Another sensor, whose unit is a percentage of the first one's.
+data Rival { message: Message, speed: RivalSpeed, copies: RivalCopies, is_damaged: Bool }
+
+fn Rival.burst(self, unit: Int) -> List<Pulse> {
+  burst_of(List.filled(@copies, @message.bits() ^ (if @is_damaged { 1 } else { 0 })), unit)
+}
+
+test "no burst gives two readings, whenever another sensor sends during it" (
+  one: Transmission,
+  rival: Rival,
+  overlap: Overlap,
+  seed: u32,
+) {
+  pulses = one.as_heard(seed) + one.as_heard(seed)[9..]
+  var rng = random.new(seed)
+  for unit in [one.unit, one.unit * rival.speed / 100] {
+    intruder = rival.burst(unit)
+
+    // It's likeliest to pass for a new burst's opening if it ends just as a copy begins.
+    just_before_copy = max(length_of(pulses[..pulses.size - 49]) - length_of(intruder), 0s)
+    times = List.filled_by(8, _ => rng.below(length_of(pulses).micros()) * 1us)
+    for after in times + [just_before_copy] {
+      found = frames(overlap.of(pulses, intruder, after))
+      expect found.count(bits => bits == one.message.bits()) <= 1 or rival.message == one.message
+      expect found.size <= 2
+    }
+  }
+}
+
+test "nor if two do, at any speed, however many of its copies lie between them" {
+  other = Message { id: thermometer(2), value: 90 }
+  first = burst_of(List.filled(each(1, 6), other.bits() ^ each(0, 1)), each(200, 500, 1200))
+  second = burst_of([cellar.bits() ^ 1], 450)
+  pulses = loft.burst(1) + first + loft.burst(each(0, 1, 40))[8..] + second + loft.burst(1)[8..]
+  expect frames(pulses) == [loft.bits()] + frames(first)
+  expect decode(pulses).unreadable_bursts == 2 - frames(first).size
+}
+
+test "whole bursts in a row each give a reading, even if they're alike" (
+  one: Transmission,
+  other: Transmission,
+  gap_units: u8,
+  seed: u32,
+) {
+  sent = [one, one, Transmission { ..other, message: one.message }, other, one]
+  for gap in [0s, 4 * Int(gap_units) * one.unit * 1us] {
+    pulses = sent.flat_map(next => next.as_heard(seed)[1..] + quiet(gap))
+    expect frames(pulses) == sent.map(next => next.message.bits())
+    expect decode(pulses).unreadable_bursts == 0
+  }
+}
+
+test "a damaged burst straight after another is read if it says something new" {
+  dry = Message { ..cellar, value: 0 }
+  pulses = dry.burst() + burst_of([cellar.bits() ^ 1, cellar.bits()])
+  expect frames(pulses) == [dry.bits(), cellar.bits()]
+}
