@@ -9,7 +9,8 @@
 
 ## Rules that must always hold
 
-1. The repeated copies in one burst give me one reading, never more, however its preamble is damaged.
+1. The repeated copies in one burst give me one reading, never more, however its preamble is damaged,
+   and even if another sensor sends during it. README.md's Limits say where the pulses can't show.
 2. I never see a reading whose checksum is wrong.
 3. No identifier gets a room unless I said so. A suggestion changes nothing.
 4. A sensor that has gone silent is never shown as dry or warm, even if it's the receiver that died.
@@ -22,6 +23,8 @@
    name.
 10. With or without `--brief`, status gives the same verdict and the same exit code.
 11. A `confirm` never clears an unacknowledged silence between two of the old identifier's readings.
+12. Once a sensor has stopped sending, neither its burst nor its lone preamble costs me a burst that
+    comes long afterward, whether there's quiet or noise between them.
 
 ## Other rules
 
@@ -33,13 +36,13 @@ Decoding
 - The six may have one glitch among them: one or two pulses in a row, of up to five units in all.
   Such a preamble doesn't count within 900 units of the start of an earlier burst's last whole copy,
   or among the bits of a burst that has none yet.
-- If a preamble that's heard inside a burst waits for a later start pulse, and gives that burst's
-  reading again, it's counted as a burst that gave no reading.
 - A burst ends when the next one begins, or when no copy has begun for 900 units. Its reading's time
   is when its first start pulse was heard.
 - A burst is overdue 900 units after the start of its last whole copy, or of its first if none is
   whole. Start pulses then keep it going only if its last whole copy wasn't valid, and nothing but a
   whole copy keeps it going past 5,000 units.
+- Until there's a gap of over five units, any pulse that's on for six counts as the start of a copy,
+  since another sensor's signal may be lying over the burst.
 - Pulses that a burst can read as the end of one copy and the start of its next are never a preamble.
 - If noise opens a burst inside one that has no reading yet, the sender's next copy is still read.
   The part before the noise is counted as a burst that gave no reading.

@@ -21,6 +21,10 @@ pub spec fn are_in_order(readings: [Reading], from: Moment, until: Moment) -> Bo
     }
 }
 
+spec fn is_among(sent: Frame, readings: [Reading]) -> Bool {
+  any reading in readings { reading.frame == sent }
+}
+
 type Burst {
   began: Moment,
   timing: Timing,
@@ -31,14 +35,16 @@ type Burst {
   // The timing of the burst or preamble that this one cut short, if that gave no reading.
   interrupted: Timing?,
   had_glitch: Bool,
-  // What the burst before it gave, if this may be just the rest of that one.
-  already_read: Frame?,
+  // Little but its preamble lay between the last whole copy, whoever sent that, and its start.
+  opened_cleanly: Bool,
 }
 
 data PartialCopy { bits: u64 = 0, count: Size = 0 }
 
-// `extra_bits` counts the bits that came straight after its last one.
-data WholeCopy { began: Moment, bits: Bits, extra_bits: Size = 0 }
+const units_before_last_bit = 12 + 4 * (bit_count - 1)
+
+// `unit` goes by its own length. `extra_bits` counts the bits that came straight after its last.
+data WholeCopy { began: Moment, bits: Bits, unit: Int, extra_bits: Size = 0 }
 
 // A few extra bits may be its own, pushed along by noise. Many are more likely another sensor's.
 fn WholeCopy.may_have_slipped(self) -> Bool { 1 <= @extra_bits <= 3 }
@@ -111,7 +117,8 @@ fn Burst.hear(edit self, pulse: Pulse, now: Moment) {
 
   bits = (so_far.bits << 1) | (if is_one { 1 } else { 0 })
   if is_last {
-    @copies.push(WholeCopy { began: @last_copy_began, bits })
+    unit = (now - @last_copy_began).micros() / units_before_last_bit
+    @copies.push(WholeCopy { began: @last_copy_began, bits, unit })
     @presence = Presence.certain_at(@last_copy_began)
   }
 
@@ -135,20 +142,32 @@ fn Preamble.after(self, pulse: Pulse) -> Preamble? {
   if is_stale or misfits > max_misfits { none } else { Preamble { ..self, misfits, waited } }
 }
 
-// What the bursts that have ended came to.
-pub data Decoded { readings: List<Reading> = [], unreadable_bursts: Size = 0 }
+// A burst that had given its reading when another began. Its sensor may still be sending, so we
+// go on listening for its frame at its own speed.
+type CutOff { frame: Frame, timing: Timing, presence: Presence, latest_bits: Bits = 0 }
 
-// Returns the frame that the burst's copies agreed on.
-fn Decoded.add(edit self, burst: Burst) -> Frame? {
-  found = burst.frame()
-  if found is some(agreed) and agreed != burst.already_read {
-    @readings.push(Reading { at: burst.began, frame: agreed, unit: burst.timing.unit })
-  } else {
-    @unreadable_bursts += 1
+// It's covered while another burst is being sent, since that may be drowning its copies.
+fn CutOff.hear(edit self, pulse: Pulse, now: Moment, is_covered: Bool) {
+  if @timing.bit(pulse, is_last: true) is some(is_one) {
+    @latest_bits = (2 * @latest_bits + (if is_one { 1 } else { 0 })) % (1 << bit_count)
+    if @latest_bits == @frame.bits { @presence = Presence.certain_at(now) }
   }
 
-  found
+  if is_covered { @presence.last_sign = now }
+  @presence.hear(@timing, pulse, now)
 }
+
+// Whether a later burst that gave the same frame is just the rest of this one. Two whole bursts in
+// a row meet cleanly, but another sensor spoils a copy there, or sends a preamble at its own speed.
+fn CutOff.goes_on_in(self, later: Burst) -> Bool {
+  first = later.copies.first() else return false
+  is_clean = later.opened_cleanly and first.began == later.began and first.bits == @frame.bits
+  nearer_by = (first.unit - later.timing.unit).abs() - (first.unit - @timing.unit).abs()
+  not is_clean or nearer_by > later.timing.unit / 12
+}
+
+// What the bursts that have ended came to.
+pub data Decoded { readings: List<Reading> = [], unreadable_bursts: Size = 0 }
 
 pub type Decoder {
   pub readonly start: Moment,
@@ -158,10 +177,13 @@ pub type Decoder {
   // This one may have a glitch. Noise passes for that more easily, so it waits beside the other.
   glitched_preamble: Preamble? = none,
   burst: Burst? = none,
+  cut_off: List<CutOff> = [],
+  pulses_since_whole_copy: Size = 0,
   decoded: Decoded = Decoded {},
 }
   claim are_in_order(@decoded.readings, @start, @arriving_since() else @now)
   claim (@arriving_since() else @now) <= @now
+  claim every earlier in @cut_off { is_among(earlier.frame, @decoded.readings) }
   claim if @burst?.may_be_noise(@now) == false { @preamble is none and @glitched_preamble is none }
 
 pub fn Decoder.new(start: Moment) -> Decoder {
@@ -237,6 +259,40 @@ fn glitched_preamble_after(had: Preamble?, recent: Recent) -> Preamble? {
   preamble_after(had, if may_be_zeros { none } else { learned }, recent[0])
 }
 
+// Returns the frame that the burst's copies agreed on. If those were the rest of an earlier burst,
+// it's the burst which cut in that gave no reading.
+fn Decoder.end_burst(edit self) -> Frame? {
+  burst = try @burst.take()
+  some(found) = burst.frame() else {
+    @decoded.unreadable_bursts += 1
+    return none
+  }
+
+  if @cut_off.any(earlier => earlier.frame == found and earlier.goes_on_in(burst)) {
+    @decoded.unreadable_bursts += 1
+  } else {
+    @decoded.readings.push(Reading { at: burst.began, frame: found, unit: burst.timing.unit })
+  }
+
+  @cut_off.retain(earlier => earlier.frame != found)
+  if not burst.is_over(@now) {
+    @cut_off.push(CutOff { frame: found, timing: burst.timing, presence: burst.presence })
+  }
+
+  found
+}
+
+// With fewer pulses, the "preamble" was the end of that copy. With more, they may hide another.
+fn Decoder.has_just_a_preamble_since_copy(self) -> Bool {
+  preamble_pulses <= @pulses_since_whole_copy < bit_count
+}
+
+fn Decoder.follow_cut_off(edit self, pulse: Pulse) {
+  is_covered = @burst?.is_still_sent(@recent, @now) == true
+  @cut_off.retain(earlier => not earlier.presence.is_over(earlier.timing, @now))
+  for edit earlier in @cut_off { earlier.hear(pulse, @now, is_covered) }
+}
+
 pub fn Decoder.hear(edit self, pulse: Pulse) {
   // Only a preamble adds to the count, and by one, however many copies follow it.
   claim @burst_count()
@@ -271,14 +327,13 @@ pub fn Decoder.hear(edit self, pulse: Pulse) {
 
   opened = @burst_opened_by(pulse)
   var interrupted = if opened?.had_glitch == true { @preamble?.timing } else { none }
-  var already_read: Frame? = none
   if @burst is some(burst) and (opened is not none or burst.is_over(@now)) {
-    found = @decoded.add(burst)
-    if found is none and not burst.is_over(@now) { interrupted = burst.timing }
-    if opened?.is_late == true and burst.is_still_sent(@recent, @now) { already_read = found }
-
-    @burst = none
+    cut_short = if burst.is_over(@now) { none } else { burst.timing }
+    found = @end_burst()
+    if found is none { interrupted = cut_short else interrupted }
   }
+
+  if not @cut_off.is_empty() { @follow_cut_off(pulse) }
 
   if opened is some(opening) {
     @burst = Burst {
@@ -289,14 +344,21 @@ pub fn Decoder.hear(edit self, pulse: Pulse) {
       arriving: none,
       interrupted,
       had_glitch: opening.had_glitch,
-      already_read,
+      opened_cleanly: not opening.is_late and @has_just_a_preamble_since_copy(),
     }
 
     @preamble = none
     @glitched_preamble = none
   }
 
-  if edit @burst is some(burst) { burst.hear(pulse, @now) }
+  if pulse.on > 0 { @pulses_since_whole_copy += 1 }
+  if edit @burst is some(burst) {
+    had = burst.copies.size
+    burst.hear(pulse, @now)
+    burst.presence.hear(burst.timing, pulse, @now)
+    if burst.copies.size > had { @pulses_since_whole_copy = 0 }
+  }
+
   @recent = timing.after(@recent, pulse)
   @now += pulse.period() * 1us
 
@@ -315,6 +377,6 @@ pub fn Decoder.finish(take self) -> Decoded {
   claim (old self).leads_to(result.readings)
   claim are_in_order(result.readings, old @start, old @now)
 
-  if @burst is some(burst) { _ = @decoded.add(burst) }
+  _ = @end_burst()
   @decoded
 }

@@ -598,3 +598,14 @@ test "a damaged burst straight after another is read if it says something new" {
   pulses = dry.burst() + burst_of([cellar.bits() ^ 1, cellar.bits()])
   expect frames(pulses) == [dry.bits(), cellar.bits()]
 }
+
+test "another sensor's lone preamble between two copies shows by its speed" {
+  decoded = decode(loft.burst(1) + burst_of([], each(410, 450, 550, 650)) + loft.burst(2)[8..])
+  expect decoded.readings.size == 1 and decoded.unreadable_bursts == 1
+}
+
+test "a burst gives one reading even if the sensor that cuts in has the same identifier" {
+  twin = Message { ..loft, value: 0 }
+  pulses = loft.burst(1) + twin.burst(1) + burst_of([0], 450) + loft.burst(1)[8..]
+  expect frames(pulses) == [loft.bits(), twin.bits()]
+}

@@ -56,11 +56,25 @@ spec fn Decoder.has_heard_preamble(self, sender: Sender) -> Bool {
   every age in 0..preamble_pulses { sender.sends_well(@recent[age], 1, 1) }
 }
 
+spec fn Decoder.is_idle(self) -> Bool { @burst is none and @cut_off.is_empty() }
+
+spec fn Decoder.has_no_whole_copy(self) -> Bool { @burst?.copies.is_empty() != false }
+
 fn hear_preamble(edit decoder: Decoder, sender: Sender, preamble: [Pulse; preamble_pulses]) {
   proved require every pulse in preamble { sender.sends_well(pulse, 1, 1) }
   claim decoder.has_heard_preamble(sender)
+  claim if (old decoder).is_idle() { decoder.cut_off.is_empty() and decoder.has_no_whole_copy() }
 
-  for pulse in preamble { decoder.hear(pulse) }
+  for heard, pulse in preamble {
+    invariant every age in 0..heard { sender.sends_well(decoder.recent[age], 1, 1) }
+    invariant if (old decoder).is_idle() {
+      decoder.cut_off.is_empty()
+        and decoder.has_no_whole_copy()
+        and (decoder.burst?.arriving?.count else 0) <= heard
+    }
+
+    decoder.hear(pulse)
+  }
 }
 
 proof fn preamble_opens(decoder: Decoder, sender: Sender, start: Pulse) {
@@ -146,7 +160,6 @@ spec fn Decoder.is_following(self, sender: Sender, frame: Frame, count: Int, hea
     and @burst is some(burst)
     and sender.is_close_to(burst.timing)
     and not burst.had_glitch
-    and burst.already_read is none
     and (every kept in burst.copies { kept.bits == frame.bits })
     and if heard == bit_count {
       burst.copies.size == count + 1
@@ -180,6 +193,9 @@ fn hear_start(edit decoder: Decoder, sender: Sender, frame: Frame, count: Size, 
   proved require sender.is_well_received() and sender.sends_well(pulse, 8, 4)
   proved require decoder.awaits_copy(sender, frame, count)
   claim decoder.is_following(sender, frame, count, 0) and decoder.is_on_time(sender, 0)
+  claim if (old decoder).cut_off.is_empty() and (count > 0 or (old decoder).has_no_whole_copy()) {
+    decoder.cut_off.is_empty()
+  }
 
   proof if count == 0 {
     preamble_opens(decoder, sender, pulse)
@@ -205,6 +221,7 @@ fn hear_bit(
   proved require decoder.is_on_time(sender, heard)
   claim decoder.is_following(sender, frame, count, heard + 1)
   claim decoder.is_on_time(sender, heard + 1) or (ends_burst and heard == bit_count - 1)
+  claim if (old decoder).cut_off.is_empty() { decoder.cut_off.is_empty() }
 
   proof no_burst_opens(decoder, sender, pulse)
   prove frame.bits >> (bit_count - 1 - heard)
@@ -216,7 +233,8 @@ fn hear_bit(
 }
 
 // Whatever the decoder has heard before, a preamble and any number of copies give their frame,
-// however long it's quiet after them.
+// however long it's quiet after them. They can be taken for the rest of a burst that gave the same,
+// but not once the earlier bursts have ended.
 pub fn whole_burst_is_read(
   take decoder: Decoder,
   sender: Sender,
@@ -231,8 +249,10 @@ pub fn whole_burst_is_read(
     sender.sends_copy(sent[index], frame, index == sent.size - 1)
   }
 
-  claim result.readings.last() is some(last) and last.frame == frame
+  claim is_among(frame, result.readings)
+  claim if (old decoder).is_idle() { result.readings.last()?.frame == frame }
 
+  spec was_idle = decoder.is_idle()
   hear_preamble(edit decoder, sender, preamble)
   for count, one in sent {
     invariant if count < sent.size {
@@ -241,12 +261,17 @@ pub fn whole_burst_is_read(
       decoder.is_following(sender, frame, count - 1, bit_count)
     }
 
+    invariant if was_idle {
+      decoder.cut_off.is_empty() and (count > 0 or decoder.has_no_whole_copy())
+    }
+
     ends_burst = count == sent.size - 1
     hear_start(edit decoder, sender, frame, count, one.start)
     for heard, pulse in one.bits {
       // The bits so far are the frame's, and only the last of all may be followed by a pause.
       invariant decoder.is_following(sender, frame, count, heard)
       invariant decoder.is_on_time(sender, heard) or (ends_burst and heard == bit_count)
+      invariant if was_idle { decoder.cut_off.is_empty() }
 
       hear_bit(edit decoder, sender, frame, count, heard, pulse, ends_burst)
     }
@@ -256,11 +281,13 @@ pub fn whole_burst_is_read(
     invariant if decoder.burst is some(burst) {
       not burst.copies.is_empty()
         and sender.is_close_to(burst.timing)
-        and burst.already_read is none
         and every kept in burst.copies { kept.bits == frame.bits }
     } else {
-      decoder.decoded.readings.last()?.frame == frame
+      is_among(frame, decoder.decoded.readings)
+        and if was_idle { decoder.decoded.readings.last()?.frame == frame }
     }
+
+    invariant if was_idle { decoder.cut_off.is_empty() }
 
     prove decoder.burst_opened_by(Pulse { on: 0, off }) is none
     decoder.hear(Pulse { on: 0, off })
