@@ -618,6 +618,32 @@ test "a mistaken confirm is undone as README.md says" with scenarios {
   })
 }
 
+test "that undo keeps the incidents of an identifier from before it" with scenarios {
+  first = thermometer(0xA)
+  sent = [
+    said(10m, first, 90),
+    said(20m, first, -20),
+    said(30m, first, 90),
+    said(210m, first, 90),
+    said(220m, thermometer(0xB), 90),
+  ]
+  with_tool(() => {
+    write_file("rooms.json", `{"rooms": {"T-000B": "Loft"}, "replaced_by": {"T-000A": "T-000B"}}`)
+    succeed("confirm T-000C --replaces T-000B")
+    succeed("assign T-000B Loft")
+    succeed("forget T-000C")
+    stdout = """
+      ROOM        SENSOR  WORST              FROM                  UNTIL                 LASTED  NOTE
+      (was Loft)  T-000A  FREEZING, -2.0 °C  2027-01-05T00:20:00Z  2027-01-05T00:30:00Z  10m 0s
+      (was Loft)  T-000A  SILENT             2027-01-05T00:30:00Z  2027-01-05T03:30:00Z  3h 0m
+
+      """
+    command = "incidents - {start} --now 2027-01-05T03:45:00Z"
+    expect run_command(command, input: recording_text(sent, 225m))
+      == CommandResult { exit_code: 1, stdout }
+  })
+}
+
 test "a sensor with no room that drowns keeps needing attention" with scenarios {
   with_tool(() => {
     succeed("assign T-0001 Loft")
