@@ -101,6 +101,27 @@ pub fn House.forget(edit self, id: SensorId) {
   @replaced_by.retain((_, current) => current != id)
 }
 
+// Confirming a new identifier and undoing that as README.md says leaves nothing changed, so it
+// can't lose an incident. The program doesn't call this.
+pub fn confirm_is_undone(home: House, id: SensorId, former: SensorId, room: Room) -> House {
+  proved require home.rooms.get(former) == room and not home.replaced_by.has(former)
+  proved require id.kind == former.kind and not home.rooms.has(id) and not home.replaced_by.has(id)
+  proved require every other: SensorId { home.replaced_by.get(other) != id }
+
+  claim succeeds and every other: SensorId {
+    result.rooms.get(other) == home.rooms.get(other)
+      and result.replaced_by.get(other) == home.replaced_by.get(other)
+  }
+
+  claim succeeds and result.acknowledged == home.acknowledged
+
+  var changed = home
+  changed.confirm(id, former)
+  changed.assign(former, room)
+  changed.forget(id)
+  changed
+}
+
 // This replaces the subject's time even if that was later, so that a mistake can be undone.
 pub fn House.acknowledge(edit self, subject: Subject, until: Moment) {
   var times = @acknowledged.take() else Map()

@@ -123,3 +123,30 @@ test "a sensor's alarms match a painted timeline" (generated: List<Report>, numb
   expect alarms_from(id, reports.map(report => (report.tick * 10, report.value_for(id))))
     == painted_alarms(id, reports)
 }
+
+test "a confirm that's undone leaves the same incidents" (
+  reports: List<(Number, Kind, Report)>,
+  renamed: List<(Kind, Number, Number)>,
+) {
+  var home = hall()
+  for (kind, number, former) in renamed {
+    home.confirm(SensorId { kind, number }, SensorId { kind, number: former }) catch _ {}
+  }
+
+  sent = reports.map(((number, kind, report)) => {
+    id = SensorId { kind, number }
+    said(report.tick * 10, id, report.value_for(id))
+  })
+
+  heard = recording_of(sent, 300m)
+  had = find_all(heard, home, standards)
+  for former in home.rooms.keys() {
+    for id in [SensorId { ..former, number: 2 }, SensorId { ..former, number: 9 }] {
+      if not home.aliases(id).is_empty() { continue }
+      home.confirm(id, former)
+      home.assign(former, "Hall")
+      home.forget(id)
+      expect find_all(heard, home, standards) == had
+    }
+  }
+}
