@@ -6,6 +6,9 @@
   if that's warm or dry, rule 4 forbids it. So just those items say `SILENT for 5h 9m`, as the table
   does. A silent sensor that last said COLD, FREEZING or WET shows that reading, as asked, with no
   word that it's old. Should it say SILENT too?
+- Should `confirm` refuse an identifier that was itself replaced earlier? It isn't new, so rule 13
+  leaves it out, and the undo's `forget` drops that identifier's own incidents. It's still allowed,
+  since a sensor can pick an old number again. README.md says how to undo it.
 
 ## Rules that must always hold
 
@@ -25,6 +28,8 @@
 11. A `confirm` never clears an unacknowledged silence between two of the old identifier's readings.
 12. Once a sensor has stopped sending, neither its burst nor its lone preamble costs me a burst that
     comes long afterward, whether there's quiet or noise between them.
+13. Confirming a new identifier, and undoing that as README.md says, leaves me every incident that I
+    had before.
 
 ## Other rules
 
@@ -68,6 +73,7 @@ Rooms
 - A replaced identifier's good news no longer counts for the room, and its low battery or being
   silent now needs no attention. Status's first table hides it once it's silent, unless it raised an
   alarm in this recording. The last line still names it for an unacknowledged incident.
+- Which of a sensor's identifiers came first goes by their order under `replaced_by` in the file.
 - Forgetting a sensor forgets the identifiers that it replaced, so they then just have no room.
 - A low battery needs attention, and so does having no rooms at all. A sensor with no room may be a
   neighbor's, so it needs attention only for an unacknowledged incident.

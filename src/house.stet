@@ -13,7 +13,8 @@ fn is_room_name(name: Str) -> Bool {
 
 pub type House {
   pub readonly rooms: Map<SensorId, Room> = Map(),
-  // For each identifier that a sensor used to have, the one that it has now.
+  // For each identifier that a sensor used to have, the one that it has now. They're in the order
+  // that they were replaced, here and in the file.
   pub readonly replaced_by: Map<SensorId, SensorId> = Map(),
   // This is none until it's first used, so that a file with only rooms doesn't mention it.
   pub readonly acknowledged: Map<Subject, Moment>? = none,
@@ -40,6 +41,7 @@ pub Refusal is Shown {
 }
 
 // Moving a sensor takes two steps, so that a mistyped identifier can't leave a room unwatched.
+// Giving a replaced identifier its old room undoes a `confirm`, so it takes its past back.
 pub fn House.assign(edit self, id: SensorId, room: Room) {
   claim fails == ((old @rooms).get(id) is some(other) and other != room)
   claim if succeeds { @rooms.get(id) == room } else { identical(self, old self) }
@@ -54,8 +56,37 @@ pub fn House.assign(edit self, id: SensorId, room: Room) {
   }
 
   if @rooms.get(id) is some(other) and other != room { fail Refusal.has_room(id, other) }
+  if @is_replaced(id) and @former_room(id) == room {
+    taken_back = @predecessors(id)
+    for done, former in taken_back {
+      invariant every other: SensorId {
+        @replaced_by.get(other)
+          == if taken_back[..done].has(other) { id } else { (old @replaced_by).get(other) }
+      }
+
+      @replaced_by[former] = id
+    }
+  }
+
   @rooms[id] = room
   @replaced_by.retain((former, _) => former != id)
+}
+
+// The identifiers that a sensor had before this replaced one.
+fn House.predecessors(self, id: SensorId) -> List<SensorId> {
+  claim every other: SensorId { result.has(other) == @came_before(other, id) }
+
+  formers = @replaced_by.keys()
+  place = formers.find(id) else return []
+  formers[..place].filter(former => @replaced_by.get(former) == @replaced_by.get(id))
+}
+
+// Whether one sensor gave up both of these identifiers, in this order.
+spec fn House.came_before(self, earlier: SensorId, later: SensorId) -> Bool {
+  @replaced_by.get(earlier) == @replaced_by.get(later)
+    and @replaced_by.keys().find(earlier) is some(first)
+    and @replaced_by.keys().find(later) is some(second)
+    and first < second
 }
 
 // The owner says that the sensor that was `former` is now `id`, so its room goes with it.
@@ -77,12 +108,15 @@ pub fn House.confirm(edit self, id: SensorId, former: SensorId) {
     }
   }
 
+  claim if succeeds { @replaced_by.keys().last() == former }
+
   room = @rooms.get(former) else fail Refusal.has_no_room(former)
   if @rooms.get(id) is some(other) { fail Refusal.has_room(id, other) }
   if id.kind != former.kind { fail Refusal.other_kind(id, former) }
 
-  @assign(id, room)
+  @rooms[id] = room
   @rooms.retain((other, _) => other != former)
+  @replaced_by.retain((other, _) => other != id and other != former)
   @replaced_by[former] = id
   for _, edit current in @replaced_by {
     if current == former { current = id }
@@ -189,6 +223,8 @@ spec fn House.successor_after(self, change: Change, id: SensorId) -> SensorId? {
   had = @replaced_by.get(id)
   match change {
     :assign(named, _) | :confirm(named, _) if id == named => none
+    :assign(named, room)
+      if @is_replaced(named) and @former_room(named) == room and @came_before(id, named) => named
     :confirm(named, former) if id == former or had == former => named
     :forget(named) if had == named => none
     else => had
