@@ -1222,6 +1222,27 @@ test "the line never shows a silent sensor as dry or warm, but keeps its last al
   })
 }
 
+test "the line says how long a sensor has been silent before it gives an old alarm" with scenarios {
+  nine_days = 9 * 24h
+  sent = [
+    said(1m, thermometer(0xA), 45),
+    said(2m, cellar, 1, has_low_battery: true),
+    said(3m, thermometer(0xB), 120),
+    said(nine_days + 5m, thermometer(0xC), -15),
+  ]
+  with_tool(() => {
+    for place in ["T-000A Loft", "L-0C21 Cellar", "T-000B Kitchen", "T-000C Porch"] {
+      succeed("assign {place}")
+    }
+
+    command = "status - {start} --now 2027-01-14T00:10:00Z --brief"
+    items = "Loft SILENT for 9d 0h, was COLD, 4.5 °C; "
+      + "Cellar SILENT for 9d 0h, was WET, battery low; "
+      + "Kitchen SILENT for 9d 0h; Porch FREEZING, -1.5 °C; 7 unacknowledged incidents"
+    expect run_command(command, input: recording_text(sent, nine_days + 10m)) == attention(items)
+  })
+}
+
 test "status refuses the same things with --brief" with scenarios {
   with_tool(() => {
     write_file("bad.json", "oops")
