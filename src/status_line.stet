@@ -41,14 +41,18 @@ fn latest_news(row: Row, standards: Standards) -> Text {
   }
 }
 
-// A sensor's item goes by its own last reading, and good news is shown only while it's recent.
+// A sensor's item goes by its own last reading, which stands alone only while it's recent.
 pub proof fn news_is_true(heard: Recording, home: House, standards: Standards, row: Row) {
   require status.survey(heard, home, standards).has(row)
 
   claim if heard.readings_of(row.id).last() is some(last) {
-    if standards.now - last.at <= standards.silent_after or standards.is_alarm(last) {
+    if standards.now - last.at <= standards.silent_after {
       latest_news(row, standards)
         .starts_with(wording.word_for(last.frame.measure(), standards.cold_below))
+    } else if standards.is_alarm(last) {
+      latest_news(row, standards)
+        == "SILENT for {wording.span(standards.now - last.at)}"
+          + ", was {wording.reading(last.frame, standards.cold_below)}"
     } else {
       latest_news(row, standards) == "SILENT for {wording.span(standards.now - last.at)}"
     }
@@ -71,6 +75,10 @@ pub proof fn silence_is_never_good_news(
 
   claim not latest_news(row, standards).starts_with("warm")
     and not latest_news(row, standards).starts_with("dry")
+
+  // Nor does old news of any kind pass for new.
+  claim latest_news(row, standards).starts_with("SILENT for ")
+    or latest_news(row, standards) == "never heard"
 
   news_is_true(heard, home, standards, row)
 }
