@@ -2,10 +2,6 @@
 
 ## Open questions
 
-- What should `status --brief` say of a silent sensor? The ticket asks for its latest reading, but
-  if that's warm or dry, rule 4 forbids it. So just those items say `SILENT for 5h 9m`, as the table
-  does. A silent sensor that last said COLD, FREEZING or WET shows that reading, as asked, with no
-  word that it's old. Should it say SILENT too?
 - Should `confirm` refuse an identifier that was itself replaced earlier? It isn't new, so rule 13
   leaves it out, and the undo's `forget` drops that identifier's own incidents. It's still allowed,
   since a sensor can pick an old number again. README.md says how to undo it.

@@ -370,8 +370,9 @@ test "status and log agree with a plain list of events" (events: Events, dead_fo
       expect first_page.stdout.contains("({id})") == (not is_fine or troubled.has(id))
       if not is_fine { is_well = false }
 
-      news: Text = if is_silent and event is :warm | :dry {
-        row.cut_text("{id}  ").1?.cut_text("  ").0 else panic("no state")
+      news: Text = if is_silent {
+        state = row.cut_text("{id}  ").1?.cut_text("  ").0 else panic("no state")
+        if event is :warm | :dry { state } else { "{state}, was {event.words}" }
       } else {
         event.words
       }
@@ -1212,13 +1213,17 @@ test "the line never shows a silent sensor as dry or warm, but keeps its last al
     command = "status - {an_hour} --brief"
     expect run_command(command, input: calm_night())
       == attention("Loft SILENT for 58m 59s; Cellar SILENT for 57m 59s; 2 unacknowledged incidents")
-    expect run_command(command, input: bad_night())
-      == attention("Loft FREEZING, -0.4 °C, battery low; Cellar WET; 4 unacknowledged incidents")
+    expect run_command(command, input: bad_night()) == attention(
+      "Loft SILENT for 48m 59s, was FREEZING, -0.4 °C, battery low; "
+        + "Cellar SILENT for 47m 59s, was WET; 4 unacknowledged incidents"
+    )
 
     // It's the last reading that counts, and not the worst.
     sent = [said(1m, loft, -30), said(2m, cellar, 1), said(3m, loft, 20), said(4m, cellar, 0)]
-    expect run_command(command, input: recording_text(sent, 5m))
-      == attention("Loft COLD, 2.0 °C; Cellar SILENT for 55m 59s; 4 unacknowledged incidents")
+    expect run_command(command, input: recording_text(sent, 5m)) == attention(
+      "Loft SILENT for 56m 59s, was COLD, 2.0 °C; "
+        + "Cellar SILENT for 55m 59s; 4 unacknowledged incidents"
+    )
   })
 }
 

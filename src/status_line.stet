@@ -28,15 +28,15 @@ fn room_items(rows: [Row], standards: Standards) -> List<Text> {
   rows.filter_map(row => "{try row.room} {latest_news(row, standards)}")
 }
 
-// A sensor's latest reading, unless that would show a silent one as dry or warm.
+// A silent sensor's latest reading is given only if it was an alarm.
 fn latest_news(row: Row, standards: Standards) -> Text {
   match row.state {
     :never_heard => "never heard"
     :reporting(last) => wording.reading(last.frame, standards.cold_below)
-    :silent(since) => if row.open_alarm is some(last) {
-      wording.reading(last.frame, standards.cold_below)
-    } else {
-      "SILENT for {wording.span(standards.now - since)}"
+    :silent(since) => {
+      silent = "SILENT for {wording.span(standards.now - since)}"
+      last = row.open_alarm else return silent
+      silent + ", was {wording.reading(last.frame, standards.cold_below)}"
     }
   }
 }
