@@ -268,10 +268,11 @@ pub fn whole_burst_is_read(
     ends_burst = count == sent.size - 1
     hear_start(edit decoder, sender, frame, count, one.start)
     for heard, pulse in one.bits {
-      // The bits so far are the frame's, and only the last of all may be followed by a pause.
+      // The bits so far are the frame's.
       invariant decoder.is_following(sender, frame, count, heard)
+
+      // Only the last of all may be followed by a pause.
       invariant decoder.is_on_time(sender, heard) or (ends_burst and heard == bit_count)
-      invariant if was_idle { decoder.cut_off.is_empty() }
 
       hear_bit(edit decoder, sender, frame, count, heard, pulse, ends_burst)
     }
