@@ -7,7 +7,8 @@ import server/scenarios {
 }
 import ./timing { Pulse }
 import ./transmitter {
-  Message, Sent, Value, hiss, leak_sensor, quiet, recording_text, repeated, text_of, thermometer,
+  Message, Sent, Value, burst_of, hiss, leak_sensor, length_of, quiet, recording_text, repeated,
+  text_of, thermometer,
 }
 
 const loft = thermometer(0x3A7F)
@@ -57,7 +58,7 @@ test "the owner chooses what counts as cold" with scenarios {
 test "log reports what it couldn't decode, and carries on" with scenarios {
   with_tool(() => {
     var garbled = ""
-    for pulse in transmitter.burst_of([1, 1]) { garbled += "{pulse.on} {pulse.off}\n" }
+    for pulse in burst_of([1, 1]) { garbled += "{pulse.on} {pulse.off}\n" }
     expect run_command("log - {times}", input: "oops\n{bad_night()}{garbled}") == CommandResult {
       exit_code: 1,
       stdout: night_log,
@@ -136,7 +137,8 @@ test "a bad identifier or room is refused" with scenarios {
 test "a damaged file of rooms is neither used nor overwritten" with scenarios {
   with_tool(() => {
     twice = `{"rooms":{"T-3A7F":"Loft","t-3a7f":"Hall"}}`
-    damaged = each("", `{"rooms":{"3A7F":"Loft"}}`, `{"name":"some other file"}`, twice)
+    cut_short = `{"rooms": {"T-0001": "Lo`
+    damaged = each("", `{"rooms":{"3A7F":"Loft"}}`, `{"name":"some other file"}`, twice, cut_short)
     write_file("rooms.json", damaged)
     outcome = run_command(
       each(
@@ -147,7 +149,7 @@ test "a damaged file of rooms is neither used nor overwritten" with scenarios {
       )
     )
     expect outcome.exit_code == 2 and outcome.stderr.contains("the file of rooms is damaged")
-    expect read_file("rooms.json") == damaged
+    expect outcome.stdout == "" and read_file("rooms.json") == damaged
   })
 }
 
@@ -1305,7 +1307,7 @@ test "bursts with noise between them are each read" with scenarios {
 }
 
 test "a preamble from ten minutes before doesn't spoil a burst" with scenarios {
-  faded = quiet(1m) + transmitter.burst_of([], 250) + quiet(10m)
+  faded = quiet(1m) + burst_of([], 250) + quiet(10m)
   heard = dry_burst
     + faded
     + with_first_start(wet_burst, dropout)
@@ -1327,7 +1329,7 @@ test "a preamble from ten minutes before doesn't spoil a burst" with scenarios {
 
 test "a damaged burst in the middle of another leaves one reading, and a warning" with scenarios {
   warm = Message { id: thermometer(0xA), value: 90 }.burst(1)
-  damaged = transmitter.burst_of([Message { id: cellar, value: 1 }.bits() ^ (1 << 47)], 450)
+  damaged = burst_of([Message { id: cellar, value: 1 }.bits() ^ (1 << 47)], 450)
   heard = dry_burst + quiet(10m) + warm + damaged + quiet(3ms) + warm[8..] + quiet(1m)
   with_tool(() => {
     succeed("assign L-0C21 Cellar")
@@ -1339,5 +1341,144 @@ test "a damaged burst in the middle of another leaves one reading, and a warning
       """
     expect run_command("log - {start} --now 2027-01-05T00:25:00Z", input: text_of(heard))
       == CommandResult { stdout, stderr: "pulses: 1 burst gave no valid reading\n" }
+  })
+}
+
+test "log gives one reading for each burst whose copies can be agreed or repaired" with scenarios {
+  warm = Message { id: thermometer(0xA), value: 90 }.bits()
+  (dry, wet) = (Message { id: cellar, value: 0 }.bits(), Message { id: cellar, value: 1 }.bits())
+  each_with_a_wrong_bit = burst_of([warm ^ (1 << 40), warm ^ (1 << 20), warm ^ (1 << 3)])
+  outvoted = burst_of([dry, wet, wet], 310)
+  tied = burst_of([dry, wet], 310)
+  with_a_strangers_copies = burst_of([dry, warm, warm], 310)
+  twice_in_a_row = burst_of([warm]) + burst_of([warm])
+  var heard = quiet(1m)
+  for sent in [each_with_a_wrong_bit, outvoted, tied, with_a_strangers_copies, twice_in_a_row] {
+    heard += sent + quiet(1m - length_of(sent))
+  }
+
+  with_tool(() => {
+    succeed("assign T-000A Loft")
+    succeed("assign L-0C21 Cellar")
+    stdout = """
+      2027-01-05T00:01:00Z  T-000A  Loft  warm, 9.0 °C
+      2027-01-05T00:02:00Z  L-0C21  Cellar  WET
+      2027-01-05T00:04:00Z  L-0C21  Cellar  dry
+      2027-01-05T00:05:00Z  T-000A  Loft  warm, 9.0 °C
+      2027-01-05T00:05:00Z  T-000A  Loft  warm, 9.0 °C
+
+      """
+    command = "log - {start} --now 2027-01-05T00:10:00Z"
+    expect run_command(command, input: text_of(heard + quiet(4m)))
+      == CommandResult { stdout, stderr: "pulses: 1 burst gave no valid reading\n" }
+  })
+}
+
+test "a new identifier that fits two rooms alike is possibly either" with scenarios {
+  with_tool(() => {
+    succeed("assign T-0001 Loft")
+    succeed("assign T-0002 Hall")
+    sent = [
+      said(1m, thermometer(1), 90),
+      said(2m, thermometer(2), 100),
+      said(50m, thermometer(9), 95),
+    ]
+    stdout = """
+      Status at 2027-01-05T01:00:00Z
+
+      ROOM       SENSOR  STATE               LAST HEARD            NOTE
+      Loft       T-0001  SILENT for 58m 59s  2027-01-05T00:01:00Z
+      Hall       T-0002  SILENT for 57m 59s  2027-01-05T00:02:00Z
+      (no room)  T-0009  warm, 9.5 °C        2027-01-05T00:50:00Z
+
+      T-0009 is possibly Loft (T-0001) after a battery change.
+        Clues: appeared within an hour, same pulse speed, similar temperature.
+        If it is, run: pulses confirm T-0009 --replaces T-0001
+
+      T-0009 is possibly Hall (T-0002) after a battery change.
+        Clues: appeared within an hour, same pulse speed, similar temperature.
+        If it is, run: pulses confirm T-0009 --replaces T-0002
+
+      NEEDS ATTENTION: Loft (T-0001), Hall (T-0002)
+
+      """
+    expect status_after_an_hour(sent) == CommandResult { exit_code: 1, stdout }
+  })
+}
+
+test "status says when the recording stopped, if that was long ago" with scenarios {
+  with_tool(() => {
+    succeed("assign T-0001 Loft")
+    succeed("assign L-0002 Cellar")
+    heard = recording_text([said(1m, thermometer(1), 90), said(2m, leak_sensor(2), 0)], 5m)
+    stdout = """
+      Status at 2027-01-05T03:00:00Z
+
+      ROOM    SENSOR  STATE              LAST HEARD            NOTE
+      Loft    T-0001  SILENT for 2h 58m  2027-01-05T00:01:00Z
+      Cellar  L-0002  SILENT for 2h 57m  2027-01-05T00:02:00Z
+
+      The recording stops at 2027-01-05T00:05:00Z. Check the receiver, and --start.
+      NEEDS ATTENTION: Loft (T-0001), Cellar (L-0002)
+
+      """
+    expect run_command("status - {start} --now 2027-01-05T03:00:00Z", input: heard)
+      == CommandResult { exit_code: 1, stdout }
+  })
+}
+
+test "an identifier that was replaced earlier can be confirmed again" with scenarios {
+  sent = [
+    said(1m, thermometer(0xA), 90),
+    said(2m, leak_sensor(2), 0),
+    said(20m, thermometer(0xB), 88),
+    said(70m, thermometer(0xA), 85),
+  ]
+  with_tool(() => {
+    write_file(
+      "rooms.json",
+      `{"rooms": {"L-0002": "Cellar", "T-000B": "Loft"}, "replaced_by": {"T-000A": "T-000B"}}`,
+    )
+    expect run_command("confirm T-000A --replaces T-000B")
+      == CommandResult { stdout: "T-000A has taken the place of T-000B.\n" }
+
+    stdout = """
+      2027-01-05T00:01:00Z  T-000A  Loft  warm, 9.0 °C
+      2027-01-05T00:02:00Z  L-0002  Cellar  dry
+      2027-01-05T00:20:00Z  T-000B  (was Loft)  warm, 8.8 °C
+      2027-01-05T01:10:00Z  T-000A  Loft  was SILENT for 1h 9m, since 2027-01-05T00:01:00Z
+      2027-01-05T01:10:00Z  T-000A  Loft  warm, 8.5 °C
+      2027-01-05T01:20:00Z  L-0002  Cellar  still SILENT for 1h 17m, since 2027-01-05T00:02:00Z
+
+      """
+    expect run_command("log - {later}", input: recording_text(sent, 80m))
+      == CommandResult { stdout }
+  })
+}
+
+// The loft is at exactly 5 °C, and unheard for exactly half an hour. The frost is a stranger's.
+fn night_at_the_limits() -> Text {
+  sent = [
+    said(1m, thermometer(1), 50),
+    said(31m, thermometer(1), 50),
+    said(40m, thermometer(7), -80),
+  ]
+  recording_text(sent, 45m)
+}
+
+test "a room that's just at the limits, and a stranger's frost, are no incidents" with scenarios {
+  with_tool(() => {
+    succeed("assign T-0001 Loft")
+    command = "incidents - {start} --now 2027-01-05T00:45:00Z"
+    expect run_command(command, input: night_at_the_limits())
+      == CommandResult { stdout: "No incidents.\n" }
+  })
+}
+
+test "a recording that's a minute further ahead than --silent-after is refused" with scenarios {
+  with_tool(() => {
+    succeed("assign T-0001 Loft")
+    expect run_command("status - {start} --now 2027-01-05T00:14:00Z", input: night_at_the_limits())
+      == refused("the recording ends 31m 0s in the future; check --start and its lengths")
   })
 }
