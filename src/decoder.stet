@@ -4,7 +4,7 @@
 // is sending, so a burst doesn't wait for quiet. It ends at the next preamble, or once copies stop.
 part one_burst, whole_burst
 
-import ./copies
+import ./burst { Burst }
 import ./frame { Bits, Frame, bit_count }
 import ./presence { Presence }
 import ./timing { Microseconds, Pulse, Recent, Timing, preamble_pulses, recent_pulses }
@@ -23,106 +23,6 @@ pub spec fn are_in_order(readings: [Reading], from: Moment, until: Moment) -> Bo
 
 spec fn is_among(sent: Frame, readings: [Reading]) -> Bool {
   any reading in readings { reading.frame == sent }
-}
-
-type Burst {
-  began: Moment,
-  timing: Timing,
-  presence: Presence,
-  last_copy_began: Moment,
-  arriving: PartialCopy?,
-  copies: List<WholeCopy> = [],
-  // The timing of the burst or preamble that this one cut short, if that gave no reading.
-  interrupted: Timing?,
-  had_glitch: Bool,
-  // Little but its preamble lay between the last whole copy, whoever sent that, and its start.
-  opened_cleanly: Bool,
-}
-
-data PartialCopy { bits: u64 = 0, count: Size = 0 }
-
-const units_before_last_bit = 12 + 4 * (bit_count - 1)
-
-// `unit` goes by its own length. `extra_bits` counts the bits that came straight after its last.
-data WholeCopy { began: Moment, bits: Bits, unit: Int, extra_bits: Size = 0 }
-
-// A few extra bits may be its own, pushed along by noise. Many are more likely another sensor's.
-fn WholeCopy.may_have_slipped(self) -> Bool { 1 <= @extra_bits <= 3 }
-
-// A copy that has slipped can pass the checksum by chance, so one that may have is a last resort.
-fn Burst.frame(self) -> Frame? {
-  claim if @copies.first() is some(first) and @copies.all(one => one.bits == first.bits) {
-    if frame.has_valid_checksum(first.bits) { result?.bits == first.bits }
-  }
-
-  sound = @copies.filter(one => not one.may_have_slipped())
-  copies.agreed_frame(sound.map(one => one.bits))
-    else copies.agreed_frame(@copies.map(one => one.bits))
-}
-
-fn Burst.is_overdue(self, now: Moment) -> Bool { @presence.is_overdue(@timing, now) }
-
-fn Burst.is_over(self, now: Moment) -> Bool { @presence.is_over(@timing, now) }
-
-// A long run of broken copies is worth waiting through only for the sake of a valid one.
-fn Burst.awaits_copy(self, now: Moment) -> Bool {
-  last = @copies.last() else return true
-  not @is_overdue(now) or not frame.has_valid_checksum(last.bits)
-}
-
-// Noise can open a burst, or keep one open with what look like start pulses. So this goes by whole
-// copies, and until there is one, by bits.
-fn Burst.is_still_sent(self, recent: Recent, now: Moment) -> Bool {
-  if @is_overdue(now) { return false }
-  if not @copies.is_empty() { return true }
-  recent.count(pulse => @timing.bit(pulse, is_last: false) is not none) > timing.max_glitch_pulses
-}
-
-fn Burst.may_be_noise(self, now: Moment) -> Bool { @had_glitch or @is_overdue(now) }
-
-// Six zeros are a square wave too, so the end of one copy and the start of the next can look like a
-// slower burst's opening. One pulse is let off, since a copy's last bit may run into a pause.
-fn Burst.goes_on_with(self, recent: [Pulse; preamble_pulses], next: Pulse) -> Bool {
-  @timing.starts_copy(next)
-    and recent.count(pulse => @timing.bit(pulse, is_last: false) is none) <= 1
-}
-
-// Six zeros and one long pulse of noise look like an opening too. If so, no copy arrives at the new
-// speed, and the interrupted sender's next one still can.
-fn Burst.resumed_by(self, pulse: Pulse) -> Timing? {
-  earlier = try @interrupted
-  is_last = @arriving?.count == bit_count - 1
-  fits = @timing.starts_copy(pulse) or @timing.bit(pulse, is_last) is not none
-  if @copies.is_empty() and not fits and earlier.starts_copy(pulse) { earlier } else { none }
-}
-
-// A pulse that isn't a bit spoils the copy that it's in, since the bits after it may have slipped.
-fn Burst.hear(edit self, pulse: Pulse, now: Moment) {
-  if @resumed_by(pulse) is some(earlier) { @timing = earlier }
-  if @timing.starts_copy(pulse) {
-    if @awaits_copy(now) { @presence.last_sign = now }
-    @last_copy_began = now
-    @arriving = PartialCopy {}
-    return
-  }
-
-  so_far = @arriving.take() else return
-  is_last = so_far.count == bit_count - 1
-  is_one = @timing.bit(pulse, is_last) else return
-  if so_far.count == bit_count {
-    @copies[@copies.size - 1].extra_bits += 1
-    @arriving = so_far
-    return
-  }
-
-  bits = (so_far.bits << 1) | (if is_one { 1 } else { 0 })
-  if is_last {
-    unit = (now - @last_copy_began).micros() / units_before_last_bit
-    @copies.push(WholeCopy { began: @last_copy_began, bits, unit })
-    @presence = Presence.certain_at(@last_copy_began)
-  }
-
-  @arriving = PartialCopy { bits, count: so_far.count + 1 }
 }
 
 // A preamble that no copy has followed yet, as when the first start pulse is damaged. `misfits`
@@ -144,13 +44,28 @@ fn Preamble.after(self, pulse: Pulse) -> Preamble? {
 
 // A burst that had given its reading when another began. Its sensor may still be sending, so we
 // go on listening for its frame at its own speed.
-type CutOff { frame: Frame, timing: Timing, presence: Presence, latest_bits: Bits = 0 }
+type CutOff {
+  frame: Frame,
+  timing: Timing,
+  presence: Presence,
+  // When its frame last arrived. It goes on from the burst's `last_whole_copy_began`, and is then
+  // the time of each last bit, since no start pulse is needed here.
+  frame_heard_at: Moment,
+  latest_bits: Bits = 0,
+}
+
+fn CutOff.is_over(self, now: Moment) -> Bool {
+  @presence.has_ended(@timing, now - @frame_heard_at, now)
+}
 
 // It's covered while another burst is being sent, since that may be drowning its copies.
 fn CutOff.hear(edit self, pulse: Pulse, now: Moment, is_covered: Bool) {
   if @timing.bit(pulse, is_last: true) is some(is_one) {
     @latest_bits = (2 * @latest_bits + (if is_one { 1 } else { 0 })) % (1 << bit_count)
-    if @latest_bits == @frame.bits { @presence = Presence.certain_at(now) }
+    if @latest_bits == @frame.bits {
+      @frame_heard_at = now
+      @presence = Presence { last_sign: now }
+    }
   }
 
   if is_covered { @presence.last_sign = now }
@@ -184,7 +99,9 @@ pub type Decoder {
   claim are_in_order(@decoded.readings, @start, @arriving_since() else @now)
   claim (@arriving_since() else @now) <= @now
   claim every earlier in @cut_off { is_among(earlier.frame, @decoded.readings) }
-  claim if @burst?.may_be_noise(@now) == false { @preamble is none and @glitched_preamble is none }
+  claim if @burst?.lets_preambles_wait(@now) == false {
+    @preamble is none and @glitched_preamble is none
+  }
 
 pub fn Decoder.new(start: Moment) -> Decoder {
   claim result.burst_count() == 0
@@ -218,7 +135,7 @@ pub fn Decoder.burst_opened_by(self, pulse: Pulse) -> Opening? {
   if timing.may_follow_preamble(@recent, pulse) {
     six = timing.six_of(@recent)
     if if_started_by(timing.learn(six), pulse) is some(learned) {
-      if @burst is some(burst) and burst.goes_on_with(six, pulse) { return none }
+      if @burst is some(burst) and burst.reads_as_next_copy(six, pulse) { return none }
       return Opening { timing: learned, is_late: false, had_glitch: false }
     }
 
@@ -231,7 +148,7 @@ pub fn Decoder.burst_opened_by(self, pulse: Pulse) -> Opening? {
   }
 
   learned = try (around_glitch else if_started_by(@glitched_preamble?.timing, pulse))
-  if @burst is some(burst) and burst.is_still_sent(@recent, @now) { return none }
+  if @burst is some(burst) and burst.holds_the_air(@recent, @now) { return none }
   Opening { timing: learned, is_late: around_glitch is none, had_glitch: true }
 }
 
@@ -275,8 +192,13 @@ fn Decoder.end_burst(edit self) -> Frame? {
   }
 
   @cut_off.retain(earlier => earlier.frame != found)
-  if not burst.is_over(@now) {
-    @cut_off.push(CutOff { frame: found, timing: burst.timing, presence: burst.presence })
+  if burst.stage(@now) != :over {
+    @cut_off.push(CutOff {
+      frame: found,
+      timing: burst.timing,
+      presence: burst.presence,
+      frame_heard_at: burst.last_whole_copy_began,
+    })
   }
 
   found
@@ -288,8 +210,8 @@ fn Decoder.has_just_a_preamble_since_copy(self) -> Bool {
 }
 
 fn Decoder.follow_cut_off(edit self, pulse: Pulse) {
-  is_covered = @burst?.is_still_sent(@recent, @now) == true
-  @cut_off.retain(earlier => not earlier.presence.is_over(earlier.timing, @now))
+  is_covered = @burst?.holds_the_air(@recent, @now) == true
+  @cut_off.retain(earlier => not earlier.is_over(@now))
   for edit earlier in @cut_off { earlier.hear(pulse, @now, is_covered) }
 }
 
@@ -327,8 +249,8 @@ pub fn Decoder.hear(edit self, pulse: Pulse) {
 
   opened = @burst_opened_by(pulse)
   var interrupted = if opened?.had_glitch == true { @preamble?.timing } else { none }
-  if @burst is some(burst) and (opened is not none or burst.is_over(@now)) {
-    cut_short = if burst.is_over(@now) { none } else { burst.timing }
+  if @burst is some(burst) and (opened is not none or burst.stage(@now) == :over) {
+    cut_short = if burst.stage(@now) == :over { none } else { burst.timing }
     found = @end_burst()
     if found is none { interrupted = cut_short else interrupted }
   }
@@ -336,17 +258,8 @@ pub fn Decoder.hear(edit self, pulse: Pulse) {
   if not @cut_off.is_empty() { @follow_cut_off(pulse) }
 
   if opened is some(opening) {
-    @burst = Burst {
-      began: @now,
-      timing: opening.timing,
-      presence: Presence.certain_at(@now),
-      last_copy_began: @now,
-      arriving: none,
-      interrupted,
-      had_glitch: opening.had_glitch,
-      opened_cleanly: not opening.is_late and @has_just_a_preamble_since_copy(),
-    }
-
+    opened_cleanly = not opening.is_late and @has_just_a_preamble_since_copy()
+    @burst = Burst(@now, opening.timing, interrupted, opening.had_glitch, opened_cleanly)
     @preamble = none
     @glitched_preamble = none
   }
@@ -355,7 +268,6 @@ pub fn Decoder.hear(edit self, pulse: Pulse) {
   if edit @burst is some(burst) {
     had = burst.copies.size
     burst.hear(pulse, @now)
-    burst.presence.hear(burst.timing, pulse, @now)
     if burst.copies.size > had { @pulses_since_whole_copy = 0 }
   }
 
@@ -363,7 +275,7 @@ pub fn Decoder.hear(edit self, pulse: Pulse) {
   @now += pulse.period() * 1us
 
   // A burst that may be just noise doesn't keep a preamble from waiting.
-  if @burst?.may_be_noise(@now) == false {
+  if @burst?.lets_preambles_wait(@now) == false {
     @preamble = none
     @glitched_preamble = none
   } else {

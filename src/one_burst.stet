@@ -104,7 +104,7 @@ pub fn copies_make_one_burst(
   // Once the copies are part of any burst, even an earlier sensor's, they never open another,
   // unless their preamble is waiting under an earlier burst that may be just noise.
   spec may_open =
-    decoder.burst?.may_be_noise(decoder.now) != false and decoder.burst_count() == before
+    decoder.burst?.lets_preambles_wait(decoder.now) != false and decoder.burst_count() == before
   spec most = decoder.burst_count() + (if may_open { 1 } else { 0 })
   prove every later in rest { not decoder.has_preamble_for(later) }
 

@@ -177,11 +177,11 @@ spec fn Decoder.is_on_time(self, sender: Sender, heard: Int) -> Bool {
   @burst is some(burst)
     and (@now - burst.last_copy_began).micros() <= (13 + 5 * heard) * sender.unit
     and burst.presence.last_sign >= burst.last_copy_began
-    and (burst.last_copy_began - burst.presence.last_certain).micros()
+    and (burst.last_copy_began - burst.last_whole_copy_began).micros()
       <= (if heard == bit_count { 0 } else { 253 * sender.unit })
 }
 
-spec fn Decoder.awaits_copy(self, sender: Sender, frame: Frame, count: Int) -> Bool {
+spec fn Decoder.is_ready_for_copy(self, sender: Sender, frame: Frame, count: Int) -> Bool {
   if count == 0 {
     @has_heard_preamble(sender)
   } else {
@@ -191,7 +191,7 @@ spec fn Decoder.awaits_copy(self, sender: Sender, frame: Frame, count: Int) -> B
 
 fn hear_start(edit decoder: Decoder, sender: Sender, frame: Frame, count: Size, pulse: Pulse) {
   proved require sender.is_well_received() and sender.sends_well(pulse, 8, 4)
-  proved require decoder.awaits_copy(sender, frame, count)
+  proved require decoder.is_ready_for_copy(sender, frame, count)
   claim decoder.is_following(sender, frame, count, 0) and decoder.is_on_time(sender, 0)
   claim if (old decoder).cut_off.is_empty() and (count > 0 or (old decoder).has_no_whole_copy()) {
     decoder.cut_off.is_empty()
@@ -256,7 +256,7 @@ pub fn whole_burst_is_read(
   hear_preamble(edit decoder, sender, preamble)
   for count, one in sent {
     invariant if count < sent.size {
-      decoder.awaits_copy(sender, frame, count)
+      decoder.is_ready_for_copy(sender, frame, count)
     } else {
       decoder.is_following(sender, frame, count - 1, bit_count)
     }
