@@ -6,6 +6,7 @@ part one_burst, whole_burst
 
 import ./burst { Burst }
 import ./frame { Bits, Frame, bit_count }
+import ./preamble { Lookout, Opening }
 import ./presence { Presence }
 import ./timing { Microseconds, Pulse, Recent, Timing, preamble_pulses, recent_pulses }
 
@@ -23,23 +24,6 @@ pub spec fn are_in_order(readings: [Reading], from: Moment, until: Moment) -> Bo
 
 spec fn is_among(sent: Frame, readings: [Reading]) -> Bool {
   any reading in readings { reading.frame == sent }
-}
-
-// A preamble that no copy has followed yet, as when the first start pulse is damaged. `misfits`
-// counts the pulses since then that weren't bits.
-type Preamble { timing: Timing, misfits: Size = 0, waited: Duration = 0s }
-  // So quiet is never taken for its start pulse.
-  claim @timing.unit > 0 and @timing.stretch >= -@timing.unit
-
-// Enough for a glitch or two. With more, noise would often pass for a burst.
-const max_misfits = 4
-
-// It waits for its first copy no longer than a burst would for its next.
-fn Preamble.after(self, pulse: Pulse) -> Preamble? {
-  misfits = @misfits + (if @timing.bit(pulse, is_last: false) is none { 1 } else { 0 })
-  waited = @waited + pulse.period() * 1us
-  is_stale = @timing.is_longer(waited, presence.max_units_between_copies)
-  if is_stale or misfits > max_misfits { none } else { Preamble { ..self, misfits, waited } }
 }
 
 // A burst that had given its reading when another began. Its sensor may still be sending, so we
@@ -87,10 +71,7 @@ pub data Decoded { readings: List<Reading> = [], unreadable_bursts: Size = 0 }
 pub type Decoder {
   pub readonly start: Moment,
   pub readonly now: Moment,
-  recent: Recent = [Pulse { on: 0, off: 0 }; recent_pulses],
-  preamble: Preamble? = none,
-  // This one may have a glitch. Noise passes for that more easily, so it waits beside the other.
-  glitched_preamble: Preamble? = none,
+  lookout: Lookout = Lookout(),
   burst: Burst? = none,
   cut_off: List<CutOff> = [],
   pulses_since_whole_copy: Size = 0,
@@ -99,9 +80,7 @@ pub type Decoder {
   claim are_in_order(@decoded.readings, @start, @arriving_since() else @now)
   claim (@arriving_since() else @now) <= @now
   claim every earlier in @cut_off { is_among(earlier.frame, @decoded.readings) }
-  claim if @burst?.lets_preambles_wait(@now) == false {
-    @preamble is none and @glitched_preamble is none
-  }
+  claim if @burst?.lets_preambles_wait(@now) == false { @lookout.has_none_waiting() }
 
 pub fn Decoder.new(start: Moment) -> Decoder {
   claim result.burst_count() == 0
@@ -126,54 +105,18 @@ pub spec fn Decoder.burst_count(self) -> Int {
   @decoded.readings.size + @decoded.unreadable_bursts + (if @burst is none { 0 } else { 1 })
 }
 
-// `is_late` means that other pulses came between the preamble and this start pulse.
-pub data Opening { timing: Timing, is_late: Bool, had_glitch: Bool }
-
-// Returns none unless the pulse starts the first copy since a preamble.
+// Returns none unless the pulse starts the first copy since a preamble. What looks like that may
+// just be more of the burst that's arriving.
 pub fn Decoder.burst_opened_by(self, pulse: Pulse) -> Opening? {
-  var around_glitch: Timing? = none
-  if timing.may_follow_preamble(@recent, pulse) {
-    six = timing.six_of(@recent)
-    if if_started_by(timing.learn(six), pulse) is some(learned) {
-      if @burst is some(burst) and burst.reads_as_next_copy(six, pulse) { return none }
-      return Opening { timing: learned, is_late: false, had_glitch: false }
-    }
-
-    around_glitch = if_started_by(timing.learn_around_glitch(@recent), pulse)
+  opening = try @lookout.opening_at(pulse)
+  burst = @burst else return opening
+  is_more_of_burst = if opening.had_glitch {
+    burst.holds_the_air(@lookout.recent, @now)
+  } else {
+    not opening.is_late and burst.reads_as_next_copy(timing.six_of(@lookout.recent), pulse)
   }
 
-  // Noise before the preamble may have skewed the one that's waiting, so newer pulses come first.
-  if if_started_by(@preamble?.timing, pulse) is some(waiting) {
-    return Opening { timing: around_glitch else waiting, is_late: true, had_glitch: false }
-  }
-
-  learned = try (around_glitch else if_started_by(@glitched_preamble?.timing, pulse))
-  if @burst is some(burst) and burst.holds_the_air(@recent, @now) { return none }
-  Opening { timing: learned, is_late: around_glitch is none, had_glitch: true }
-}
-
-fn if_started_by(candidate: Timing?, pulse: Pulse) -> Timing? {
-  if candidate is some(learned) and learned.starts_copy(pulse) { learned } else { none }
-}
-
-// A preamble waits through the bits of a copy whose start was missed, though its zeros may be a
-// square wave too.
-fn preamble_after(had: Preamble?, learned: Timing?, newest: Pulse) -> Preamble? {
-  proved require if learned is some(fresh) { fresh.unit > 0 and fresh.stretch >= -fresh.unit }
-
-  if learned is some(fresh) and had?.timing.is_plainly_bit(newest) != true {
-    return Preamble { timing: fresh }
-  }
-
-  had?.after(newest)
-}
-
-// Zeros with a glitch after them pass for a preamble at half the speed of the one that's waiting.
-fn glitched_preamble_after(had: Preamble?, recent: Recent) -> Preamble? {
-  learned = timing.learn(timing.six_of(recent)) else timing.learn_around_glitch(recent)
-  may_be_zeros =
-    had is some(waiting) and learned is some(fresh) and 2 * fresh.unit >= 3 * waiting.timing.unit
-  preamble_after(had, if may_be_zeros { none } else { learned }, recent[0])
+  if is_more_of_burst { none } else { opening }
 }
 
 // Returns the frame that the burst's copies agreed on. If those were the rest of an earlier burst,
@@ -210,7 +153,7 @@ fn Decoder.has_just_a_preamble_since_copy(self) -> Bool {
 }
 
 fn Decoder.follow_cut_off(edit self, pulse: Pulse) {
-  is_covered = @burst?.holds_the_air(@recent, @now) == true
+  is_covered = @burst?.holds_the_air(@lookout.recent, @now) == true
   @cut_off.retain(earlier => not earlier.is_over(@now))
   for edit earlier in @cut_off { earlier.hear(pulse, @now, is_covered) }
 }
@@ -231,24 +174,10 @@ pub fn Decoder.hear(edit self, pulse: Pulse) {
 
   claim (old self).leads_to(@decoded.readings)
 
-  // A preamble is looked for in just the last six pulses, or eight if it has a glitch.
-  claim if @preamble is some(waiting) {
-    waiting.timing == timing.learn(timing.six_of(@recent))
-      or (waiting.timing == (old @preamble)?.timing and (old self).burst_opened_by(pulse) is none)
-  }
-
-  claim if @glitched_preamble is some(waiting) {
-    waiting.timing == timing.learn(timing.six_of(@recent))
-      or waiting.timing == timing.learn_around_glitch(@recent)
-      or (waiting.timing == (old @glitched_preamble)?.timing
-        and (old self).burst_opened_by(pulse) is none)
-  }
-
-  claim @recent[0] == pulse
-  claim every age in 1..recent_pulses { @recent[age] == (old @recent)[age - 1] }
+  claim @lookout.follows(old @lookout, pulse, (old self).burst_opened_by(pulse) is not none)
 
   opened = @burst_opened_by(pulse)
-  var interrupted = if opened?.had_glitch == true { @preamble?.timing } else { none }
+  var interrupted = if opened?.had_glitch == true { @lookout.clean?.timing } else { none }
   if @burst is some(burst) and (opened is not none or burst.stage(@now) == :over) {
     cut_short = if burst.stage(@now) == :over { none } else { burst.timing }
     found = @end_burst()
@@ -260,8 +189,7 @@ pub fn Decoder.hear(edit self, pulse: Pulse) {
   if opened is some(opening) {
     opened_cleanly = not opening.is_late and @has_just_a_preamble_since_copy()
     @burst = Burst(@now, opening.timing, interrupted, opening.had_glitch, opened_cleanly)
-    @preamble = none
-    @glitched_preamble = none
+    @lookout.stop_waiting()
   }
 
   if pulse.on > 0 { @pulses_since_whole_copy += 1 }
@@ -271,17 +199,8 @@ pub fn Decoder.hear(edit self, pulse: Pulse) {
     if burst.copies.size > had { @pulses_since_whole_copy = 0 }
   }
 
-  @recent = timing.after(@recent, pulse)
   @now += pulse.period() * 1us
-
-  // A burst that may be just noise doesn't keep a preamble from waiting.
-  if @burst?.lets_preambles_wait(@now) == false {
-    @preamble = none
-    @glitched_preamble = none
-  } else {
-    @preamble = preamble_after(@preamble, timing.learn(timing.six_of(@recent)), pulse)
-    @glitched_preamble = glitched_preamble_after(@glitched_preamble, @recent)
-  }
+  @lookout.hear(pulse, lets_preambles_wait: @burst?.lets_preambles_wait(@now) != false)
 }
 
 pub fn Decoder.finish(take self) -> Decoded {

@@ -32,19 +32,20 @@ proof fn copies_hold_no_opening(sender: Sender, recent: [Pulse; preamble_pulses]
 // Each of the recent pulses is part of a copy, unless a copy has started since.
 spec fn Decoder.is_among_copies(self, sender: Sender) -> Bool {
   every age in 0..recent_pulses {
-    sender.sends_in_copy(@recent[age]) or any newer in 0..age { sender.sends(@recent[newer], 8, 4) }
+    sender.sends_in_copy(@lookout.recent[age])
+      or any newer in 0..age { sender.sends(@lookout.recent[newer], 8, 4) }
   }
 }
 
 spec fn Decoder.is_waiting_for(self, start: Pulse) -> Bool {
-  (@preamble is some(waiting) and waiting.timing.starts_copy(start))
-    or (@glitched_preamble is some(waiting) and waiting.timing.starts_copy(start))
+  (@lookout.clean is some(waiting) and waiting.timing.starts_copy(start))
+    or (@lookout.glitched is some(waiting) and waiting.timing.starts_copy(start))
 }
 
 // Whether the recent pulses would pass for the preamble of this start pulse.
 spec fn Decoder.has_preamble_for(self, start: Pulse) -> Bool {
-  (timing.learn(timing.six_of(@recent)) is some(learned) and learned.starts_copy(start))
-    or (timing.learn_around_glitch(@recent) is some(learned) and learned.starts_copy(start))
+  (timing.learn(timing.six_of(@lookout.recent)) is some(learned) and learned.starts_copy(start))
+    or (timing.learn_around_glitch(@lookout.recent) is some(learned) and learned.starts_copy(start))
 }
 
 // A start pulse is too long to be skipped as a glitch, at any speed that the next one would fit.
@@ -58,13 +59,13 @@ proof fn no_glitch_hides_an_opening(
   require decoder.is_among_copies(sender) and sender.sends_in_copy(next)
   require skipped > 0
 
-  claim if timing.learn_skipping(decoder.recent, at, skipped) is some(learned) {
+  claim if timing.learn_skipping(decoder.lookout.recent, at, skipped) is some(learned) {
     not learned.starts_copy(next)
   }
 
-  if not sender.sends(decoder.recent[at], 8, 4)
-      and not sender.sends(decoder.recent[at + skipped - 1], 8, 4) {
-    copies_hold_no_opening(sender, timing.six_of(decoder.recent, at, skipped), next)
+  if not sender.sends(decoder.lookout.recent[at], 8, 4)
+      and not sender.sends(decoder.lookout.recent[at + skipped - 1], 8, 4) {
+    copies_hold_no_opening(sender, timing.six_of(decoder.lookout.recent, at, skipped), next)
   }
 }
 
@@ -74,10 +75,10 @@ proof fn no_burst_opens(decoder: Decoder, sender: Sender, next: Pulse) {
   claim not decoder.has_preamble_for(next)
   claim if not decoder.is_waiting_for(next) { decoder.burst_opened_by(next) is none }
 
-  copies_hold_no_opening(sender, timing.six_of(decoder.recent), next)
+  copies_hold_no_opening(sender, timing.six_of(decoder.lookout.recent), next)
   prove every at in 0..preamble_pulses {
     every skipped in 1..=timing.max_glitch_pulses {
-      if timing.learn_skipping(decoder.recent, at, skipped) is some(learned) {
+      if timing.learn_skipping(decoder.lookout.recent, at, skipped) is some(learned) {
         not learned.starts_copy(next)
       }
     }

@@ -53,7 +53,7 @@ spec fn Sender.sends_bit_of(
 }
 
 spec fn Decoder.has_heard_preamble(self, sender: Sender) -> Bool {
-  every age in 0..preamble_pulses { sender.sends_well(@recent[age], 1, 1) }
+  every age in 0..preamble_pulses { sender.sends_well(@lookout.recent[age], 1, 1) }
 }
 
 spec fn Decoder.is_idle(self) -> Bool { @burst is none and @cut_off.is_empty() }
@@ -66,7 +66,7 @@ fn hear_preamble(edit decoder: Decoder, sender: Sender, preamble: [Pulse; preamb
   claim if (old decoder).is_idle() { decoder.cut_off.is_empty() and decoder.has_no_whole_copy() }
 
   for heard, pulse in preamble {
-    invariant every age in 0..heard { sender.sends_well(decoder.recent[age], 1, 1) }
+    invariant every age in 0..heard { sender.sends_well(decoder.lookout.recent[age], 1, 1) }
     invariant if (old decoder).is_idle() {
       decoder.cut_off.is_empty()
         and decoder.has_no_whole_copy()
@@ -137,19 +137,20 @@ pub proof fn glitched_preamble_opens(
   start: Pulse,
 ) {
   require decoder.burst is none and sender.is_well_received() and sender.sends_well(start, 8, 4)
-  require sender.sends_with_glitch(decoder.recent, glitch_at, is_split)
+  require sender.sends_with_glitch(decoder.lookout.recent, glitch_at, is_split)
   claim decoder.burst_opened_by(start) is not none
 
-  prove timing.learn_skipping(decoder.recent, glitch_at, if is_split { 2 } else { 1 }) is not none
-  prove timing.may_follow_preamble(decoder.recent, start)
+  prove timing.learn_skipping(decoder.lookout.recent, glitch_at, if is_split { 2 } else { 1 })
+    is not none
+  prove timing.may_follow_preamble(decoder.lookout.recent, start)
   prove every at in 0..preamble_pulses {
     every skipped in 1..=timing.max_glitch_pulses {
-      if timing.learn_skipping(decoder.recent, at, skipped) is some(learned) {
+      if timing.learn_skipping(decoder.lookout.recent, at, skipped) is some(learned) {
         learned.starts_copy(start)
       }
     }
   } by {
-    any_six_fit_the_start(sender, decoder.recent, glitch_at, is_split, at, skipped, start)
+    any_six_fit_the_start(sender, decoder.lookout.recent, glitch_at, is_split, at, skipped, start)
   }
 }
 
