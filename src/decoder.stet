@@ -5,81 +5,22 @@
 part one_burst, whole_burst
 
 import ./burst { Burst }
-import ./frame { Bits, Frame, bit_count }
+import ./ended_bursts { EndedBursts }
+import ./frame { Frame, bit_count }
+import ./outcome { Decoded, Reading, are_in_order, is_among }
 import ./preamble { Lookout, Opening }
-import ./presence { Presence }
 import ./timing { Microseconds, Pulse, Recent, Timing, preamble_pulses, recent_pulses }
-
-// `unit` is the speed that the burst was sent at.
-pub data Reading { at: Moment, frame: Frame, unit: Microseconds }
-
-// The oldest is first, and none is from outside the period.
-pub spec fn are_in_order(readings: [Reading], from: Moment, until: Moment) -> Bool {
-  from <= until
-    and (every reading in readings { from <= reading.at <= until })
-    and every later in 0..readings.size {
-      every earlier in 0..later { readings[earlier].at <= readings[later].at }
-    }
-}
-
-spec fn is_among(sent: Frame, readings: [Reading]) -> Bool {
-  any reading in readings { reading.frame == sent }
-}
-
-// A burst that had given its reading when another began. Its sensor may still be sending, so we
-// go on listening for its frame at its own speed.
-type CutOff {
-  frame: Frame,
-  timing: Timing,
-  presence: Presence,
-  // When its frame last arrived. It goes on from the burst's `last_whole_copy_began`, and is then
-  // the time of each last bit, since no start pulse is needed here.
-  frame_heard_at: Moment,
-  latest_bits: Bits = 0,
-}
-
-fn CutOff.is_over(self, now: Moment) -> Bool {
-  @presence.has_ended(@timing, now - @frame_heard_at, now)
-}
-
-// It's covered while another burst is being sent, since that may be drowning its copies.
-fn CutOff.hear(edit self, pulse: Pulse, now: Moment, is_covered: Bool) {
-  if @timing.bit(pulse, is_last: true) is some(is_one) {
-    @latest_bits = (2 * @latest_bits + (if is_one { 1 } else { 0 })) % (1 << bit_count)
-    if @latest_bits == @frame.bits {
-      @frame_heard_at = now
-      @presence = Presence { last_sign: now }
-    }
-  }
-
-  if is_covered { @presence.last_sign = now }
-  @presence.hear(@timing, pulse, now)
-}
-
-// Whether a later burst that gave the same frame is just the rest of this one. Two whole bursts in
-// a row meet cleanly, but another sensor spoils a copy there, or sends a preamble at its own speed.
-fn CutOff.goes_on_in(self, later: Burst) -> Bool {
-  first = later.copies.first() else return false
-  is_clean = later.opened_cleanly and first.began == later.began and first.bits == @frame.bits
-  nearer_by = (first.unit - later.timing.unit).abs() - (first.unit - @timing.unit).abs()
-  not is_clean or nearer_by > later.timing.unit / 12
-}
-
-// What the bursts that have ended came to.
-pub data Decoded { readings: List<Reading> = [], unreadable_bursts: Size = 0 }
 
 pub type Decoder {
   pub readonly start: Moment,
   pub readonly now: Moment,
   lookout: Lookout = Lookout(),
   burst: Burst? = none,
-  cut_off: List<CutOff> = [],
   pulses_since_whole_copy: Size = 0,
-  decoded: Decoded = Decoded {},
+  ended: EndedBursts = EndedBursts(),
 }
-  claim are_in_order(@decoded.readings, @start, @arriving_since() else @now)
+  claim are_in_order(@ended.decoded.readings, @start, @arriving_since() else @now)
   claim (@arriving_since() else @now) <= @now
-  claim every earlier in @cut_off { is_among(earlier.frame, @decoded.readings) }
   claim if @burst?.lets_preambles_wait(@now) == false { @lookout.has_none_waiting() }
 
 pub fn Decoder.new(start: Moment) -> Decoder {
@@ -95,14 +36,16 @@ spec fn Decoder.arriving_since(self) -> Moment? { @burst?.began }
 // The readings are the ones that there were, and perhaps one of the burst that was arriving, timed
 // by when that began. So no later pulse, however long, can make a reading look newer.
 pub spec fn Decoder.leads_to(self, readings: [Reading]) -> Bool {
-  had = @decoded.readings
+  had = @ended.decoded.readings
   readings == had
     or (readings.last() is some(last) and readings == had + [last] and last.at == @arriving_since())
 }
 
 // Each burst so far is one reading, or is unreadable, or is still arriving.
 pub spec fn Decoder.burst_count(self) -> Int {
-  @decoded.readings.size + @decoded.unreadable_bursts + (if @burst is none { 0 } else { 1 })
+  @ended.decoded.readings.size
+    + @ended.decoded.unreadable_bursts
+    + (if @burst is none { 0 } else { 1 })
 }
 
 // Returns none unless the pulse starts the first copy since a preamble. What looks like that may
@@ -119,33 +62,7 @@ pub fn Decoder.burst_opened_by(self, pulse: Pulse) -> Opening? {
   if is_more_of_burst { none } else { opening }
 }
 
-// Returns the frame that the burst's copies agreed on. If those were the rest of an earlier burst,
-// it's the burst which cut in that gave no reading.
-fn Decoder.end_burst(edit self) -> Frame? {
-  burst = try @burst.take()
-  some(found) = burst.frame() else {
-    @decoded.unreadable_bursts += 1
-    return none
-  }
-
-  if @cut_off.any(earlier => earlier.frame == found and earlier.goes_on_in(burst)) {
-    @decoded.unreadable_bursts += 1
-  } else {
-    @decoded.readings.push(Reading { at: burst.began, frame: found, unit: burst.timing.unit })
-  }
-
-  @cut_off.retain(earlier => earlier.frame != found)
-  if burst.stage(@now) != :over {
-    @cut_off.push(CutOff {
-      frame: found,
-      timing: burst.timing,
-      presence: burst.presence,
-      frame_heard_at: burst.last_whole_copy_began,
-    })
-  }
-
-  found
-}
+fn Decoder.end_burst(edit self) -> Frame? { @ended.add(try @burst.take(), @now) }
 
 // With fewer pulses, the "preamble" was the end of that copy. With more, they may hide another.
 fn Decoder.has_just_a_preamble_since_copy(self) -> Bool {
@@ -154,8 +71,7 @@ fn Decoder.has_just_a_preamble_since_copy(self) -> Bool {
 
 fn Decoder.follow_cut_off(edit self, pulse: Pulse) {
   is_covered = @burst?.holds_the_air(@lookout.recent, @now) == true
-  @cut_off.retain(earlier => not earlier.is_over(@now))
-  for edit earlier in @cut_off { earlier.hear(pulse, @now, is_covered) }
+  @ended.hear(pulse, @now, is_covered)
 }
 
 pub fn Decoder.hear(edit self, pulse: Pulse) {
@@ -172,7 +88,7 @@ pub fn Decoder.hear(edit self, pulse: Pulse) {
     @arriving_since() is none or @arriving_since() == (old self).arriving_since()
   }
 
-  claim (old self).leads_to(@decoded.readings)
+  claim (old self).leads_to(@ended.decoded.readings)
 
   claim @lookout.follows(old @lookout, pulse, (old self).burst_opened_by(pulse) is not none)
 
@@ -184,7 +100,7 @@ pub fn Decoder.hear(edit self, pulse: Pulse) {
     if found is none { interrupted = cut_short else interrupted }
   }
 
-  if not @cut_off.is_empty() { @follow_cut_off(pulse) }
+  if not @ended.cut_off.is_empty() { @follow_cut_off(pulse) }
 
   if opened is some(opening) {
     opened_cleanly = not opening.is_late and @has_just_a_preamble_since_copy()
@@ -209,5 +125,5 @@ pub fn Decoder.finish(take self) -> Decoded {
   claim are_in_order(result.readings, old @start, old @now)
 
   _ = @end_burst()
-  @decoded
+  @ended.finish()
 }

@@ -1,6 +1,6 @@
 // The trouble that a recording holds, whether or not it's over.
-import ./decoder { Reading }
 import ./house { House }
+import ./outcome { Reading }
 import ./recording { Recording }
 import ./sensor { Measure, SensorId }
 import ./silence

@@ -1,6 +1,7 @@
 // Reads the receiver's file, which has a line for each pulse: how long the signal was on, and then
 // how long it was off, in microseconds. Adding those up is the only clock that we have.
-import ./decoder { Decoded, Decoder, Reading, are_in_order }
+import ./decoder { Decoder }
+import ./outcome { Decoded, Reading, are_in_order }
 import ./sensor { SensorId }
 import ./timing { Microseconds, Pulse }
 

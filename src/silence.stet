@@ -1,6 +1,6 @@
 // The periods in which a sensor went unheard for too long.
-import ./decoder { Reading }
 import ./house { House }
+import ./outcome { Reading }
 import ./recording { Recording }
 import ./sensor { SensorId }
 import ./status { Standards }

@@ -1,8 +1,8 @@
 // How each sensor is doing now.
 import ./condition { Condition }
-import ./decoder { Reading }
 import ./house { House, Room }
 import ./incident { Incident }
+import ./outcome { Reading }
 import ./recording { Recording }
 import ./sensor { Celsius, SensorId }
 import ./silence

@@ -1,9 +1,9 @@
 // What the status command prints.
 import unicode
-import ./decoder { Reading }
 import ./house { House }
 import ./incident { Incident }
 import ./incident_page
+import ./outcome { Reading }
 import ./recording { Recording }
 import ./sensor { SensorId }
 import ./status { Row, Standards }

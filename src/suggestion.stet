@@ -1,6 +1,6 @@
 // Guesses which known sensor a new identifier is, after a battery change. It only reads the House.
-import ./decoder { Reading }
 import ./house { House, Room }
+import ./outcome { Reading }
 import ./recording { Recording }
 import ./sensor { SensorId }
 import ./status { Standards }

@@ -2,8 +2,8 @@
 // decoder.
 import crc
 import random
-import ./decoder { Decoded, Reading }
 import ./frame { Frame }
+import ./outcome { Decoded, Reading }
 import ./recording { Damage, Recording }
 import ./sensor { SensorId }
 import ./timing { Pulse }

@@ -56,19 +56,21 @@ spec fn Decoder.has_heard_preamble(self, sender: Sender) -> Bool {
   every age in 0..preamble_pulses { sender.sends_well(@lookout.recent[age], 1, 1) }
 }
 
-spec fn Decoder.is_idle(self) -> Bool { @burst is none and @cut_off.is_empty() }
+spec fn Decoder.is_idle(self) -> Bool { @burst is none and @ended.cut_off.is_empty() }
 
 spec fn Decoder.has_no_whole_copy(self) -> Bool { @burst?.copies.is_empty() != false }
 
 fn hear_preamble(edit decoder: Decoder, sender: Sender, preamble: [Pulse; preamble_pulses]) {
   proved require every pulse in preamble { sender.sends_well(pulse, 1, 1) }
   claim decoder.has_heard_preamble(sender)
-  claim if (old decoder).is_idle() { decoder.cut_off.is_empty() and decoder.has_no_whole_copy() }
+  claim if (old decoder).is_idle() {
+    decoder.ended.cut_off.is_empty() and decoder.has_no_whole_copy()
+  }
 
   for heard, pulse in preamble {
     invariant every age in 0..heard { sender.sends_well(decoder.lookout.recent[age], 1, 1) }
     invariant if (old decoder).is_idle() {
-      decoder.cut_off.is_empty()
+      decoder.ended.cut_off.is_empty()
         and decoder.has_no_whole_copy()
         and (decoder.burst?.arriving?.count else 0) <= heard
     }
@@ -194,8 +196,9 @@ fn hear_start(edit decoder: Decoder, sender: Sender, frame: Frame, count: Size, 
   proved require sender.is_well_received() and sender.sends_well(pulse, 8, 4)
   proved require decoder.is_ready_for_copy(sender, frame, count)
   claim decoder.is_following(sender, frame, count, 0) and decoder.is_on_time(sender, 0)
-  claim if (old decoder).cut_off.is_empty() and (count > 0 or (old decoder).has_no_whole_copy()) {
-    decoder.cut_off.is_empty()
+  claim if (old decoder).ended.cut_off.is_empty()
+      and (count > 0 or (old decoder).has_no_whole_copy()) {
+    decoder.ended.cut_off.is_empty()
   }
 
   proof if count == 0 {
@@ -222,7 +225,7 @@ fn hear_bit(
   proved require decoder.is_on_time(sender, heard)
   claim decoder.is_following(sender, frame, count, heard + 1)
   claim decoder.is_on_time(sender, heard + 1) or (ends_burst and heard == bit_count - 1)
-  claim if (old decoder).cut_off.is_empty() { decoder.cut_off.is_empty() }
+  claim if (old decoder).ended.cut_off.is_empty() { decoder.ended.cut_off.is_empty() }
 
   proof no_burst_opens(decoder, sender, pulse)
   prove frame.bits >> (bit_count - 1 - heard)
@@ -263,7 +266,7 @@ pub fn whole_burst_is_read(
     }
 
     invariant if was_idle {
-      decoder.cut_off.is_empty() and (count > 0 or decoder.has_no_whole_copy())
+      decoder.ended.cut_off.is_empty() and (count > 0 or decoder.has_no_whole_copy())
     }
 
     ends_burst = count == sent.size - 1
@@ -285,11 +288,11 @@ pub fn whole_burst_is_read(
         and sender.is_close_to(burst.timing)
         and every kept in burst.copies { kept.bits == frame.bits }
     } else {
-      is_among(frame, decoder.decoded.readings)
-        and if was_idle { decoder.decoded.readings.last()?.frame == frame }
+      is_among(frame, decoder.ended.decoded.readings)
+        and if was_idle { decoder.ended.decoded.readings.last()?.frame == frame }
     }
 
-    invariant if was_idle { decoder.cut_off.is_empty() }
+    invariant if was_idle { decoder.ended.cut_off.is_empty() }
 
     prove decoder.burst_opened_by(Pulse { on: 0, off }) is none
     decoder.hear(Pulse { on: 0, off })
