@@ -44,8 +44,7 @@ pub fn Burst.new(
   }
 }
 
-// Noise can pass for start pulses, so only a whole copy takes an overdue burst back to being on
-// time.
+// Noise can pass for start pulses, so only a whole copy puts an overdue burst back on time.
 pub type Stage =
   | on_time  // The burst, or a whole copy of it, began within the last 900 units.
   | overdue  // That was longer ago, but there are still signs of its sensor.

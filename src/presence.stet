@@ -1,5 +1,5 @@
 // Whether a sensor may still be sending its burst. Many receivers hear noise once it has stopped,
-// and that can look like the start of a copy, so signs of it count only so long after a whole copy.
+// and that can look like the start of a copy, so such signs count only for a while.
 import ./timing { Pulse, Timing }
 
 // A copy lasts 204 units, so this lets a burst fade out for three copies and come back.
