@@ -609,3 +609,10 @@ test "a burst gives one reading even if the sensor that cuts in has the same ide
   pulses = loft.burst(1) + twin.burst(1) + burst_of([0], 450) + loft.burst(1)[8..]
   expect frames(pulses) == [loft.bits(), twin.bits()]
 }
+
+test "yesterday's WET doesn't stand in for today's, even if noise has just opened a burst" {
+  dry = Message { ..cellar, value: 0 }
+  false_opening = burst_of([0], each(250, 500, 1000))[..each(9, 30, 57)] + quiet(each(0ms, 100ms))
+  pulses = cellar.burst() + dry.burst() + quiet(24h) + false_opening + cellar.burst()
+  expect frames(pulses) == [cellar.bits(), dry.bits(), cellar.bits()]
+}

@@ -37,6 +37,11 @@ pub fn EndedBursts.add(edit self, burst: Burst, now: Moment) -> Frame? {
 
 // `is_covered` means that another burst is being sent, which may be drowning their copies.
 pub fn EndedBursts.hear(edit self, pulse: Pulse, now: Moment, is_covered: Bool) {
+  // Only those that weren't over are still listened for.
+  claim every kept in @cut_off {
+    any earlier in old @cut_off { earlier.frame == kept.frame and not earlier.is_over(now) }
+  }
+
   @cut_off.retain(earlier => not earlier.is_over(now))
   for edit earlier in @cut_off { earlier.hear(pulse, now, is_covered) }
 }

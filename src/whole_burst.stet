@@ -60,11 +60,25 @@ spec fn Decoder.is_idle(self) -> Bool { @burst is none and @ended.cut_off.is_emp
 
 spec fn Decoder.has_no_whole_copy(self) -> Bool { @burst?.copies.is_empty() != false }
 
-fn hear_preamble(edit decoder: Decoder, sender: Sender, preamble: [Pulse; preamble_pulses]) {
+// Whether a burst that's still going on, be it arriving or cut off, has given this frame.
+spec fn Decoder.is_still_hearing(self, frame: Frame) -> Bool {
+  (@burst is some(burst) and burst.frame() == frame and burst.stage(@now) != :over)
+    or any earlier in @ended.cut_off { earlier.frame == frame and not earlier.is_over(@now) }
+}
+
+spec fn Decoder.has_no_cut_off_with(self, frame: Frame) -> Bool {
+  every earlier in @ended.cut_off { earlier.frame != frame }
+}
+
+fn after_preamble(
+  take decoder: Decoder,
+  sender: Sender,
+  preamble: [Pulse; preamble_pulses],
+) -> Decoder {
   proved require every pulse in preamble { sender.sends_well(pulse, 1, 1) }
-  claim decoder.has_heard_preamble(sender)
+  claim result.has_heard_preamble(sender)
   claim if (old decoder).is_idle() {
-    decoder.ended.cut_off.is_empty() and decoder.has_no_whole_copy()
+    result.ended.cut_off.is_empty() and result.has_no_whole_copy()
   }
 
   for heard, pulse in preamble {
@@ -77,6 +91,8 @@ fn hear_preamble(edit decoder: Decoder, sender: Sender, preamble: [Pulse; preamb
 
     decoder.hear(pulse)
   }
+
+  decoder
 }
 
 proof fn preamble_opens(decoder: Decoder, sender: Sender, start: Pulse) {
@@ -196,9 +212,12 @@ fn hear_start(edit decoder: Decoder, sender: Sender, frame: Frame, count: Size, 
   proved require sender.is_well_received() and sender.sends_well(pulse, 8, 4)
   proved require decoder.is_ready_for_copy(sender, frame, count)
   claim decoder.is_following(sender, frame, count, 0) and decoder.is_on_time(sender, 0)
-  claim if (old decoder).ended.cut_off.is_empty()
-      and (count > 0 or (old decoder).has_no_whole_copy()) {
-    decoder.ended.cut_off.is_empty()
+  claim if count == 0 and not (old decoder).is_still_hearing(frame) {
+    decoder.has_no_cut_off_with(frame)
+  }
+
+  claim if count > 0 and (old decoder).has_no_cut_off_with(frame) {
+    decoder.has_no_cut_off_with(frame)
   }
 
   proof if count == 0 {
@@ -225,7 +244,7 @@ fn hear_bit(
   proved require decoder.is_on_time(sender, heard)
   claim decoder.is_following(sender, frame, count, heard + 1)
   claim decoder.is_on_time(sender, heard + 1) or (ends_burst and heard == bit_count - 1)
-  claim if (old decoder).ended.cut_off.is_empty() { decoder.ended.cut_off.is_empty() }
+  claim if (old decoder).has_no_cut_off_with(frame) { decoder.has_no_cut_off_with(frame) }
 
   proof no_burst_opens(decoder, sender, pulse)
   prove frame.bits >> (bit_count - 1 - heard)
@@ -237,8 +256,7 @@ fn hear_bit(
 }
 
 // Whatever the decoder has heard before, a preamble and any number of copies give their frame,
-// however long it's quiet after them. They can be taken for the rest of a burst that gave the same,
-// but not once the earlier bursts have ended.
+// however long it's quiet after them.
 pub fn whole_burst_is_read(
   take decoder: Decoder,
   sender: Sender,
@@ -254,10 +272,17 @@ pub fn whole_burst_is_read(
   }
 
   claim is_among(frame, result.readings)
+
+  // It's the last reading, unless the copies can be the rest of a burst that gave the same frame.
+  // That's judged after the preamble, whose pulses may complete a faster sensor's copy.
+  claim result.readings.last()?.frame == frame
+    or after_preamble(old decoder, sender, preamble).is_still_hearing(frame)
+
+  // The preamble alone can't make such a burst.
   claim if (old decoder).is_idle() { result.readings.last()?.frame == frame }
 
-  spec was_idle = decoder.is_idle()
-  hear_preamble(edit decoder, sender, preamble)
+  decoder = after_preamble(decoder, sender, preamble)
+  spec is_new = not decoder.is_still_hearing(frame)
   for count, one in sent {
     invariant if count < sent.size {
       decoder.is_ready_for_copy(sender, frame, count)
@@ -265,8 +290,12 @@ pub fn whole_burst_is_read(
       decoder.is_following(sender, frame, count - 1, bit_count)
     }
 
-    invariant if was_idle {
-      decoder.ended.cut_off.is_empty() and (count > 0 or decoder.has_no_whole_copy())
+    invariant if is_new {
+      if count == 0 {
+        not decoder.is_still_hearing(frame)
+      } else {
+        decoder.has_no_cut_off_with(frame)
+      }
     }
 
     ends_burst = count == sent.size - 1
@@ -289,10 +318,10 @@ pub fn whole_burst_is_read(
         and every kept in burst.copies { kept.bits == frame.bits }
     } else {
       is_among(frame, decoder.ended.decoded.readings)
-        and if was_idle { decoder.ended.decoded.readings.last()?.frame == frame }
+        and if is_new { decoder.ended.decoded.readings.last()?.frame == frame }
     }
 
-    invariant if was_idle { decoder.ended.cut_off.is_empty() }
+    invariant if is_new and decoder.burst is not none { decoder.has_no_cut_off_with(frame) }
 
     prove decoder.burst_opened_by(Pulse { on: 0, off }) is none
     decoder.hear(Pulse { on: 0, off })
