@@ -4,7 +4,7 @@ import ./outcome { Reading }
 import ./recording { Recording }
 import ./sensor { Measure, SensorId }
 import ./silence
-import ./status { Standards }
+import ./standards { Standards }
 import ./subject { Subject }
 
 // `until` is none while it's ongoing.
@@ -115,7 +115,7 @@ fn alarms_of(id: SensorId, track: [Reading], home: House, standards: Standards) 
 // Nobody waits for an identifier that has no room, or its last alarm might never be over.
 fn given_up_at(id: SensorId, track: [Reading], home: House, standards: Standards) -> Moment? {
   if home.rooms.has(id) { return none }
-  :silent(since) = status.state_of(track, standards) else return none
+  :silent(since) = standards.state_of(track) else return none
   since + standards.silent_after
 }
 

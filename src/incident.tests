@@ -2,7 +2,7 @@ import ./recording { Damage }
 import ./sensor { Kind }
 import ./transmitter { Message, Sent, Value, leak_sensor, recording_of, thermometer }
 
-const standards = Standards { now: Moment.epoch() + 300m, silent_after: 100m, cold_below: 5.0 }
+const test_standards = Standards { now: Moment.epoch() + 300m, silent_after: 100m, cold_below: 5.0 }
 
 // Of each kind, number 0 has a room, and has replaced number 1. Number 2 is a stranger.
 fn hall() -> House {
@@ -36,7 +36,7 @@ fn said(minute: Int, id: SensorId, value: Value) -> Sent {
 // Takes each of one sensor's readings as a minute and a value.
 fn alarms_from(id: SensorId, readings: [(Int, Value)]) -> List<Text> {
   heard = recording_of(readings.map(((minute, value)) => said(minute, id, value)), 300m)
-  find_all(heard, hall(), standards).filter(one => one.trouble is :alarm(_)).map(describe)
+  find_all(heard, hall(), test_standards).filter(one => one.trouble is :alarm(_)).map(describe)
 }
 
 expect alarms_from(thermometer(0), [(0, 50), (10, 49), (20, -60), (30, 0), (40, 50), (50, 90)])
@@ -62,7 +62,7 @@ expect alarms_from(thermometer(2), [(10, -30)]).is_empty()
 test "ties go by identifier, with an alarm before a silence, and damage last" {
   lines = Damage { first_line: 1, line_count: 2, from: Moment.epoch(), until: Moment.epoch() + 9m }
   sent = [said(0, thermometer(0), 10), said(0, leak_sensor(0xA), 1), said(0, leak_sensor(9), 1)]
-  expect find_all(recording_of(sent, 300m, lines), hall(), standards).map(describe) == [
+  expect find_all(recording_of(sent, 300m, lines), hall(), test_standards).map(describe) == [
     "L-0000 silent 0-",
     "L-0009 wet 0-100",
     "L-000A wet 0-100",
@@ -139,14 +139,14 @@ test "a confirm that's undone leaves the same incidents" (
   })
 
   heard = recording_of(sent, 300m)
-  had = find_all(heard, home, standards)
+  had = find_all(heard, home, test_standards)
   for former in home.rooms.keys() {
     for id in [SensorId { ..former, number: 2 }, SensorId { ..former, number: 9 }] {
       if not home.aliases(id).is_empty() { continue }
       home.confirm(id, former)
       home.assign(former, "Hall")
       home.forget(id)
-      expect find_all(heard, home, standards) == had
+      expect find_all(heard, home, test_standards) == had
     }
   }
 }

@@ -2,7 +2,7 @@
 import unicode
 import ./house { House }
 import ./incident { Incident }
-import ./status { Standards }
+import ./standards { Standards }
 import ./subject { Subject }
 import ./wording
 

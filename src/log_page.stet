@@ -3,7 +3,7 @@ import ./house { House }
 import ./recording { Recording }
 import ./sensor { SensorId }
 import ./silence { Silence }
-import ./status { Standards }
+import ./standards { Standards }
 import ./wording
 
 // A silence is listed where it ends, so the log's last word on a silent sensor is that it's silent.

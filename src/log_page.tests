@@ -4,7 +4,7 @@ import ./transmitter { Message, Sent, recording_of, thermometer }
 type Number = u16 where it < 4
 type Minute = Int where 0 <= it < 90
 
-const standards = Standards { now: Moment.epoch() + 90m, silent_after: 30m, cold_below: 5.0 }
+const test_standards = Standards { now: Moment.epoch() + 90m, silent_after: 30m, cold_below: 5.0 }
 
 test "the last word on a room's sensor is SILENT just if it's silent, whoever else is heard" (
   confirmed: List<(Number, Number)>,
@@ -22,7 +22,7 @@ test "the last word on a room's sensor is SILENT just if it's silent, whoever el
   })
 
   var lines = List<Text>()
-  each_line(recording_of(sent, 90m), home, standards, line => lines.push(line))
+  each_line(recording_of(sent, 90m), home, test_standards, line => lines.push(line))
   for id, room in home.rooms {
     last_word = lines.last_where(line => line.contains("  {id}  {room}  ")) else ""
     is_silent = not readings.any(((number, minute)) => number == id.number and minute >= 60)

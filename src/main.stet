@@ -9,7 +9,8 @@ import ./incident_page
 import ./log_page
 import ./recording { Recording }
 import ./sensor { Celsius, SensorId }
-import ./status { Standards }
+import ./standards { Standards }
+import ./status
 import ./status_line
 import ./status_page
 import ./subject { Subject }

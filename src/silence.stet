@@ -3,7 +3,7 @@ import ./house { House }
 import ./outcome { Reading }
 import ./recording { Recording }
 import ./sensor { SensorId }
-import ./status { Standards }
+import ./standards { Standards }
 
 pub data Silence { id: SensorId, from: Moment, until: Moment, is_ongoing: Bool }
 
@@ -92,7 +92,7 @@ fn awaited_since(
     if first_heard is some(first) { return track.last_where(reading => reading.at < first)?.at }
 
     // An identifier that's still reporting may be a neighbor's, and can't stand in for this one.
-    if status.state_of(track, standards) is :silent(stopped) { stopped } else { none }
+    if standards.state_of(track) is :silent(stopped) { stopped } else { none }
   })
 
   earlier.max() else start

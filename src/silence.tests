@@ -1,6 +1,6 @@
 import ./transmitter { Message, Sent, recording_of, thermometer }
 
-const standards = Standards { now: Moment.epoch() + 200m, silent_after: 30m, cold_below: 5.0 }
+const test_standards = Standards { now: Moment.epoch() + 200m, silent_after: 30m, cold_below: 5.0 }
 
 type Minute = Int where 0 <= it < 200
 
@@ -10,7 +10,7 @@ fn silences(readings: [(u16, Minute)], home: House) -> List<Text> {
     Sent { after: minute * 1m, message: Message { id: thermometer(number), value: 100 } }
   })
 
-  find_all(recording_of(sent, 200m), home, standards).map(period => {
+  find_all(recording_of(sent, 200m), home, test_standards).map(period => {
     until = if period.is_ongoing { "" } else { "{(period.until - Moment.epoch()) / 1m}" }
     "{period.id.number}: {(period.from - Moment.epoch()) / 1m}-{until}"
   })

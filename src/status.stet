@@ -1,27 +1,11 @@
 // How each sensor is doing now.
-import ./condition { Condition }
 import ./house { House, Room }
 import ./incident { Incident }
 import ./outcome { Reading }
 import ./recording { Recording }
-import ./sensor { Celsius, SensorId }
+import ./sensor { SensorId }
 import ./silence
-
-// What a recording is judged by.
-pub data Standards { now: Moment, silent_after: Duration, cold_below: Celsius }
-
-pub fn Standards.is_silence(self, from: Moment, until: Moment) -> Bool {
-  until - from > @silent_after
-}
-
-fn Standards.condition(self, reading: Reading) -> Condition {
-  Condition.of(reading.frame.measure(), @cold_below)
-}
-
-pub fn Standards.is_alarm(self, reading: Reading) -> Bool { @condition(reading).is_alarm }
-
-// A silent sensor's state holds no reading, so there's nothing to show it as dry or warm by.
-pub type State = never_heard | silent(since: Moment) | reporting(Reading)
+import ./standards { Standards, State }
 
 pub data Row {
   id: SensorId,
@@ -30,12 +14,6 @@ pub data Row {
   state: State,
   worst_alarm: Reading?,  // This is kept because a pipe that froze and thawed may have burst.
   open_alarm: Reading?,   // Its last reading if that's an alarm, however old it is.
-}
-
-// `track` is one sensor's readings, oldest first.
-pub fn state_of(track: [Reading], standards: Standards) -> State {
-  last = track.last() else return :never_heard
-  if standards.is_silence(last.at, standards.now) { :silent(last.at) } else { :reporting(last) }
 }
 
 spec fn is_true_of(state: State, last: Reading?, standards: Standards) -> Bool {
@@ -107,7 +85,7 @@ pub fn survey(heard: Recording, home: House, standards: Standards) -> List<Row> 
       id,
       room: home.rooms.get(id),
       is_replaced: home.is_replaced(id),
-      state: state_of(track, standards),
+      state: standards.state_of(track),
       worst_alarm: worst_alarm(track, standards),
       open_alarm: open_alarm(track, standards),
     }

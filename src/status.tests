@@ -2,7 +2,7 @@ import ./transmitter { Message, Sent, Value, leak_sensor, recording_of, thermome
 
 const loft = thermometer(1)
 const cellar = leak_sensor(2)
-const standards = Standards { now: Moment.epoch() + 1h, silent_after: 30m, cold_below: 5.0 }
+const test_standards = Standards { now: Moment.epoch() + 1h, silent_after: 30m, cold_below: 5.0 }
 
 fn sent(after: Duration, id: SensorId, value: Value, has_low_battery: Bool = false) -> Sent {
   Sent { after, message: Message { id, value, has_low_battery } }
@@ -16,18 +16,18 @@ fn two_rooms() -> House {
 }
 
 fn rows(messages: [Sent]) -> List<Row> {
-  survey(recording_of(messages, 1h), two_rooms(), standards)
+  survey(recording_of(messages, 1h), two_rooms(), test_standards)
 }
 
 fn verdict(messages: [Sent], home: House) -> Verdict {
   heard = recording_of(messages, 1h)
-  unacknowledged = incident.find_unacknowledged(heard, home, standards)
-  judge(survey(heard, home, standards), unacknowledged, standards)
+  unacknowledged = incident.find_unacknowledged(heard, home, test_standards)
+  judge(survey(heard, home, test_standards), unacknowledged, test_standards)
 }
 
 fn is_well(messages: [Sent], acknowledged: SensorId? = none) -> Bool {
   var home = two_rooms()
-  if acknowledged is some(id) { home.acknowledge(:sensor(id), standards.now) }
+  if acknowledged is some(id) { home.acknowledge(:sensor(id), test_standards.now) }
   verdict(messages, home) == :all_is_well
 }
 

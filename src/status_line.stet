@@ -2,7 +2,8 @@
 import ./house { House }
 import ./incident { Incident }
 import ./recording { Recording }
-import ./status { Row, Standards }
+import ./standards { Standards }
+import ./status { Row }
 import ./wording
 
 pub fn render(rows: [Row], unacknowledged: [Incident], standards: Standards) -> Text {

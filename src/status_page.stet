@@ -6,7 +6,8 @@ import ./incident_page
 import ./outcome { Reading }
 import ./recording { Recording }
 import ./sensor { SensorId }
-import ./status { Row, Standards }
+import ./standards { Standards }
+import ./status { Row }
 import ./suggestion { Suggestion }
 import ./wording
 

@@ -3,7 +3,7 @@ import ./house { House, Room }
 import ./outcome { Reading }
 import ./recording { Recording }
 import ./sensor { SensorId }
-import ./status { Standards }
+import ./standards { Standards }
 
 pub table Clue        | phrase: Str {
   appeared_soon       | "appeared within an hour"
@@ -63,12 +63,10 @@ fn find_matches(
   var matches = List<Match>()
   for former, room in home.rooms {
     before = tracks.get(former) else continue
-    if status.state_of(before, standards) is not :silent(stopped) { continue }
+    if standards.state_of(before) is not :silent(stopped) { continue }
     for id, after in tracks {
       if home.rooms.has(id) or id.kind != former.kind { continue }
-      if status.state_of(after, standards) is not :reporting(_) or after[0].at <= stopped {
-        continue
-      }
+      if standards.state_of(after) is not :reporting(_) or after[0].at <= stopped { continue }
 
       clues = Clue.all.filter(
         clue => clue.holds(before.last_items(sample_size), after.first_items(sample_size))

@@ -1,6 +1,6 @@
 import ./transmitter { Message, Sent, Value, leak_sensor, recording_of, thermometer }
 
-const standards = Standards { now: Moment.epoch() + 5h, silent_after: 30m, cold_below: 5.0 }
+const test_standards = Standards { now: Moment.epoch() + 5h, silent_after: 30m, cold_below: 5.0 }
 
 // A sensor that reports steadily for a while.
 data Spell {
@@ -25,7 +25,7 @@ fn suggestions(spells: [Spell]) -> List<Suggestion> {
   home.assign(thermometer(1), "Loft")
   home.assign(thermometer(2), "Hall")
   home.assign(leak_sensor(3), "Cellar")
-  suggest(recording_of(sent, 5h), home, standards)
+  suggest(recording_of(sent, 5h), home, test_standards)
 }
 
 fn verdicts(spells: [Spell]) -> List<Text> {
