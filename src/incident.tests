@@ -1,6 +1,6 @@
 import ./recording { Damage }
 import ./sensor { Kind }
-import ./transmitter { Message, Sent, Value, leak_sensor, recording_of, thermometer }
+import ./transmitter { Value, leak_sensor, recording_of, said, thermometer }
 
 const test_standards = Standards { now: Moment.epoch() + 300m, silent_after: 100m, cold_below: 5.0 }
 
@@ -29,13 +29,9 @@ fn describe(one: Incident) -> Text {
   "{one.subject} {trouble} {minute_of(one.from)}-{until}"
 }
 
-fn said(minute: Int, id: SensorId, value: Value) -> Sent {
-  Sent { after: minute * 1m, message: Message { id, value } }
-}
-
 // Takes each of one sensor's readings as a minute and a value.
 fn alarms_from(id: SensorId, readings: [(Int, Value)]) -> List<Text> {
-  heard = recording_of(readings.map(((minute, value)) => said(minute, id, value)), 300m)
+  heard = recording_of(readings.map(((minute, value)) => said(minute * 1m, id, value)), 300m)
   find_all(heard, hall(), test_standards).filter(one => one.trouble is :alarm(_)).map(describe)
 }
 
@@ -61,7 +57,7 @@ expect alarms_from(thermometer(2), [(10, -30)]).is_empty()
 
 test "ties go by identifier, with an alarm before a silence, and damage last" {
   lines = Damage { first_line: 1, line_count: 2, from: Moment.epoch(), until: Moment.epoch() + 9m }
-  sent = [said(0, thermometer(0), 10), said(0, leak_sensor(0xA), 1), said(0, leak_sensor(9), 1)]
+  sent = [said(0m, thermometer(0), 10), said(0m, leak_sensor(0xA), 1), said(0m, leak_sensor(9), 1)]
   expect find_all(recording_of(sent, 300m, lines), hall(), test_standards).map(describe) == [
     "L-0000 silent 0-",
     "L-0009 wet 0-100",
@@ -135,7 +131,7 @@ test "a confirm that's undone leaves the same incidents" (
 
   sent = reports.map(((number, kind, report)) => {
     id = SensorId { kind, number }
-    said(report.tick * 10, id, report.value_for(id))
+    said(report.tick * 10m, id, report.value_for(id))
   })
 
   heard = recording_of(sent, 300m)

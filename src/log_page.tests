@@ -1,4 +1,4 @@
-import ./transmitter { Message, Sent, recording_of, thermometer }
+import ./transmitter { recording_of, said, thermometer }
 
 // With so few, a number is often one that a room has given up.
 type Number = u16 where it < 4
@@ -17,9 +17,7 @@ test "the last word on a room's sensor is SILENT just if it's silent, whoever el
     home.confirm(thermometer(number), thermometer(former)) catch _ {}
   }
 
-  sent = readings.map(((number, minute)) => {
-    Sent { after: minute * 1m, message: Message { id: thermometer(number), value: 100 } }
-  })
+  sent = readings.map(((number, minute)) => said(minute * 1m, thermometer(number), 100))
 
   var lines = List<Text>()
   each_line(recording_of(sent, 90m), home, test_standards, line => lines.push(line))

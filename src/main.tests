@@ -7,7 +7,7 @@ import server/scenarios {
 }
 import ./timing { Pulse }
 import ./transmitter {
-  Message, Sent, Value, burst_of, hiss, leak_sensor, length_of, quiet, recording_text, repeated,
+  Message, Sent, burst_of, hiss, leak_sensor, length_of, quiet, recording_text, repeated, said,
   text_of, thermometer,
 }
 
@@ -17,10 +17,10 @@ const cellar = leak_sensor(0x0C21)
 // Twenty minutes in which the loft freezes and the cellar floods.
 fn bad_night() -> Text {
   sent = [
-    Sent { after: 1m, message: Message { id: loft, value: 61 } },
-    Sent { after: 2m, message: Message { id: cellar, value: 0 }, unit: 320 },
-    Sent { after: 11m, message: Message { id: loft, value: -4, has_low_battery: true } },
-    Sent { after: 12m, message: Message { id: cellar, value: 1 }, unit: 320 },
+    said(1m, loft, 61),
+    said(2m, cellar, 0, unit: 320),
+    said(11m, loft, -4, has_low_battery: true),
+    said(12m, cellar, 1, unit: 320),
   ]
   recording_text(sent, 20m)
 }
@@ -57,8 +57,7 @@ test "the owner chooses what counts as cold" with scenarios {
 
 test "log reports what it couldn't decode, and carries on" with scenarios {
   with_tool(() => {
-    var garbled = ""
-    for pulse in burst_of([1, 1]) { garbled += "{pulse.on} {pulse.off}\n" }
+    garbled = text_of(burst_of([1, 1]))
     expect run_command("log - {times}", input: "oops\n{bad_night()}{garbled}") == CommandResult {
       exit_code: 1,
       stdout: night_log,
@@ -185,10 +184,7 @@ fn assign_rooms() {
 }
 
 fn calm_night() -> Text {
-  sent = [
-    Sent { after: 1m, message: Message { id: loft, value: 120 } },
-    Sent { after: 2m, message: Message { id: cellar, value: 0 } },
-  ]
+  sent = [said(1m, loft, 120), said(2m, cellar, 0)]
   recording_text(sent, 3m)
 }
 
@@ -231,11 +227,7 @@ test "a sensor that goes silent keeps its last alarm" with scenarios {
 test "a room that froze and thawed is noted as having frozen" with scenarios {
   with_tool(() => {
     succeed("assign T-3A7F Loft")
-    sent = [
-      Sent { after: 1m, message: Message { id: loft, value: -30 } },
-      Sent { after: 6m, message: Message { id: loft, value: 20 } },
-      Sent { after: 11m, message: Message { id: loft, value: each(70, 40) } },
-    ]
+    sent = [said(1m, loft, -30), said(6m, loft, 20), said(11m, loft, each(70, 40))]
     stdout = run_command("status - {times}", input: recording_text(sent, 20m)).stdout
     expect stdout.contains("  at 2027-01-05T00:01:00Z it was FREEZING, -3.0 °C\n")
   })
@@ -340,7 +332,7 @@ test "status and log agree with a plain list of events" (events: Events, dead_fo
   for (event, minutes) in [(Event.warm, 1), (Event.dry, 1)] + events {
     was_silent = latest.get(event.message.id) is some((_, at)) and length - at > 30m
     if was_silent or event is not (:warm | :dry) { troubled.add(event.message.id) }
-    sent.push(Sent { after: length, message: event.message })
+    sent.push(said(length, event.message.id, event.message.value))
     latest[event.message.id] = (event, length)
     length += minutes * 1m
   }
@@ -399,13 +391,11 @@ test "status and log agree with a plain list of events" (events: Events, dead_fo
 
 // The loft's thermometer runs down, and comes back an hour later as T-91C2.
 fn battery_change() -> Text {
-  before = Message { id: loft, value: 120, has_low_battery: true }
-  after = Message { id: thermometer(0x91C2), value: 125 }
   sent = [
-    Sent { after: 1m, message: before },
-    Sent { after: 6m, message: before },
-    Sent { after: 70m, message: after },
-    Sent { after: 75m, message: after },
+    said(1m, loft, 120, has_low_battery: true),
+    said(6m, loft, 120, has_low_battery: true),
+    said(70m, thermometer(0x91C2), 125),
+    said(75m, thermometer(0x91C2), 125),
   ]
   recording_text(sent, 80m)
 }
@@ -496,10 +486,6 @@ test "log shows silent periods, and follows a sensor across its identifiers" wit
 }
 
 const an_hour = start + " --now 2027-01-05T01:00:00Z"
-
-fn said(after: Duration, id: SensorId, value: Value, has_low_battery: Bool = false) -> Sent {
-  Sent { after, message: Message { id, value, has_low_battery } }
-}
 
 fn status_after_an_hour(sent: [Sent]) -> CommandResult {
   run_command("status - {an_hour}", input: recording_text(sent, 1h))

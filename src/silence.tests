@@ -1,4 +1,4 @@
-import ./transmitter { Message, Sent, recording_of, thermometer }
+import ./transmitter { recording_of, said, thermometer }
 
 const test_standards = Standards { now: Moment.epoch() + 200m, silent_after: 30m, cold_below: 5.0 }
 
@@ -6,9 +6,7 @@ type Minute = Int where 0 <= it < 200
 
 // Takes each reading as a sensor's number and a minute, and words each silence.
 fn silences(readings: [(u16, Minute)], home: House) -> List<Text> {
-  sent = readings.map(((number, minute)) => {
-    Sent { after: minute * 1m, message: Message { id: thermometer(number), value: 100 } }
-  })
+  sent = readings.map(((number, minute)) => said(minute * 1m, thermometer(number), 100))
 
   find_all(recording_of(sent, 200m), home, test_standards).map(period => {
     until = if period.is_ongoing { "" } else { "{(period.until - Moment.epoch()) / 1m}" }

@@ -1,12 +1,8 @@
-import ./transmitter { Message, Sent, Value, leak_sensor, recording_of, thermometer }
+import ./transmitter { Sent, leak_sensor, recording_of, said, thermometer }
 
 const loft = thermometer(1)
 const cellar = leak_sensor(2)
 const test_standards = Standards { now: Moment.epoch() + 1h, silent_after: 30m, cold_below: 5.0 }
-
-fn sent(after: Duration, id: SensorId, value: Value, has_low_battery: Bool = false) -> Sent {
-  Sent { after, message: Message { id, value, has_low_battery } }
-}
 
 fn two_rooms() -> House {
   var home = House.new()
@@ -31,49 +27,49 @@ fn is_well(messages: [Sent], acknowledged: SensorId? = none) -> Bool {
   verdict(messages, home) == :all_is_well
 }
 
-const calm: List<Sent> = [sent(30m, loft, 80), sent(30m, cellar, 0)]
+const calm: List<Sent> = [said(30m, loft, 80), said(30m, cellar, 0)]
 
 expect is_well(calm)
 expect not is_well(calm[..1])
-expect not is_well(calm + [sent(55m, loft, 49)])
-expect not is_well(calm + [sent(55m, loft, 80, has_low_battery: true)])
-expect not is_well(calm + [sent(55m, cellar, 1)])
+expect not is_well(calm + [said(55m, loft, 49)])
+expect not is_well(calm + [said(55m, loft, 80, has_low_battery: true)])
+expect not is_well(calm + [said(55m, cellar, 1)])
 
 test "all isn't well with no rooms" { expect verdict(calm, House.new()) == :no_rooms }
 
 // Of the sensors that never had a room, only one that said WET matters.
-expect is_well(calm + [sent(55m, thermometer(9), -100)])
-expect not is_well(calm + [sent(each(5m, 55m), leak_sensor(9), 1)])
+expect is_well(calm + [said(55m, thermometer(9), -100)])
+expect not is_well(calm + [said(each(5m, 55m), leak_sensor(9), 1)])
 
 test "a stranger's water can be acknowledged once it's dry or silent, and not before" {
   stranger = leak_sensor(9)
-  dried = calm + [sent(5m, stranger, 1), sent(each(6m, 55m), stranger, 0)]
+  dried = calm + [said(5m, stranger, 1), said(each(6m, 55m), stranger, 0)]
   expect not is_well(dried) and is_well(dried, acknowledged: stranger)
-  expect is_well(calm + [sent(5m, stranger, 1)], acknowledged: stranger)
-  expect not is_well(calm + [sent(55m, stranger, 1)], acknowledged: stranger)
+  expect is_well(calm + [said(5m, stranger, 1)], acknowledged: stranger)
+  expect not is_well(calm + [said(55m, stranger, 1)], acknowledged: stranger)
 }
 
 test "no acknowledgment hides a room that's cold or silent now, or a low battery" {
-  last = each(sent(55m, loft, 49), sent(55m, loft, 80, has_low_battery: true))
+  last = each(said(55m, loft, 49), said(55m, loft, 80, has_low_battery: true))
   expect not is_well(calm + [last], acknowledged: loft)
   expect not is_well(calm[..1], acknowledged: cellar)
 }
 
-expect rows([sent(30m, loft, 80)])[0].state is :reporting(_)
-expect rows([sent(30m - 1us, loft, 80)])[0].state == :silent(Moment.epoch() + 30m - 1us)
+expect rows([said(30m, loft, 80)])[0].state is :reporting(_)
+expect rows([said(30m - 1us, loft, 80)])[0].state == :silent(Moment.epoch() + 30m - 1us)
 
 // A thermometer with the leak sensor's number doesn't speak for it.
-expect rows([sent(55m, thermometer(2), 80)])[1].state == :never_heard
+expect rows([said(55m, thermometer(2), 80)])[1].state == :never_heard
 
 test "an alarm that has passed is remembered, and is urgent until it's acknowledged" {
-  messages = [sent(5m, cellar, 1), sent(10m, cellar, 1)] + calm
+  messages = [said(5m, cellar, 1), said(10m, cellar, 1)] + calm
   expect rows(messages)[1].worst_alarm?.at == Moment.epoch() + 10m
   expect not is_well(messages) and is_well(messages, acknowledged: cellar)
 }
 
 test "a room's note is of its last frost, or failing that its last cold reading" {
-  chills = [sent(15m, loft, 30), sent(20m, loft, 40)] + calm
+  chills = [said(15m, loft, 30), said(20m, loft, 40)] + calm
   expect rows(chills)[0].worst_alarm?.at == Moment.epoch() + 20m
-  frosts = [sent(5m, loft, -50), sent(10m, loft, 0)]
+  frosts = [said(5m, loft, -50), said(10m, loft, 0)]
   expect rows(frosts + chills)[0].worst_alarm?.at == Moment.epoch() + 10m
 }

@@ -1,4 +1,4 @@
-import ./transmitter { Message, Sent, Value, leak_sensor, recording_of, thermometer }
+import ./transmitter { Sent, Value, leak_sensor, recording_of, said, thermometer }
 
 const test_standards = Standards { now: Moment.epoch() + 5h, silent_after: 30m, cold_below: 5.0 }
 
@@ -16,9 +16,9 @@ data Spell {
 fn suggestions(spells: [Spell]) -> List<Suggestion> {
   var sent = List<Sent>(), home = House.new()
   for spell in spells {
-    message = Message { id: spell.id, value: spell.value, has_low_battery: spell.has_low_battery }
     for count in 0..=(spell.until - spell.from) / spell.interval {
-      sent.push(Sent { after: spell.from + spell.interval * count, message, unit: spell.unit })
+      after = spell.from + spell.interval * count
+      sent.push(said(after, spell.id, spell.value, spell.has_low_battery, spell.unit))
     }
   }
 

@@ -116,20 +116,28 @@ pub fn Overlap.of(self, first: [Pulse], second: [Pulse], after: Duration) -> Lis
 pub fn text_of(pulses: [Pulse]) -> Text { pulses.map(one => "{one.on} {one.off}\n").join("") }
 
 // A message, and how long after the recording's start it's sent.
-pub data Sent { after: Duration, message: Message, unit: Int = 500 }
+pub type Sent { after: Duration, message: Message, unit: Int }
+
+pub fn said(
+  after: Duration,
+  id: SensorId,
+  value: Value,
+  has_low_battery: Bool = false,
+  unit: Int = 500,
+) -> Sent {
+  Sent { after, message: Message { id, value, has_low_battery }, unit }
+}
 
 // The receiver's file for a recording of this length. A burst that would overlap waits its turn.
 pub fn recording_text(sent: [Sent], length: Duration) -> Text {
   var text = "", elapsed = 0s
   for one in sent.sorted_by(one => one.after) {
-    wait = Pulse { on: 0, off: max(one.after - elapsed, 0s).micros() }
-    for each_pulse in [wait] + one.message.burst(2, one.unit) {
-      text.add("{each_pulse.on} {each_pulse.off}\n")
-      elapsed += (each_pulse.on + each_pulse.off) * 1us
-    }
+    pulses = quiet(max(one.after - elapsed, 0s)) + one.message.burst(2, one.unit)
+    text += text_of(pulses)
+    elapsed += length_of(pulses)
   }
 
-  text + "0 {max(length - elapsed, 0s).micros()}\n"
+  text + text_of(quiet(max(length - elapsed, 0s)))
 }
 
 // What the decoder should make of that file, if it starts at the epoch.
