@@ -14,6 +14,7 @@ import ./status
 import ./status_line
 import ./status_page
 import ./subject { Subject }
+import ./verdict
 import ./wording
 
 // Decodes the radio pulses of a house's thermometers and leak sensors.
@@ -180,7 +181,7 @@ fn print_status(
 
   io.with_stdout(print => print(page))
   warn_about(heard)
-  if status.judge(rows, unacknowledged, standards) == :all_is_well {
+  if verdict.judge(rows, unacknowledged, standards) == :all_is_well {
     :fine
   } else {
     :needs_attention

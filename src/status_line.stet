@@ -4,11 +4,12 @@ import ./incident { Incident }
 import ./recording { Recording }
 import ./standards { Standards }
 import ./status { Row }
+import ./verdict
 import ./wording
 
 pub fn render(rows: [Row], unacknowledged: [Incident], standards: Standards) -> Text {
   claim result.starts_with(
-    if status.judge(rows, unacknowledged, standards) == :all_is_well {
+    if verdict.judge(rows, unacknowledged, standards) == :all_is_well {
       "OK: "
     } else {
       "ATTENTION: "
@@ -21,7 +22,7 @@ pub fn render(rows: [Row], unacknowledged: [Incident], standards: Standards) -> 
     items.push(unacknowledged.size.with_noun("unacknowledged incident"))
   }
 
-  is_well = status.judge(rows, unacknowledged, standards) == :all_is_well
+  is_well = verdict.judge(rows, unacknowledged, standards) == :all_is_well
   "{if is_well { "OK" } else { "ATTENTION" }}: {items.join("; ")}\n"
 }
 

@@ -9,6 +9,7 @@ import ./sensor { SensorId }
 import ./standards { Standards }
 import ./status { Row }
 import ./suggestion { Suggestion }
+import ./verdict
 import ./wording
 
 // The commands that it suggests begin with `program`.
@@ -22,7 +23,7 @@ pub fn render(
 ) -> Text {
   claim result.starts_with(title(standards) + table_of(lines_for(rows, home, standards)))
   claim result.ends_with("All is well now.\n")
-    == (status.judge(rows, unacknowledged, standards) == :all_is_well)
+    == (verdict.judge(rows, unacknowledged, standards) == :all_is_well)
 
   var page = title(standards) + table_of(lines_for(rows, home, standards))
   page += incident_page.reminder(unacknowledged, home, standards, program)
@@ -162,14 +163,14 @@ fn advice(one: Suggestion, program: Str) -> Text {
 }
 
 fn last_line(rows: [Row], unacknowledged: [Incident], standards: Standards, program: Str) -> Text {
-  claim if status.judge(rows, unacknowledged, standards) == :all_is_well {
+  claim if verdict.judge(rows, unacknowledged, standards) == :all_is_well {
     result == "All is well now."
   } else {
     (result.starts_with("NEEDS ATTENTION: ") or result.starts_with("No sensor has a room"))
       and not result.ends_with("now.")
   }
 
-  match status.judge(rows, unacknowledged, standards) {
+  match verdict.judge(rows, unacknowledged, standards) {
     :all_is_well => "All is well now."
     :urgent => "NEEDS ATTENTION: {urgent_names(rows, unacknowledged, standards)}"
     :no_rooms => "No sensor has a room yet. Run: {program} assign SENSOR ROOM"
@@ -181,7 +182,7 @@ fn last_line(rows: [Row], unacknowledged: [Incident], standards: Standards, prog
 fn urgent_names(rows: [Row], unacknowledged: [Incident], standards: Standards) -> Text {
   claim not result.ends_with(".")
 
-  status.urgent_rows(rows, unacknowledged, standards).map(row => name_of(row)).join(", ")
+  verdict.urgent_rows(rows, unacknowledged, standards).map(row => name_of(row)).join(", ")
 }
 
 // The identifier comes last, so that no name of a room can make the page end as good news does.
