@@ -38,7 +38,7 @@ pub proof fn no_alarm_from_a_room_is_ignored(
   standards: Standards,
   id: SensorId,
 ) {
-  require home.rooms.has(id) or (home.replaced_by.get(id) is some(now) and home.rooms.has(now))
+  require home.is_watched(id)
   require heard.readings_of(id).last() is some(last)
     and standards.now - last.at <= standards.silent_after
     and match last.frame.measure() {
@@ -69,8 +69,7 @@ pub proof fn no_alarm_goes_unseen(
   index: Int,
 ) {
   require heard.readings_of(id).get(index) is some(alarm)
-    and (alarm.frame.measure() == :wet
-      or standards.is_alarm(alarm) and (home.rooms.has(id) or home.is_replaced(id)))
+    and (alarm.frame.measure() == :wet or standards.is_alarm(alarm) and home.is_watched(id))
 
   spec track = heard.readings_of(id)
   claim verdict_on(heard, home, standards) == :urgent
@@ -101,7 +100,7 @@ pub proof fn no_gap_goes_unseen(
   id: SensorId,
   later: Int,
 ) {
-  require home.rooms.has(id) or home.is_replaced(id)
+  require home.is_watched(id)
   require 1 <= later < heard.readings_of(id).size
 
   spec track = heard.readings_of(id)
@@ -130,10 +129,8 @@ pub proof fn calm_is_good_news(heard: Recording, home: House, standards: Standar
   }
 
   require every id: SensorId {
-    if heard.readings_of(id).last() is some(last) {
-      if home.replaced_by.get(id) is some(now) and home.rooms.has(now) {
-        standards.now - last.at > standards.silent_after or not standards.is_alarm(last)
-      }
+    if heard.readings_of(id).last() is some(last) and home.is_watched(id) {
+      standards.now - last.at > standards.silent_after or not standards.is_alarm(last)
     }
   }
 
@@ -203,7 +200,7 @@ pub proof fn confirm_never_clears_a_gap(
 ) {
   require before.allows(:confirm(successor, former))
     and before.becomes(after, :confirm(successor, former))
-  require before.rooms.has(id) or before.is_replaced(id)
+  require before.is_watched(id)
   require 1 <= later < heard.readings_of(id).size
 
   spec track = heard.readings_of(id)

@@ -244,6 +244,15 @@ pub fn House.is_replaced(self, id: SensorId) -> Bool {
   not @rooms.has(id) and @former_room(id) is not none
 }
 
+// Whether it has a room, or was replaced by a sensor that has. Any other may be a neighbor's.
+pub fn House.is_watched(self, id: SensorId) -> Bool {
+  // Other claims use this name too, so here it's held to what's on file.
+  claim result
+    == (@rooms.has(id) or (@replaced_by.get(id) is some(current) and @rooms.has(current)))
+
+  @rooms.has(id) or @is_replaced(id)
+}
+
 // Returns every identifier that this sensor has had, or nothing if it isn't one of the house's.
 pub fn House.aliases(self, id: SensorId) -> List<SensorId> {
   current = if @rooms.has(id) { id } else { @replaced_by.get(id) else return [] }

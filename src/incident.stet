@@ -25,7 +25,7 @@ pub fn Incident.is_acknowledged(self, home: House) -> Bool {
 pub fn find_all(heard: Recording, home: House, standards: Standards) -> List<Incident> {
   claim miss_no_alarm(result, heard, home, standards)
   claim every period in silence.find_all(heard, home, standards) {
-    if home.rooms.has(period.id) or home.is_replaced(period.id) {
+    if home.is_watched(period.id) {
       any one in result {
         one.subject == :sensor(period.id)
           and one.until == if period.is_ongoing { none } else { period.until }
@@ -96,9 +96,7 @@ fn alarms(heard: Recording, home: House, standards: Standards) -> List<Incident>
 }
 
 // A thermometer that never had a room may be a neighbor's, outdoors.
-fn raises_alarms(id: SensorId, home: House) -> Bool {
-  id.kind == :leak or home.rooms.has(id) or home.is_replaced(id)
-}
+fn raises_alarms(id: SensorId, home: House) -> Bool { id.kind == :leak or home.is_watched(id) }
 
 fn alarms_of(id: SensorId, track: [Reading], home: House, standards: Standards) -> List<Incident> {
   claim cover_track(result, id, track, home, standards)
@@ -178,7 +176,7 @@ fn worse_of(one: Measure, other: Measure) -> Measure {
 // Those of a replaced identifier count too, or a `confirm` would wipe them out.
 fn silences(heard: Recording, home: House, standards: Standards) -> List<Incident> {
   silence.find_all(heard, home, standards)
-    .filter(period => home.rooms.has(period.id) or home.is_replaced(period.id))
+    .filter(period => home.is_watched(period.id))
     .map(period => Incident {
       subject: :sensor(period.id),
       trouble: :silence,
