@@ -47,18 +47,19 @@ fn table_of(lines: [List<Text>]) -> Text {
 }
 
 fn lines_for(rows: [Row], home: House, standards: Standards) -> List<List<Text>> {
-  // Every line is true of a row, and a row that has a room or an alarm is never hidden.
+  // Every line is true of a row, and only that of a replaced identifier with no alarm may be
+  // hidden.
   claim every line in result {
     any row in rows { shows(line, row, home, standards) }
   }
 
   claim every row in rows {
-    if home.rooms.has(row.id) or row.worst_alarm is not none {
+    if not row.is_replaced or row.worst_alarm is not none {
       any line in result { shows(line, row, home, standards) }
     }
   }
 
-  rows.filter(row => not is_history(row, home)).map(row => cells(row, home, standards))
+  rows.filter(row => not is_history(row)).map(row => cells(row, home, standards))
 }
 
 // A silent sensor's state is only ever SILENT, and its note only ever a past alarm. The note is
@@ -80,6 +81,14 @@ spec fn shows(line: [Text], row: Row, home: House, standards: Standards) -> Bool
     } else {
       note == ""
     }
+}
+
+pub proof fn no_room_is_hidden(heard: Recording, home: House, standards: Standards, row: Row) {
+  require status.survey(heard, home, standards).has(row) and home.rooms.has(row.id)
+
+  claim any line in lines_for(status.survey(heard, home, standards), home, standards) {
+    shows(line, row, home, standards)
+  }
 }
 
 // The harm, stated on the readings and the words themselves.
@@ -127,8 +136,8 @@ pub proof fn frost_and_water_are_never_hidden(
 }
 
 // An identifier that has been replaced is meant to be silent, but its alarms still matter.
-fn is_history(row: Row, home: House) -> Bool {
-  home.is_replaced(row.id) and row.state is :silent(_) and row.worst_alarm is none
+fn is_history(row: Row) -> Bool {
+  row.is_replaced and row.state is :silent(_) and row.worst_alarm is none
 }
 
 fn cells(row: Row, home: House, standards: Standards) -> List<Text> {
