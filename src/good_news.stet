@@ -112,8 +112,7 @@ pub proof fn no_gap_goes_unseen(
   spec from = track[later - 1].at
   spec until = track[later].at
   if until - from > standards.silent_after {
-    prove silence.find_all(heard, home, standards)
-      .has(silence.Silence { id, from, until, is_ongoing: false })
+    prove silence.find_all(heard, home, standards).has(silence.Silence { id, from, until })
   }
 }
 

@@ -27,8 +27,7 @@ pub fn find_all(heard: Recording, home: House, standards: Standards) -> List<Inc
   claim every period in silence.find_all(heard, home, standards) {
     if home.is_watched(period.id) {
       any one in result {
-        one.subject == :sensor(period.id)
-          and one.until == if period.is_ongoing { none } else { period.until }
+        one.subject == :sensor(period.id) and one.until == period.until
       }
     }
   }
@@ -181,7 +180,7 @@ fn silences(heard: Recording, home: House, standards: Standards) -> List<Inciden
       subject: :sensor(period.id),
       trouble: :silence,
       from: period.from,
-      until: if period.is_ongoing { none } else { period.until },
+      until: period.until,
     })
 }
 

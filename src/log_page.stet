@@ -11,8 +11,8 @@ pub fn each_line<E>(heard: Recording, home: House, standards: Standards, print: 
   silences = silence.find_all(heard, home, standards)
   var next = 0
   for reading in heard.readings {
-    while silences.get(next) is some(ended) and not ended.is_ongoing and ended.until <= reading.at {
-      print(silence_line(ended, home))
+    while silences.get(next) is some(over) and over.until is some(ended) and ended <= reading.at {
+      print(silence_line(over, home, standards.now))
       next += 1
     }
 
@@ -20,18 +20,14 @@ pub fn each_line<E>(heard: Recording, home: House, standards: Standards, print: 
     print(line(reading.at, frame.sensor(), home, wording.reading(frame, standards.cold_below)))
   }
 
-  for ongoing in silences[next..] { print(silence_line(ongoing, home)) }
+  for ongoing in silences[next..] { print(silence_line(ongoing, home, standards.now)) }
 }
 
-fn silence_line(period: Silence, home: House) -> Text {
-  tense = if period.is_ongoing { "still" } else { "was" }
-  length = wording.span(period.until - period.from)
-  line(
-    period.until,
-    period.id,
-    home,
-    "{tense} SILENT for {length}, since {wording.when(period.from)}",
-  )
+fn silence_line(period: Silence, home: House, now: Moment) -> Text {
+  tense = if period.until is none { "still" } else { "was" }
+  until = period.until else now
+  length = wording.span(until - period.from)
+  line(until, period.id, home, "{tense} SILENT for {length}, since {wording.when(period.from)}")
 }
 
 fn line(at: Moment, id: SensorId, home: House, event: Str) -> Text {

@@ -5,7 +5,8 @@ import ./recording { Recording }
 import ./sensor { SensorId }
 import ./standards { Standards }
 
-pub data Silence { id: SensorId, from: Moment, until: Moment, is_ongoing: Bool }
+// `until` is none while it's ongoing.
+pub data Silence { id: SensorId, from: Moment, until: Moment? }
 
 // Returns them in the order that they ended, so those that haven't are last.
 pub fn find_all(heard: Recording, home: House, standards: Standards) -> List<Silence> {
@@ -36,15 +37,13 @@ pub fn find_all(heard: Recording, home: House, standards: Standards) -> List<Sil
       }
 
       (from, until) = (times[index - 1], times[index])
-      if standards.is_silence(from, until) {
-        found.push(Silence { id, from, until, is_ongoing: false })
-      }
+      if standards.is_silence(from, until) { found.push(Silence { id, from, until }) }
     }
 
     // The silence after a replaced identifier is listed under its successor.
     if home.is_replaced(id) { continue }
     if times.last() is some(last) and standards.is_silence(last, standards.now) {
-      found.push(Silence { id, from: last, until: standards.now, is_ongoing: true })
+      found.push(Silence { id, from: last, until: none })
     }
   }
 
@@ -54,7 +53,7 @@ pub fn find_all(heard: Recording, home: House, standards: Standards) -> List<Sil
 
   prove every id: SensorId { cover_gaps(found, id, heard.readings_of(id), standards) }
 
-  found.sorted_by(silence => (silence.until, silence.is_ongoing))
+  found.sorted_by(silence => (silence.until else standards.now, silence.until is none))
 }
 
 // Each gap between two of a sensor's readings is listed if it's too long.
@@ -71,8 +70,7 @@ spec fn has_gap(
   until: Moment,
   standards: Standards,
 ) -> Bool {
-  until - from <= standards.silent_after
-    or found.has(Silence { id, from, until, is_ongoing: false })
+  until - from <= standards.silent_after or found.has(Silence { id, from, until })
 }
 
 // A room waits for its sensor from the recording's start, or from when it was last heard under

@@ -9,7 +9,7 @@ fn silences(readings: [(u16, Minute)], home: House) -> List<Text> {
   sent = readings.map(((number, minute)) => said(minute * 1m, thermometer(number), 100))
 
   find_all(recording_of(sent, 200m), home, test_standards).map(period => {
-    until = if period.is_ongoing { "" } else { "{(period.until - Moment.epoch()) / 1m}" }
+    until = if period.until is some(ended) { "{(ended - Moment.epoch()) / 1m}" } else { "" }
     "{period.id.number}: {(period.from - Moment.epoch()) / 1m}-{until}"
   })
 }
