@@ -26,8 +26,8 @@ pub fn each_line<E>(heard: Recording, home: House, standards: Standards, print: 
 fn silence_line(period: Silence, home: House, now: Moment) -> Text {
   tense = if period.until is none { "still" } else { "was" }
   until = period.until else now
-  length = wording.span(until - period.from)
-  line(until, period.id, home, "{tense} SILENT for {length}, since {wording.when(period.from)}")
+  silent = wording.silent_for(until - period.from)
+  line(until, period.id, home, "{tense} {silent}, since {wording.when(period.from)}")
 }
 
 fn line(at: Moment, id: SensorId, home: House, event: Str) -> Text {

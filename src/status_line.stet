@@ -36,7 +36,7 @@ fn latest_news(row: Row, standards: Standards) -> Text {
     :never_heard => "never heard"
     :reporting(last) => wording.reading(last.frame, standards.cold_below)
     :silent(since) => {
-      silent = "SILENT for {wording.span(standards.now - since)}"
+      silent = wording.silent_for(standards.now - since)
       last = row.open_alarm else return silent
       silent + ", was {wording.reading(last.frame, standards.cold_below)}"
     }

@@ -145,7 +145,7 @@ fn cells(row: Row, home: House, standards: Standards) -> List<Text> {
 
   (state, last_heard): (Text, Text) = match row.state {
     :never_heard => ("SILENT", "never")
-    :silent(since) => ("SILENT for {wording.span(standards.now - since)}", wording.when(since))
+    :silent(since) => (wording.silent_for(standards.now - since), wording.when(since))
     :reporting(last) => (wording.reading(last.frame, standards.cold_below), wording.when(last.at))
   }
 

@@ -27,6 +27,8 @@ pub fn span(length: Duration) -> Text {
   "{length / 1m}m {length % 1m / 1s}s"
 }
 
+pub fn silent_for(length: Duration) -> Text { "SILENT for {span(length)}" }
+
 pub spec fn word_for(measure: Measure, cold_below: Celsius) -> Str {
   match measure {
     :temperature(degrees) if degrees > 0 and degrees >= cold_below => "warm"
