@@ -75,10 +75,7 @@ pub proof fn silence_is_never_good_news(
     standards.now - reading.at > standards.silent_after
   }
 
-  claim not latest_news(row, standards).starts_with("warm")
-    and not latest_news(row, standards).starts_with("dry")
-
-  // Nor does old news of any kind pass for new.
+  // So it never begins "warm" or "dry", and no old alarm passes for a new one.
   claim latest_news(row, standards).starts_with("SILENT for ")
     or latest_news(row, standards) == "never heard"
 
