@@ -2,7 +2,7 @@
 import cli
 import io
 import system
-import ./house { Room }
+import ./house { House, Room }
 import ./house_file
 import ./incident
 import ./incident_page
@@ -117,6 +117,14 @@ spec fn is_fair_time(judged_at: Moment, clock: Moment, heard: Recording, review:
     and (judged_at == clock or judged_at == heard.end and heard.end - clock <= review.silent_after)
 }
 
+// What status, log and incidents all go by.
+fn read_inputs(file: cli.FileOrDash, review: Review, rooms: Path) -> (Recording, House, Standards) {
+  home = house_file.load(rooms)
+  heard = read_recording(file, review.start)
+  standards = standards_for(heard, review)
+  (heard, home, standards)
+}
+
 // Says on standard error what couldn't be decoded.
 fn warn_about(heard: Recording) {
   if heard.unreadable_bursts > 0 {
@@ -168,9 +176,7 @@ fn print_status(
       }
   }
 
-  home = house_file.load(rooms)
-  heard = read_recording(file, review.start)
-  standards = standards_for(heard, review)
+  (heard, home, standards) = read_inputs(file, review, rooms)
   rows = status.survey(heard, home, standards)
   unacknowledged = incident.find_unacknowledged(heard, home, standards)
   page = if layout.brief {
@@ -189,18 +195,14 @@ fn print_status(
 }
 
 fn print_log(file: cli.FileOrDash, review: Review, rooms: Path) -> Exit {
-  home = house_file.load(rooms)
-  heard = read_recording(file, review.start)
-  standards = standards_for(heard, review)
+  (heard, home, standards) = read_inputs(file, review, rooms)
   io.with_stdout(print => log_page.each_line(heard, home, standards, line => print(line)))
   warn_about(heard)
   if heard.damage is none { :fine } else { :needs_attention }
 }
 
 fn print_incidents(file: cli.FileOrDash, review: Review, rooms: Path) -> Exit {
-  home = house_file.load(rooms)
-  heard = read_recording(file, review.start)
-  standards = standards_for(heard, review)
+  (heard, home, standards) = read_inputs(file, review, rooms)
   incidents = incident.find_all(heard, home, standards)
   io.with_stdout(print => print(incident_page.render(incidents, home, standards)))
   warn_about(heard)
