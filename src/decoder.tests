@@ -1,6 +1,10 @@
 import random
+import ./interference {
+  ContainedGlitch, Glitch, PreambleGlitch, long_dropout, short_spike, with_glitch,
+}
 import ./transmitter {
-  Message, Overlap, burst_of, hiss, leak_sensor, length_of, quiet, repeated, thermometer,
+  Message, Overlap, burst_of, first_start, hiss, leak_sensor, length_of, quiet, repeated,
+  thermometer,
 }
 
 const loft = Message { id: thermometer(0x3A7F), value: 125 }
@@ -49,36 +53,19 @@ test "a burst whose copies all have the same wrong bit is counted, and not read"
 }
 
 test "a lost or an extra pulse spoils only its own copy" {
-  var pulses = loft.burst(2)
-  at = each(8..pulses.size)
-  if each(true, false) {
-    _ = pulses.remove(at)
-  } else {
-    pulses.insert(at, Pulse { on: 40, off: 90 })
-  }
-
-  expect frames(pulses) == [loft.bits()]
+  pulses = loft.burst(2)
+  (at, glitch) = (each(first_start..pulses.size), each(Glitch.lost, Glitch.extra_blip))
+  expect frames(with_glitch(pulses, at, glitch)) == [loft.bits()]
 }
 
 test "a glitch in the first start pulse spoils only the first copy" {
-  pulses = cellar.burst()
-  split = [Pulse { on: 1900, off: 200 }, Pulse { on: 1900, off: 2000 }]
-  expect frames(pulses[..8] + split + pulses[9..]) == [cellar.bits()]
+  expect frames(with_glitch(cellar.burst(), first_start, :dropout(48, 10))) == [cellar.bits()]
 }
 
 test "a spike, a dropout or a missing pulse in the middle of a preamble doesn't lose the burst" {
-  var spiked = cellar.burst()
-  spiked[4].off = 235
-  spiked.insert(5, Pulse { on: 30, off: 235 })
-
-  var dropped_out = loft.burst(2, unit: 300)
-  dropped_out[3].on = 135
-  dropped_out.insert(3, Pulse { on: 135, off: 30 })
-
-  var missing = cellar.burst(1, unit: 800)
-  _ = missing.remove(4)
-  missing[3].off = 2400
-
+  spiked = with_glitch(cellar.burst(), 4, short_spike)
+  dropped_out = with_glitch(loft.burst(2, unit: 300), 3, :dropout(45, 18))
+  missing = with_glitch(cellar.burst(1, unit: 800), 4, :missing)
   pulses = cellar.burst(1)
     + quiet(299_890ms)
     + spiked
@@ -92,39 +79,40 @@ test "a spike, a dropout or a missing pulse in the middle of a preamble doesn't 
     == [8ms, 5m + 8ms, 10m + 4800us, 15m + 12_800us]
 }
 
-const spike: Flaw = :spike(47, 11)
-
-fn with_split_start(pulses: [Pulse]) -> List<Pulse> { with_glitch(pulses, 8, :split) }
-
 test "a burst with a glitch in its preamble and no valid copy is counted" {
-  decoded = decode(with_flaw(burst_of([loft.bits() ^ 1]), each(0..8), spike))
+  decoded = decode(with_glitch(burst_of([loft.bits() ^ 1]), each(0..8), short_spike))
   expect decoded.readings.is_empty() and decoded.unreadable_bursts == 1
 }
 
 test "a glitch doesn't lose a burst when noise has kept the one before it open" {
   false_starts = List.filled(500, Pulse { on: 4000, off: 2000 })
-  pulses = loft.burst() + false_starts + with_flaw(cellar.burst(1), each(0..8), spike)
+  pulses = loft.burst() + false_starts + with_glitch(cellar.burst(1), each(0..8), short_spike)
   expect frames(pulses) == [loft.bits(), cellar.bits()]
 }
 
 test "nor when an earlier preamble takes its first pulse for a start" {
-  pulses =
-    loft.burst(0, unit: 100) + quiet(1m) + with_flaw(cellar.burst(1, unit: 600), each(0..8), spike)
+  pulses = loft.burst(0, unit: 100)
+    + quiet(1m)
+    + with_glitch(cellar.burst(1, unit: 600), each(0..8), short_spike)
   expect frames(pulses) == [cellar.bits()]
 }
 
 // A clean preamble has to wait if its last pulses, or the start after it, are damaged.
 test "a preamble with a glitch doesn't keep the next from waiting for its start" {
-  earlier = with_flaw(loft.burst(each(0, 3), unit: each(250, 500)), 4, spike)
+  earlier = with_glitch(loft.burst(each(0, 3), unit: each(250, 500)), 4, short_spike)
   false_start: List<Pulse> = each([], [Pulse { on: 4000, off: 2000 }])
-  later = each(with_split_start(cellar.burst(2)), with_flaw(cellar.burst(1), 6, spike))
+  later = each(
+    with_glitch(cellar.burst(2), first_start, long_dropout),
+    with_glitch(cellar.burst(1), 6, short_spike),
+  )
   expect frames(earlier + false_start + quiet(10ms) + later) == frames(earlier) + [cellar.bits()]
 }
 
 test "zeros, a glitch and a long pulse of noise don't take a waiting preamble's burst" {
   pulses = cellar.burst(2)
-  noisy = with_flaw(pulses[..38], 34, spike) + [Pulse { on: 8000, off: 4000 }] + pulses[38..]
-  expect frames(with_split_start(noisy)) == [cellar.bits()]
+  noisy =
+    with_glitch(pulses[..38], 34, short_spike) + [Pulse { on: 8000, off: 4000 }] + pulses[38..]
+  expect frames(with_glitch(noisy, first_start, long_dropout)) == [cellar.bits()]
 }
 
 test "noise that runs into a preamble doesn't spoil the speed that it waits with" {
@@ -136,7 +124,7 @@ test "noise that runs into a preamble doesn't spoil the speed that it waits with
 
 test "nor the speed of one that has a pulse missing" {
   lead_in = List.filled(each(0..7), Pulse { on: each(350, 500), off: each(350, 700, 1000) })
-  pulses = quiet(1s) + lead_in + with_flaw(cellar.burst(1), each(1..8), :missing)
+  pulses = quiet(1s) + lead_in + with_glitch(cellar.burst(1), each(1..8), :missing)
   expect frames(pulses) == [cellar.bits()]
 }
 
@@ -144,18 +132,19 @@ test "ones and a glitch don't take the place of a preamble that lost its second 
   message = Message { id: leak_sensor(2), value: 119 }
   pulses = Transmission { message, unit: 100, stretch: -18, copies: 2 }.as_heard(0)
   damaged = with_glitch(with_glitch(pulses, each(10..58), :run_together), 9, :run_together)
-  expect frames(with_flaw(damaged, 2, :missing)) == [message.bits()]
+  expect frames(with_glitch(damaged, 2, :missing)) == [message.bits()]
 }
 
 test "noise like a preamble with a glitch doesn't split a burst" {
-  stray = with_flaw(loft.burst(0), each(2..6), spike)
-  pulses = loft.burst(1) + quiet(each(0ms, 300ms)) + stray + loft.burst(1)[8..]
+  stray = with_glitch(loft.burst(0), each(2..6), short_spike)
+  pulses = loft.burst(1) + quiet(each(0ms, 300ms)) + stray + loft.burst(1)[first_start..]
   expect frames(pulses) == [loft.bits()]
 }
 
 test "nor does a clean one inside a copy, after a glitch in the burst's own" {
   pulses = loft.burst()
-  expect frames(with_flaw(pulses[..80] + pulses[..8] + pulses[80..], 4, spike)) == [loft.bits()]
+  expect frames(with_glitch(pulses[..80] + pulses[..8] + pulses[80..], 4, short_spike))
+    == [loft.bits()]
 }
 
 // Six zeros are a square wave at half speed, so this frame seems to end in a preamble.
@@ -179,7 +168,7 @@ test "nor is it if its zeros are hurried and the next copy is slow" {
   for edit bit in pulses[second_start + 1..] { bit.off += 400 }
 
   expect frames(pulses) == [message.bits()]
-  expect frames(with_flaw(pulses, 4, spike)) == [message.bits()]
+  expect frames(with_glitch(pulses, 4, short_spike)) == [message.bits()]
 }
 
 test "one long pulse of noise after six zeros spoils only its own copy" {
@@ -204,20 +193,21 @@ test "a burst that cuts into a copy is read, even if its preamble passes for bit
 }
 
 test "a burst that fades out and comes back is still one reading" {
-  pulses = loft.burst(1) + quiet(each(1ms, 300ms, 5s)) + loft.burst(2)[8..]
+  pulses = loft.burst(1) + quiet(each(1ms, 300ms, 5s)) + loft.burst(2)[first_start..]
   expect frames(pulses) == [loft.bits()]
 }
 
 test "a valid copy counts after a fade of three copies" {
-  expect frames(burst_of([loft.bits() ^ 1]) + quiet(306ms) + loft.burst(1)[8..]) == [loft.bits()]
+  expect frames(burst_of([loft.bits() ^ 1]) + quiet(306ms) + loft.burst(1)[first_start..])
+    == [loft.bits()]
 }
 
 test "later copies whose preamble was lost don't outvote an earlier burst" {
-  expect frames(loft.burst(1) + quiet(1s) + cellar.burst()[8..]) == [loft.bits()]
+  expect frames(loft.burst(1) + quiet(1s) + cellar.burst()[first_start..]) == [loft.bits()]
 }
 
 test "nor do they if they follow it at once" {
-  collided = loft.burst(each(2, 3))[8..]
+  collided = loft.burst(each(2, 3))[first_start..]
   expect frames(cellar.burst(2) + quiet(50ms) + collided) == [cellar.bits()]
 }
 
@@ -261,23 +251,10 @@ test "bursts are read through noise, stretched pulses and jitter of a tenth of a
   expect frames(pulses) == sent.map(one => one.message.bits())
 }
 
-type Glitch = lost | faded | split | extra_blip | run_together
-
-fn with_glitch(pulses: [Pulse], at: Size, glitch: Glitch) -> List<Pulse> {
-  hit = pulses[at]
-  third = hit.on / 3
-  heard: List<Pulse> = match glitch {
-    :lost => []
-    :faded => [Pulse { on: 0, off: hit.period() }]
-    :split => [Pulse { on: third, off: third }, Pulse { on: hit.on - 2 * third, off: hit.off }]
-    :extra_blip => [Pulse { on: 40, off: 90 }, hit]
-    :run_together => [Pulse { on: hit.period(), off: 0 }]
-  }
-
-  pulses[..at] + heard + pulses[at + 1..]
-}
-
-test "no one glitch loses a burst that still has a copy" (one: Transmission, glitch: Glitch) {
+test "no one glitch loses a burst that still has a copy" (
+  one: Transmission,
+  glitch: ContainedGlitch,
+) {
   pulses = one.message.burst(one.copies + 1, one.unit).map(exact => {
     stretch = one.unit * one.stretch / 100
     Pulse { on: exact.on + stretch, off: exact.off - stretch }
@@ -289,35 +266,6 @@ test "no one glitch loses a burst that still has a copy" (one: Transmission, gli
 }
 
 type PreambleIndex = Int where 0 <= it < 8
-type Percent = Int where 1 <= it <= 99
-
-// These keep the time. The first number says where in the gap or the pulse it falls, and the second
-// how much of the rest it takes.
-type Flaw = spike(Percent, Percent) | dropout(Percent, Percent) | missing
-
-fn with_flaw(pulses: [Pulse], at: Size, flaw: Flaw) -> List<Pulse> {
-  var heard = copy pulses
-  hit = pulses[at]
-  match flaw {
-    :spike(place, share) => {
-      heard[at].off = hit.off * place / 100
-      rest = hit.off - heard[at].off
-      heard.insert(at + 1, Pulse { on: rest * share / 100, off: rest - rest * share / 100 })
-    }
-    :dropout(place, share) => {
-      on = hit.on * place / 100
-      off = (hit.on - on) * share / 100
-      heard[at].on -= on + off
-      heard.insert(at, Pulse { on, off })
-    }
-    :missing => {
-      _ = heard.remove(at)
-      heard[at - 1].off += hit.period()
-    }
-  }
-
-  heard
-}
 
 // A moment's quiet, and then the burst with its stretch and jitter of a tenth of a unit.
 fn Transmission.as_heard(self, seed: u32) -> List<Pulse> {
@@ -331,11 +279,11 @@ fn Transmission.as_heard(self, seed: u32) -> List<Pulse> {
 }
 
 // The earlier burst may have been cut off anywhere, even straight after its preamble.
-test "a burst with one flaw in its preamble is read once, at the time of its first start pulse" (
+test "a burst with one glitch in its preamble is read once, at the time of its first start pulse" (
   earlier: Transmission,
   cut_at: u8,
   one: Transmission,
-  flaw: Flaw,
+  glitch: PreambleGlitch,
   seed: u32,
 ) {
   whole = earlier.as_heard(seed)
@@ -343,29 +291,29 @@ test "a burst with one flaw in its preamble is read once, at the time of its fir
   pulses = one.as_heard(seed)
   began = Moment.epoch() + length_of(before + pulses[..9])
   for at in 1..9 {
-    heard = before + with_flaw(pulses, at, flaw)
+    heard = before + with_glitch(pulses, at, glitch)
     expect frames(heard) == frames(before) + [one.message.bits()]
     expect decode(heard).readings.last()?.at == began
-    expect decode(with_flaw(pulses, at, flaw)).unreadable_bursts == 0
+    expect decode(with_glitch(pulses, at, glitch)).unreadable_bursts == 0
   }
 }
 
-test "one flaw in the preamble doesn't lose a burst whose first start and first copy are damaged" (
+test "one glitch in the preamble doesn't lose a burst whose first start and first copy are damaged" (
   one: Transmission,
-  flaw: Flaw,
+  glitch: PreambleGlitch,
   at: PreambleIndex,
-  in_start: Glitch,
-  in_copy: Glitch,
+  in_start: ContainedGlitch,
+  in_copy: ContainedGlitch,
   seed: u32,
 ) {
   pulses = Transmission { ..one, copies: 2 }.as_heard(seed)
   for bit in 10..58 {
     damaged = with_glitch(with_glitch(pulses, bit, in_copy), 9, in_start)
-    expect frames(with_flaw(damaged, 1 + at, flaw)) == [one.message.bits()]
+    expect frames(with_glitch(damaged, 1 + at, glitch)) == [one.message.bits()]
   }
 }
 
-type PreambleDamage = List<(PreambleIndex, Flaw)> where it.size <= 4
+type PreambleDamage = List<(PreambleIndex, PreambleGlitch)> where it.size <= 4
 
 test "however its preamble is damaged, a burst gives at most its own reading" (
   one: Transmission,
@@ -375,7 +323,10 @@ test "however its preamble is damaged, a burst gives at most its own reading" (
   seed: u32,
 ) {
   var pulses = one.as_heard(seed)
-  for (at, flaw) in damage.sorted_by(((at, _)) => -at) { pulses = with_flaw(pulses, 1 + at, flaw) }
+  for (at, glitch) in damage.sorted_by(((at, _)) => -at) {
+    pulses = with_glitch(pulses, 1 + at, glitch)
+  }
+
   for (on, off) in stray {
     pulses.insert(1 + stray_at, Pulse { on: on * one.unit / 2, off: off * one.unit / 2 })
   }
@@ -430,15 +381,18 @@ test "any pulses at all can be heard" (pulses: List<Pulse>) {
 }
 
 test "a valid copy counts after twenty broken ones" {
-  (at, glitch) = (each(1, 5, 25, 47), each(Glitch.faded, Glitch.split, Glitch.extra_blip))
+  (at, glitch) = (each(1, 5, 25, 47), each(Glitch.faded, long_dropout, Glitch.extra_blip))
   var pulses = burst_of(List.filled(each(0, 1), loft.bits() ^ 1))
-  for _ in 0..20 { pulses += with_glitch(loft.burst(1)[8..], at, glitch) }
-  expect frames(pulses + loft.burst(1)[8..]) == [loft.bits()]
+  for _ in 0..20 {
+    pulses += with_glitch(loft.burst(1)[first_start..], at, glitch)
+  }
+
+  expect frames(pulses + loft.burst(1)[first_start..]) == [loft.bits()]
 }
 
 test "copies that lost their preamble don't outvote a burst from before a second of noise" {
   false_starts = repeated([Pulse { on: 4000, off: 2000 }] + quiet(194ms), 1s)
-  dry = Message { ..cellar, value: 0 }.burst(5)[8..]
+  dry = Message { ..cellar, value: 0 }.burst(5)[first_start..]
   expect frames(cellar.burst() + each(false_starts, hiss(1s, 1)) + dry) == [cellar.bits()]
 }
 
@@ -463,13 +417,13 @@ fn Lull.pulses(self, unit: Int, seed: u32) -> List<Pulse> {
 }
 
 // None of these loses a burst of two copies that's heard by itself.
-type Mishap = nothing | in_preamble(PreambleIndex, Flaw) | in_first_start(Glitch)
+type Mishap = nothing | in_preamble(PreambleIndex, PreambleGlitch) | in_first_start(ContainedGlitch)
 
 fn Transmission.with_mishap(self, mishap: Mishap, seed: u32) -> List<Pulse> {
   pulses = Transmission { ..self, copies: max(@copies, 2) }.as_heard(seed)
   match mishap {
     :nothing => pulses
-    :in_preamble(at, flaw) => with_flaw(pulses, 1 + at, flaw)
+    :in_preamble(at, glitch) => with_glitch(pulses, 1 + at, glitch)
     :in_first_start(glitch) => with_glitch(pulses, 9, glitch)
   }
 }
@@ -509,8 +463,8 @@ test "a burst is read long after another has stopped, whatever noise is between 
 test "what passed for a preamble ten minutes ago doesn't lose a burst with a damaged start" {
   warm = Message { id: thermometer(1), value: 90 }
   (before, unit) =
-    each((burst_of([], 310), 525), (with_flaw(warm.burst(unit: 250), 4, :spike(40, 34)), 1000))
-  later = with_glitch(cellar.burst(3, unit), 8, each(Glitch.split, Glitch.faded))
+    each((burst_of([], 310), 525), (with_glitch(warm.burst(unit: 250), 4, :spike(40, 34)), 1000))
+  later = with_glitch(cellar.burst(3, unit), first_start, each(long_dropout, Glitch.faded))
   expect_independent(before + quiet(10m), later)
 }
 
@@ -520,7 +474,7 @@ test "nor does one from five seconds ago make up a burst that gave no reading" {
   var pulses = List<Pulse>()
   for (exact, stretch) in [(dry.burst(1, 155), 8), (freezing.burst(3, 1652), 255)] {
     heard = exact.map(pulse => Pulse { on: pulse.on + stretch, off: pulse.off - stretch })
-    pulses += with_flaw(heard, 4, :missing) + quiet(5s)
+    pulses += with_glitch(heard, 4, :missing) + quiet(5s)
   }
 
   expect frames(pulses) == [dry.bits(), freezing.bits()]
@@ -528,7 +482,7 @@ test "nor does one from five seconds ago make up a burst that gave no reading" {
 }
 
 test "a preamble isn't taken for the bits of a faster one just before it" {
-  later = with_split_start(cellar.burst(2, each(400, 500, 600)))
+  later = with_glitch(cellar.burst(2, each(400, 500, 600)), first_start, long_dropout)
   pulses = burst_of([], 250) + quiet(10ms) + later
   expect frames(pulses) == [cellar.bits()] and decode(pulses).unreadable_bursts == 0
 }
@@ -574,7 +528,11 @@ test "nor if two do, at any speed, however many of its copies lie between them" 
   other = Message { id: thermometer(2), value: 90 }
   first = burst_of(List.filled(each(1, 6), other.bits() ^ each(0, 1)), each(200, 500, 1200))
   second = burst_of([cellar.bits() ^ 1], 450)
-  pulses = loft.burst(1) + first + loft.burst(each(0, 1, 40))[8..] + second + loft.burst(1)[8..]
+  pulses = loft.burst(1)
+    + first
+    + loft.burst(each(0, 1, 40))[first_start..]
+    + second
+    + loft.burst(1)[first_start..]
   expect frames(pulses) == [loft.bits()] + frames(first)
   expect decode(pulses).unreadable_bursts == 2 - frames(first).size
 }
@@ -600,13 +558,14 @@ test "a damaged burst straight after another is read if it says something new" {
 }
 
 test "another sensor's lone preamble between two copies shows by its speed" {
-  decoded = decode(loft.burst(1) + burst_of([], each(410, 450, 550, 650)) + loft.burst(2)[8..])
+  decoded =
+    decode(loft.burst(1) + burst_of([], each(410, 450, 550, 650)) + loft.burst(2)[first_start..])
   expect decoded.readings.size == 1 and decoded.unreadable_bursts == 1
 }
 
 test "a burst gives one reading even if the sensor that cuts in has the same identifier" {
   twin = Message { ..loft, value: 0 }
-  pulses = loft.burst(1) + twin.burst(1) + burst_of([0], 450) + loft.burst(1)[8..]
+  pulses = loft.burst(1) + twin.burst(1) + burst_of([0], 450) + loft.burst(1)[first_start..]
   expect frames(pulses) == [loft.bits(), twin.bits()]
 }
 

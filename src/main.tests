@@ -5,10 +5,11 @@ import server/scenarios {
   CommandResult, check_all_or_nothing, check_concurrent, read_file, run_command, start_command,
   write_file,
 }
+import ./interference { short_dropout, with_glitch }
 import ./timing { Pulse }
 import ./transmitter {
-  Message, Sent, burst_of, hiss, leak_sensor, length_of, quiet, recording_text, repeated, said,
-  text_of, thermometer,
+  Message, Sent, burst_of, first_start, hiss, leak_sensor, length_of, quiet, recording_text,
+  repeated, said, text_of, thermometer,
 }
 
 const loft = thermometer(0x3A7F)
@@ -1260,23 +1261,18 @@ test "the other commands refuse --brief" with scenarios {
 
 const dry_burst: List<Pulse> = Message { id: cellar, value: 0 }.burst()
 const wet_burst: List<Pulse> = Message { id: cellar, value: 1 }.burst()
-const dropout: List<Pulse> = [Pulse { on: 2000, off: 100 }, Pulse { on: 1900, off: 2000 }]
-
-fn with_first_start(burst: [Pulse], heard: [Pulse]) -> List<Pulse> {
-  burst[..8] + heard + burst[9..]
-}
 
 test "bursts with noise between them are each read" with scenarios {
   false_starts = repeated([Pulse { on: 4000, off: 2000 }] + quiet(194ms), 1m)
   heard = wet_burst
     + false_starts
-    + with_first_start(dry_burst, dropout)
+    + with_glitch(dry_burst, first_start, short_dropout)
     + false_starts
-    + with_first_start(dry_burst, dropout)
+    + with_glitch(dry_burst, first_start, short_dropout)
     + quiet(59_058ms)
     + dry_burst
     + hiss(10s, each(1, 2, 3))
-    + with_first_start(wet_burst, dropout)
+    + with_glitch(wet_burst, first_start, short_dropout)
     + quiet(1m)
   with_tool(() => {
     succeed("assign L-0C21 Cellar")
@@ -1296,9 +1292,9 @@ test "a preamble from ten minutes before doesn't spoil a burst" with scenarios {
   faded = quiet(1m) + burst_of([], 250) + quiet(10m)
   heard = dry_burst
     + faded
-    + with_first_start(wet_burst, dropout)
+    + with_glitch(wet_burst, first_start, short_dropout)
     + faded
-    + with_first_start(wet_burst, quiet(6ms))
+    + with_glitch(wet_burst, first_start, :faded)
     + quiet(1m)
   with_tool(() => {
     succeed("assign L-0C21 Cellar")

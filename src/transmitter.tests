@@ -29,6 +29,9 @@ fn pulse(on_units: Int, off_units: Int, unit: Int) -> Pulse {
   Pulse { on: on_units * unit, off: off_units * unit }
 }
 
+// The index of a burst's first start pulse, which follows its preamble.
+pub const first_start = 8
+
 // The pulses of a preamble and these copies, which a test may have damaged.
 pub fn burst_of(copies: [u64], unit: Int = 500) -> List<Pulse> {
   var pulses = List.filled(8, pulse(1, 1, unit))
