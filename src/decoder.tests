@@ -1,10 +1,10 @@
 import random
 import ./interference {
-  ContainedGlitch, Glitch, PreambleGlitch, long_dropout, short_spike, with_glitch,
+  ContainedGlitch, Glitch, Overlap, PreambleGlitch, StrayPulses, Transmission, Unit, distorted,
+  false_start, long_dropout, noise, short_spike, with_glitch,
 }
 import ./transmitter {
-  Message, Overlap, burst_of, first_start, hiss, leak_sensor, length_of, quiet, repeated,
-  thermometer,
+  Message, burst_of, first_start, leak_sensor, length_of, quiet, repeated, thermometer,
 }
 
 const loft = Message { id: thermometer(0x3A7F), value: 125 }
@@ -85,7 +85,7 @@ test "a burst with a glitch in its preamble and no valid copy is counted" {
 }
 
 test "a glitch doesn't lose a burst when noise has kept the one before it open" {
-  false_starts = List.filled(500, Pulse { on: 4000, off: 2000 })
+  false_starts = List.filled(500, false_start)
   pulses = loft.burst() + false_starts + with_glitch(cellar.burst(1), each(0..8), short_spike)
   expect frames(pulses) == [loft.bits(), cellar.bits()]
 }
@@ -100,12 +100,12 @@ test "nor when an earlier preamble takes its first pulse for a start" {
 // A clean preamble has to wait if its last pulses, or the start after it, are damaged.
 test "a preamble with a glitch doesn't keep the next from waiting for its start" {
   earlier = with_glitch(loft.burst(each(0, 3), unit: each(250, 500)), 4, short_spike)
-  false_start: List<Pulse> = each([], [Pulse { on: 4000, off: 2000 }])
+  between: List<Pulse> = each([], [false_start])
   later = each(
     with_glitch(cellar.burst(2), first_start, long_dropout),
     with_glitch(cellar.burst(1), 6, short_spike),
   )
-  expect frames(earlier + false_start + quiet(10ms) + later) == frames(earlier) + [cellar.bits()]
+  expect frames(earlier + between + quiet(10ms) + later) == frames(earlier) + [cellar.bits()]
 }
 
 test "zeros, a glitch and a long pulse of noise don't take a waiting preamble's burst" {
@@ -221,31 +221,16 @@ test "a recording that's cut short gives a reading once it has a whole copy" {
   expect frames(loft.burst()[..size]).size == if size >= 8 + 49 { 1 } else { 0 }
 }
 
-type Unit = Int where 100 <= it <= 5000
-type StretchPercent = Int where -30 <= it <= 30
-type CopyCount = Int where 1 <= it <= 5
-data Transmission { message: Message, unit: Unit, stretch: StretchPercent, copies: CopyCount }
-
-fn noise(edit rng: random.Rng, count: Size) -> List<Pulse> {
-  List.filled_by(count, _ => Pulse { on: 1 + rng.below(3000), off: 1 + rng.below(6000) })
-}
-
 test "bursts are read through noise, stretched pulses and jitter of a tenth of a unit" (
   sent: List<Transmission>,
   seed: u32,
 ) {
   var rng = random.new(seed), pulses = List<Pulse>()
   for one in sent {
-    pulses += quiet(10s) + noise(edit rng, rng.below(30))
-    stretch = one.unit * one.stretch / 100
-    jitter = one.unit / 10
-    for exact in one.message.burst(one.copies, one.unit) {
-      on = exact.on + stretch + rng.between(-jitter, jitter)
-      off = exact.off - stretch + rng.between(-jitter, jitter)
-      pulses.push(Pulse { on, off })
-    }
-
-    pulses += noise(edit rng, rng.below(30))
+    its_seed = u32(rng.below(1 << 32))
+    crackle = noise(1s, its_seed, longest: 6000)
+    (before, after) = (crackle.first_items(rng.below(30)), crackle.last_items(rng.below(30)))
+    pulses += quiet(10s) + before + one.as_heard(its_seed)[1..] + after
   }
 
   expect frames(pulses) == sent.map(one => one.message.bits())
@@ -255,28 +240,13 @@ test "no one glitch loses a burst that still has a copy" (
   one: Transmission,
   glitch: ContainedGlitch,
 ) {
-  pulses = one.message.burst(one.copies + 1, one.unit).map(exact => {
-    stretch = one.unit * one.stretch / 100
-    Pulse { on: exact.on + stretch, off: exact.off - stretch }
-  })
-
+  pulses = distorted(one.message.burst(one.copies + 1, one.unit), one.stretch_micros())
   for at in 0..8 + 2 * 49 {
     expect frames(with_glitch(pulses, at, glitch)) == [one.message.bits()]
   }
 }
 
 type PreambleIndex = Int where 0 <= it < 8
-
-// A moment's quiet, and then the burst with its stretch and jitter of a tenth of a unit.
-fn Transmission.as_heard(self, seed: u32) -> List<Pulse> {
-  var rng = random.new(seed)
-  stretch = @unit * @stretch / 100
-  jitter = @unit / 10
-  quiet(1ms) + @message.burst(@copies, @unit).map(exact => Pulse {
-    on: exact.on + stretch + rng.between(-jitter, jitter),
-    off: exact.off - stretch + rng.between(-jitter, jitter),
-  })
-}
 
 // The earlier burst may have been cut off anywhere, even straight after its preamble.
 test "a burst with one glitch in its preamble is read once, at the time of its first start pulse" (
@@ -318,7 +288,7 @@ type PreambleDamage = List<(PreambleIndex, PreambleGlitch)> where it.size <= 4
 test "however its preamble is damaged, a burst gives at most its own reading" (
   one: Transmission,
   damage: PreambleDamage,
-  stray: Noise,
+  stray: StrayPulses,
   stray_at: PreambleIndex,
   seed: u32,
 ) {
@@ -327,27 +297,22 @@ test "however its preamble is damaged, a burst gives at most its own reading" (
     pulses = with_glitch(pulses, 1 + at, glitch)
   }
 
-  for (on, off) in stray {
-    pulses.insert(1 + stray_at, Pulse { on: on * one.unit / 2, off: off * one.unit / 2 })
-  }
+  for extra in stray { pulses.insert(1 + stray_at, extra.at_speed(one.unit)) }
 
   expect frames(pulses).is_empty() or frames(pulses) == [one.message.bits()]
 }
 
-type HalfUnits = Int where 0 <= it <= 48
-type Noise = List<(HalfUnits, HalfUnits)> where it.size <= 3
-
 // The noise may also be a whole preamble and start, at another speed.
 test "noise inside a copy leaves just the one reading" (
   one: Transmission,
-  stray: Noise,
+  stray: StrayPulses,
   is_preamble: Bool,
 ) {
   pulses = one.message.burst(one.copies + 1, one.unit)
   interference = if is_preamble {
     one.message.burst(1, one.unit * 2)[..9]
   } else {
-    stray.map(((on, off)) => Pulse { on: on * one.unit / 2, off: off * one.unit / 2 })
+    stray.map(extra => extra.at_speed(one.unit))
   }
 
   for at in 9..8 + 2 * 49 {
@@ -371,10 +336,7 @@ test "a whole copy is read, whatever part of another sensor's burst comes after 
   expect frames(pulses + rest[lost % rest.size..]).first() == first.message.bits()
 }
 
-test "noise alone gives no reading" {
-  var rng = random.new(1)
-  expect frames(noise(edit rng, 200_000)).is_empty()
-}
+test "noise alone gives no reading" { expect frames(noise(21m, 1, longest: 6000)).is_empty() }
 
 test "any pulses at all can be heard" (pulses: List<Pulse>) {
   expect decode(pulses).readings.size <= pulses.size / 49
@@ -391,15 +353,15 @@ test "a valid copy counts after twenty broken ones" {
 }
 
 test "copies that lost their preamble don't outvote a burst from before a second of noise" {
-  false_starts = repeated([Pulse { on: 4000, off: 2000 }] + quiet(194ms), 1s)
+  false_starts = repeated([false_start] + quiet(194ms), 1s)
   dry = Message { ..cellar, value: 0 }.burst(5)[first_start..]
-  expect frames(cellar.burst() + each(false_starts, hiss(1s, 1)) + dry) == [cellar.bits()]
+  expect frames(cellar.burst() + each(false_starts, noise(1s, 1)) + dry) == [cellar.bits()]
 }
 
 type TooFewBits = Int where 0 <= it < bit_count
 
 // What a receiver hears while nobody is sending.
-type Lull = quiet | hiss | false_starts(bits: TooFewBits, gap_units: u8)
+type Lull = quiet | noise | false_starts(bits: TooFewBits, gap_units: u8)
 
 // Six seconds' worth, if the unit is 500 µs. It's fitted to the unit, so as to look like that
 // sensor. Its last pulses are empty, so that no preamble that the noise itself made is left
@@ -408,7 +370,7 @@ fn Lull.pulses(self, unit: Int, seed: u32) -> List<Pulse> {
   length = 12_000 * unit * 1us
   heard = match self {
     :quiet => return quiet(length)
-    :hiss => hiss(length, seed, 10 * unit)
+    :noise => noise(length, seed, 10 * unit)
     :false_starts(bits, gap_units) =>
       repeated(burst_of([seed], unit)[8..9 + bits] + quiet(gap_units * unit * 1us), length)
   }
@@ -473,8 +435,7 @@ test "nor does one from five seconds ago make up a burst that gave no reading" {
   freezing = Message { id: thermometer(0), value: 0 }
   var pulses = List<Pulse>()
   for (exact, stretch) in [(dry.burst(1, 155), 8), (freezing.burst(3, 1652), 255)] {
-    heard = exact.map(pulse => Pulse { on: pulse.on + stretch, off: pulse.off - stretch })
-    pulses += with_glitch(heard, 4, :missing) + quiet(5s)
+    pulses += with_glitch(distorted(exact, stretch), 4, :missing) + quiet(5s)
   }
 
   expect frames(pulses) == [dry.bits(), freezing.bits()]

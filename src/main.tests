@@ -5,11 +5,11 @@ import server/scenarios {
   CommandResult, check_all_or_nothing, check_concurrent, read_file, run_command, start_command,
   write_file,
 }
-import ./interference { short_dropout, with_glitch }
+import ./interference { false_start, noise, short_dropout, with_glitch }
 import ./timing { Pulse }
 import ./transmitter {
-  Message, Sent, burst_of, first_start, hiss, leak_sensor, length_of, quiet, recording_text,
-  repeated, said, text_of, thermometer,
+  Message, Sent, burst_of, first_start, leak_sensor, length_of, quiet, recording_text, repeated,
+  said, text_of, thermometer,
 }
 
 const loft = thermometer(0x3A7F)
@@ -1263,7 +1263,7 @@ const dry_burst: List<Pulse> = Message { id: cellar, value: 0 }.burst()
 const wet_burst: List<Pulse> = Message { id: cellar, value: 1 }.burst()
 
 test "bursts with noise between them are each read" with scenarios {
-  false_starts = repeated([Pulse { on: 4000, off: 2000 }] + quiet(194ms), 1m)
+  false_starts = repeated([false_start] + quiet(194ms), 1m)
   heard = wet_burst
     + false_starts
     + with_glitch(dry_burst, first_start, short_dropout)
@@ -1271,7 +1271,7 @@ test "bursts with noise between them are each read" with scenarios {
     + with_glitch(dry_burst, first_start, short_dropout)
     + quiet(59_058ms)
     + dry_burst
-    + hiss(10s, each(1, 2, 3))
+    + noise(10s, each(1, 2, 3))
     + with_glitch(wet_burst, first_start, short_dropout)
     + quiet(1m)
   with_tool(() => {

@@ -1,7 +1,6 @@
 // A sensor for tests. It's written from the format's description, and shares no code with the
 // decoder.
 import crc
-import random
 import ./frame { Frame }
 import ./outcome { Decoded, Reading }
 import ./recording { Damage, Recording }
@@ -58,63 +57,7 @@ pub fn repeated(pattern: [Pulse], length: Duration) -> List<Pulse> {
   pulses
 }
 
-// Noise with each length from 20 µs to `longest`, for at least this long.
-pub fn hiss(length: Duration, seed: u32, longest: Int = 5000) -> List<Pulse> {
-  var rng = random.new(seed), pulses = List<Pulse>(), left = length.micros()
-  while left > 0 {
-    (on, off) = (rng.between(20, longest), rng.between(20, longest))
-    pulses.push(Pulse { on, off })
-    left -= on + off
-  }
-
-  pulses
-}
-
 pub fn length_of(pulses: [Pulse]) -> Duration { pulses.sum(one => one.on + one.off) * 1us }
-
-// When each pulse goes on, and then off, in microseconds.
-fn spans_of(pulses: [Pulse], from: Int) -> List<(Int, Int)> {
-  var spans = List<(Int, Int)>(), at = from
-  for one in pulses {
-    if one.on > 0 { spans.push((at, at + one.on)) }
-    at += one.on + one.off
-  }
-
-  spans
-}
-
-// A receiver may be on whenever either sensor is, or hear only the later one while that's sending.
-pub type Overlap = merged | drowned
-
-// What's heard if the second sensor begins this long after the first.
-pub fn Overlap.of(self, first: [Pulse], second: [Pulse], after: Duration) -> List<Pulse> {
-  (from, until) = (after.micros(), (after + length_of(second)).micros())
-  var spans = spans_of(second, from)
-  for (rise, fall) in spans_of(first, 0) {
-    match self {
-      :merged => spans.push((rise, fall))
-      :drowned => {
-        if rise < from { spans.push((rise, min(fall, from))) }
-        if fall > until { spans.push((max(rise, until), fall)) }
-      }
-    }
-  }
-
-  var heard = quiet(0s), at = 0
-  for (rise, fall) in spans.sorted() {
-    if rise > at {
-      heard[heard.size - 1].off = rise - at
-      heard.push(Pulse { on: fall - rise, off: 0 })
-    } else if fall > at {
-      heard[heard.size - 1].on += fall - at
-    }
-
-    at = max(at, fall)
-  }
-
-  heard[heard.size - 1].off = max(length_of(first).micros(), until) - at
-  heard
-}
 
 pub fn text_of(pulses: [Pulse]) -> Text { pulses.map(one => "{one.on} {one.off}\n").join("") }
 
