@@ -90,7 +90,7 @@ test "a glitch doesn't lose a burst when noise has kept the one before it open" 
   expect frames(pulses) == [loft.bits(), cellar.bits()]
 }
 
-test "nor when an earlier preamble takes its first pulse for a start" {
+test "a glitch doesn't lose a burst whose first pulse could start an earlier preamble's copy" {
   pulses = loft.burst(0, unit: 100)
     + quiet(1m)
     + with_glitch(cellar.burst(1, unit: 600), each(0..8), short_spike)
@@ -122,7 +122,7 @@ test "noise that runs into a preamble doesn't spoil the speed that it waits with
   expect frames(List.filled(each(0..9), Pulse { on: 400, off: 400 }) + pulses) == [cellar.bits()]
 }
 
-test "nor the speed of one that has a pulse missing" {
+test "noise that runs into a preamble with a missing pulse doesn't spoil its speed" {
   lead_in = List.filled(each(0..7), Pulse { on: each(350, 500), off: each(350, 700, 1000) })
   pulses = quiet(1s) + lead_in + with_glitch(cellar.burst(1), each(1..8), :missing)
   expect frames(pulses) == [cellar.bits()]
@@ -141,7 +141,7 @@ test "noise like a preamble with a glitch doesn't split a burst" {
   expect frames(pulses) == [loft.bits()]
 }
 
-test "nor does a clean one inside a copy, after a glitch in the burst's own" {
+test "a clean preamble inside a copy doesn't split a burst whose own preamble had a glitch" {
   pulses = loft.burst()
   expect frames(with_glitch(pulses[..80] + pulses[..8] + pulses[80..], 4, short_spike))
     == [loft.bits()]
@@ -158,7 +158,7 @@ test "a copy that ends in six zeros isn't the next one's preamble" {
   expect frames(message.burst()) == [message.bits()]
 }
 
-test "nor is it if its zeros are hurried and the next copy is slow" {
+test "a copy that ends in six hurried zeros isn't the preamble of a slow one after it" {
   message = ending_in_zeros()
   var pulses = message.burst(2)
   second_start = 8 + 49
@@ -206,12 +206,12 @@ test "later copies whose preamble was lost don't outvote an earlier burst" {
   expect frames(loft.burst(1) + quiet(1s) + cellar.burst()[first_start..]) == [loft.bits()]
 }
 
-test "nor do they if they follow it at once" {
+test "copies whose preamble was lost don't outvote a burst that they follow at once" {
   collided = loft.burst(each(2, 3))[first_start..]
   expect frames(cellar.burst(2) + quiet(50ms) + collided) == [cellar.bits()]
 }
 
-test "nor if the end of one of them runs on from its only copy" {
+test "a burst's only copy is read even if part of another sensor's runs on from it" {
   collided = loft.burst()[each(9..8 + 49 - 3)..]
   expect frames(cellar.burst(1) + collided) == [cellar.bits()]
 }
@@ -430,7 +430,7 @@ test "what passed for a preamble ten minutes ago doesn't lose a burst with a dam
   expect_independent(before + quiet(10m), later)
 }
 
-test "nor does one from five seconds ago make up a burst that gave no reading" {
+test "what passed for a preamble five seconds ago doesn't make up a burst that gave no reading" {
   dry = Message { id: leak_sensor(0xFFFF), value: 0 }
   freezing = Message { id: thermometer(0), value: 0 }
   var pulses = List<Pulse>()
@@ -485,7 +485,7 @@ test "no burst gives two readings, whenever another sensor sends during it" (
   }
 }
 
-test "nor if two do, at any speed, however many of its copies lie between them" {
+test "a burst that two sensors cut into gives one reading, however far apart they are" {
   other = Message { id: thermometer(2), value: 90 }
   first = burst_of(List.filled(each(1, 6), other.bits() ^ each(0, 1)), each(200, 500, 1200))
   second = burst_of([cellar.bits() ^ 1], 450)

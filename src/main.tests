@@ -26,8 +26,9 @@ fn bad_night() -> Text {
   recording_text(sent, 20m)
 }
 
-const start = "--start 2027-01-05T00:00:00Z"
-const times = start + " --now 2027-01-05T00:20:00Z"
+const from_midnight = "--start 2027-01-05T00:00:00Z"
+
+fn judged_at(time_of_day: Str) -> Text { "{from_midnight} --now 2027-01-05T{time_of_day}:00Z" }
 
 fn with_tool(scene: fn()) {
   night = bad_night()
@@ -44,14 +45,15 @@ const night_log = """
 
 test "log prints each reading, from a file or from standard input" with scenarios {
   with_tool(() => {
-    expect run_command("log night {times}") == CommandResult { stdout: night_log }
-    expect run_command("log - {times}", input: bad_night()) == CommandResult { stdout: night_log }
+    expect run_command("log night {judged_at("00:20")}") == CommandResult { stdout: night_log }
+    expect run_command("log - {judged_at("00:20")}", input: bad_night())
+      == CommandResult { stdout: night_log }
   })
 }
 
 test "the owner chooses what counts as cold" with scenarios {
   with_tool(() => {
-    expect run_command("log night {times} --cold-below 6.2").stdout
+    expect run_command("log night {judged_at("00:20")} --cold-below 6.2").stdout
       == night_log.replace("warm", "COLD")
   })
 }
@@ -59,18 +61,19 @@ test "the owner chooses what counts as cold" with scenarios {
 test "log reports what it couldn't decode, and carries on" with scenarios {
   with_tool(() => {
     garbled = text_of(burst_of([1, 1]))
-    expect run_command("log - {times}", input: "oops\n{bad_night()}{garbled}") == CommandResult {
-      exit_code: 1,
-      stdout: night_log,
-      stderr: "pulses: 1 burst gave no valid reading\n"
-        + "pulses: skipped 1 damaged line, starting at line 1, so later times may be too early\n",
-    }
+    expect run_command("log - {judged_at("00:20")}", input: "oops\n{bad_night()}{garbled}")
+      == CommandResult {
+        exit_code: 1,
+        stdout: night_log,
+        stderr: "pulses: 1 burst gave no valid reading\n"
+          + "pulses: skipped 1 damaged line, starting at line 1, so later times may be too early\n",
+      }
   })
 }
 
 test "a missing file or start is refused" with scenarios {
   with_tool(() => {
-    expect run_command("log x {times}")
+    expect run_command("log x {judged_at("00:20")}")
       == CommandResult { exit_code: 2, stderr: "pulses: \"x\": no such file or folder\n" }
     expect run_command("log night").exit_code == 2
   })
@@ -78,7 +81,7 @@ test "a missing file or start is refused" with scenarios {
 
 test "a reader that goes away ends the tool with 141" with scenarios {
   with_tool(() => {
-    process = start_command("log night {times}")
+    process = start_command("log night {judged_at("00:20")}")
     process.close_output()
     expect process.wait_for_exit(1m) == 141
   })
@@ -94,15 +97,15 @@ test "a sensor is in a room from when it's assigned until it's forgotten" with s
   with_tool(() => {
     expect run_command("assign t-3a7f 'North loft'")
       == CommandResult { stdout: "T-3A7F is in North loft.\n" }
-    expect run_command("log night {times}").stdout
+    expect run_command("log night {judged_at("00:20")}").stdout
       == night_log.replace("T-3A7F  (no room)", "T-3A7F  North loft")
-    expect run_command("log night {times} --rooms other.json").stdout == night_log
+    expect run_command("log night {judged_at("00:20")} --rooms other.json").stdout == night_log
 
     expect run_command("assign T-3A7F Hall")
       == refused("T-3A7F is already in North loft; forget it first")
     expect run_command("forget T-3A7F") == CommandResult { stdout: "T-3A7F is forgotten.\n" }
     expect run_command("forget T-3A7F") == refused("T-3A7F isn't assigned to a room")
-    expect run_command("log night {times}").stdout == night_log
+    expect run_command("log night {judged_at("00:20")}").stdout == night_log
   })
 }
 
@@ -143,9 +146,9 @@ test "a damaged file of rooms is neither used nor overwritten" with scenarios {
     outcome = run_command(
       each(
         "assign L-0C21 Cellar",
-        "log night {times}",
-        "incidents night {times}",
-        acknowledge("damage", "00:00:00"),
+        "log night {judged_at("00:20")}",
+        "incidents night {judged_at("00:20")}",
+        acknowledge_command("damage", "00:00:00"),
       )
     )
     expect outcome.exit_code == 2 and outcome.stderr.contains("the file of rooms is damaged")
@@ -166,7 +169,7 @@ table Change     | arguments: Str {
 test "two commands at once act as if one ran after the other" with scenarios {
   with_tool(() => {
     succeed("assign T-3A7F Loft")
-    succeed(acknowledge("T-3A7F", "00:00:00"))
+    succeed(acknowledge_command("T-3A7F", "00:00:00"))
     check_concurrent(each(Change.all).arguments, each(Change.all).arguments)
   })
 }
@@ -174,7 +177,7 @@ test "two commands at once act as if one ran after the other" with scenarios {
 test "whatever fails, the rooms are the old ones or the new ones" with scenarios {
   with_tool(() => {
     succeed("assign T-3A7F Loft")
-    succeed(acknowledge("T-3A7F", "00:00:00"))
+    succeed(acknowledge_command("T-3A7F", "00:00:00"))
     check_all_or_nothing(each(Change.all).arguments)
   })
 }
@@ -204,13 +207,14 @@ test "status shows each room's last reading, and who needs attention" with scena
       NEEDS ATTENTION: Loft (T-3A7F), Cellar (L-0C21), Küche (L-FFFF)
 
       """
-    expect run_command("status night {times}") == CommandResult { exit_code: 1, stdout }
+    expect run_command("status night {judged_at("00:20")}")
+      == CommandResult { exit_code: 1, stdout }
   })
 }
 
 test "water needs attention even where there's no room" with scenarios {
   with_tool(() => {
-    outcome = run_command("status night {times}")
+    outcome = run_command("status night {judged_at("00:20")}")
     expect outcome.exit_code == 1 and outcome.stdout.ends_with("\nNEEDS ATTENTION: L-0C21\n")
   })
 }
@@ -218,7 +222,7 @@ test "water needs attention even where there's no room" with scenarios {
 test "a sensor that goes silent keeps its last alarm" with scenarios {
   with_tool(() => {
     assign_rooms()
-    stdout = run_command("status night {times} --silent-after 5m").stdout
+    stdout = run_command("status night {judged_at("00:20")} --silent-after 5m").stdout
     expect stdout.contains(
       "SILENT for 7m 59s  2027-01-05T00:12:00Z  at 2027-01-05T00:12:00Z it was WET"
     )
@@ -229,7 +233,7 @@ test "a room that froze and thawed is noted as having frozen" with scenarios {
   with_tool(() => {
     succeed("assign T-3A7F Loft")
     sent = [said(1m, loft, -30), said(6m, loft, 20), said(11m, loft, each(70, 40))]
-    stdout = run_command("status - {times}", input: recording_text(sent, 20m)).stdout
+    stdout = run_command("status - {judged_at("00:20")}", input: recording_text(sent, 20m)).stdout
     expect stdout.contains("  at 2027-01-05T00:01:00Z it was FREEZING, -3.0 °C\n")
   })
 }
@@ -252,7 +256,7 @@ test "when the receiver dies, good news turns to silence by the clock" with scen
 
 test "all isn't well with no rooms, or with a damaged recording" with scenarios {
   with_tool(() => {
-    outcome = run_command("status - {times}", input: each("", calm_night()))
+    outcome = run_command("status - {judged_at("00:20")}", input: each("", calm_night()))
     expect outcome.exit_code == 1 and outcome.stdout.contains("No sensor has a room yet")
     assign_rooms()
     stdout = """
@@ -272,18 +276,19 @@ test "all isn't well with no rooms, or with a damaged recording" with scenarios 
       NEEDS ATTENTION: the recording has damaged lines, so an alarm may be missing.
 
       """
-    expect run_command("status - {times}", input: "oops\n" + calm_night()) == CommandResult {
-      exit_code: 1,
-      stdout,
-      stderr: "pulses: skipped 1 damaged line, starting at line 1, so later times may be too early\n",
-    }
+    expect run_command("status - {judged_at("00:20")}", input: "oops\n" + calm_night())
+      == CommandResult {
+        exit_code: 1,
+        stdout,
+        stderr: "pulses: skipped 1 damaged line, starting at line 1, so later times may be too early\n",
+      }
   })
 }
 
 test "a damaged recording doesn't hide which rooms need attention" with scenarios {
   with_tool(() => {
     assign_rooms()
-    outcome = run_command("status - {times}", input: "oops\n" + bad_night())
+    outcome = run_command("status - {judged_at("00:20")}", input: "oops\n" + bad_night())
     expect outcome.exit_code == 1
     expect outcome.stdout.ends_with("\nNEEDS ATTENTION: Loft (T-3A7F), Cellar (L-0C21)\n")
   })
@@ -292,7 +297,7 @@ test "a damaged recording doesn't hide which rooms need attention" with scenario
 test "a recording that runs into the future can't make old readings look new" with scenarios {
   with_tool(() => {
     assign_rooms()
-    command = "status - {start} --now 2027-01-05T00:03:00Z"
+    command = "status - {judged_at("00:03")}"
     a_little = run_command(command, input: calm_night() + "0 {30m.micros()}\n")
     expect a_little.stdout.count("SILENT") == 2
 
@@ -401,8 +406,6 @@ fn battery_change() -> Text {
   recording_text(sent, 80m)
 }
 
-const later = start + " --now 2027-01-05T01:20:00Z"
-
 test "a new identifier is suggested, and its room stays silent meanwhile" with scenarios {
   with_tool(() => {
     succeed("assign T-3A7F Loft")
@@ -421,7 +424,7 @@ test "a new identifier is suggested, and its room stays silent meanwhile" with s
       NEEDS ATTENTION: Loft (T-3A7F)
 
       """
-    expect run_command("status - {later}", input: battery_change())
+    expect run_command("status - {judged_at("01:20")}", input: battery_change())
       == CommandResult { exit_code: 1, stdout }
     expect read_file("rooms.json") == saved
   })
@@ -451,10 +454,11 @@ test "a room follows its sensor's new identifier once the owner confirms it" wit
       NEEDS ATTENTION: Loft (T-91C2)
 
       """
-    expect run_command("status - {later}", input: battery_change())
+    expect run_command("status - {judged_at("01:20")}", input: battery_change())
       == CommandResult { exit_code: 1, stdout }
     acknowledge_all(stdout)
-    expect run_command("status - {later}", input: battery_change()) == well_after(stdout)
+    expect run_command("status - {judged_at("01:20")}", input: battery_change())
+      == well_after(stdout)
   })
 }
 
@@ -462,7 +466,7 @@ test "a replaced identifier no longer speaks for its room" with scenarios {
   with_tool(() => {
     assign_rooms()
     succeed("confirm L-0001 --replaces L-0C21")
-    outcome = run_command("status - {times}", input: calm_night())
+    outcome = run_command("status - {judged_at("00:20")}", input: calm_night())
     expect outcome.exit_code == 1
     expect outcome.stdout.contains("Cellar        L-0001  SILENT")
     expect outcome.stdout.contains("(was Cellar)  L-0C21  dry")
@@ -482,14 +486,13 @@ test "log shows silent periods, and follows a sensor across its identifiers" wit
       2027-01-05T01:20:00Z  L-0C21  Cellar  still SILENT for 1h 20m, since 2027-01-05T00:00:00Z
 
       """
-    expect run_command("log - {later}", input: battery_change()) == CommandResult { stdout }
+    expect run_command("log - {judged_at("01:20")}", input: battery_change())
+      == CommandResult { stdout }
   })
 }
 
-const an_hour = start + " --now 2027-01-05T01:00:00Z"
-
 fn status_after_an_hour(sent: [Sent]) -> CommandResult {
-  run_command("status - {an_hour}", input: recording_text(sent, 1h))
+  run_command("status - {judged_at("01:00")}", input: recording_text(sent, 1h))
 }
 
 fn replace_loft() {
@@ -608,7 +611,8 @@ test "a mistaken confirm is undone as README.md says" with scenarios {
   })
 }
 
-test "that undo keeps the incidents of an identifier from before it" with scenarios {
+test "undoing a confirm keeps the incidents of an identifier that was replaced earlier"
+    with scenarios {
   first = thermometer(0xA)
   sent = [
     said(10m, first, 90),
@@ -628,7 +632,7 @@ test "that undo keeps the incidents of an identifier from before it" with scenar
       (was Loft)  T-000A  SILENT             2027-01-05T00:30:00Z  2027-01-05T03:30:00Z  3h 0m
 
       """
-    command = "incidents - {start} --now 2027-01-05T03:45:00Z"
+    command = "incidents - {judged_at("03:45")}"
     expect run_command(command, input: recording_text(sent, 225m))
       == CommandResult { exit_code: 1, stdout }
   })
@@ -702,13 +706,14 @@ test "a silence that log lists for a replaced identifier is an incident" with sc
   with_tool(() => {
     replace_loft()
     heard = recording_text([said(41m, thermometer(1), 90), said(42m, thermometer(9), 90)], 1h)
-    expect run_command("log - {an_hour}", input: heard).stdout.contains("(was Loft)  was SILENT")
+    expect run_command("log - {judged_at("01:00")}", input: heard).stdout
+      .contains("(was Loft)  was SILENT")
     stdout = """
       ROOM        SENSOR  WORST   FROM                  UNTIL                 LASTED  NOTE
       (was Loft)  T-0001  SILENT  2027-01-05T00:00:00Z  2027-01-05T00:41:00Z  41m 0s
 
       """
-    expect run_command("incidents - {an_hour}", input: heard)
+    expect run_command("incidents - {judged_at("01:00")}", input: heard)
       == CommandResult { exit_code: 1, stdout }
   })
 }
@@ -737,7 +742,9 @@ test "status names just those with a bad last report or an incident, in the tabl
     for letter in ["T", "L"] {
       succeed("assign {letter}-0001 Hall")
       succeed("confirm {letter}-0000 --replaces {letter}-0001")
-      for role in acknowledged { succeed(acknowledge("{letter}-000{Int(role)}", "01:00:00")) }
+      for role in acknowledged {
+        succeed(acknowledge_command("{letter}-000{Int(role)}", "01:00:00"))
+      }
     }
 
     page = status_after_an_hour(sent)
@@ -748,7 +755,7 @@ test "status names just those with a bad last report or an incident, in the tabl
         one => lines.find_where(line => line.contains("  {one.id()}  ")) else panic("no row")
       )
       .map(one => if one.role == :own { "Hall ({one.id()})" } else { "{one.id()}" })
-    line = run_command("status - {an_hour} --brief", input: recording_text(sent, 1h))
+    line = run_command("status - {judged_at("01:00")} --brief", input: recording_text(sent, 1h))
     expect line.exit_code == page.exit_code
     expect line.stdout.starts_with(if names.is_empty() { "OK: " } else { "ATTENTION: " })
     if names.is_empty() {
@@ -783,14 +790,16 @@ test "the confirm that status suggests names the file of rooms, and works" with 
       NEEDS ATTENTION: Loft (T-0001)
 
       """
-    expect run_command("status - {an_hour} {rooms}", input: recording_text(loft_is_renamed, 1h))
-      == CommandResult { exit_code: 1, stdout }
+    expect run_command(
+      "status - {judged_at("01:00")} {rooms}",
+      input: recording_text(loft_is_renamed, 1h),
+    ) == CommandResult { exit_code: 1, stdout }
     expect run_command("{rooms} confirm T-0009 --replaces T-0001")
       == CommandResult { stdout: "T-0009 has taken the place of T-0001.\n" }
   })
 }
 
-test "so does the assign that it suggests" with scenarios {
+test "the assign that status suggests names the file of rooms" with scenarios {
   with_tool(() => {
     stdout = """
       Status at 2027-01-05T00:05:00Z
@@ -801,7 +810,7 @@ test "so does the assign that it suggests" with scenarios {
       No sensor has a room yet. Run: pulses --rooms cabin-2.json assign SENSOR ROOM
 
       """
-    command = "status - {start} --now 2027-01-05T00:05:00Z --rooms cabin-2.json"
+    command = "status - {judged_at("00:05")} --rooms cabin-2.json"
     expect run_command(command, input: recording_text([said(0m, thermometer(1), 90)], 5m))
       == CommandResult { exit_code: 1, stdout }
   })
@@ -823,7 +832,7 @@ test "whatever the file of rooms is called, pasting what status suggests makes a
   parts: NameParts,
 ) with scenarios {
   name = parts.map(part => name_parts[part % name_parts.size]).join("") + "x"
-  command = "status - {an_hour} --rooms={shlex.quote(name)}"
+  command = "status - {judged_at("01:00")} --rooms={shlex.quote(name)}"
   heard = recording_text(loft_is_renamed, 1h)
   with_tool(() => {
     paste(run_command(command, input: heard))
@@ -834,7 +843,7 @@ test "whatever the file of rooms is called, pasting what status suggests makes a
   })
 }
 
-const six_hours = start + " --now 2027-01-05T06:00:00Z --silent-after 2h"
+const troubled_night_at_06_00 = "r.txt {judged_at("06:00")} --silent-after 2h"
 
 // The loft is warm for exactly an hour, and the cellar is dry for a second more.
 fn write_troubled_night() {
@@ -875,7 +884,7 @@ test "incidents lists the trouble in a recording, and saves nothing" with scenar
   with_tool(() => {
     write_troubled_night()
     saved = read_file("rooms.json")
-    expect run_command("incidents r.txt {six_hours}")
+    expect run_command("incidents {troubled_night_at_06_00}")
       == CommandResult { exit_code: 1, stdout: troubled_incidents }
     expect read_file("rooms.json") == saved
   })
@@ -884,9 +893,9 @@ test "incidents lists the trouble in a recording, and saves nothing" with scenar
 test "a calm night has no incidents, unless the owner counts it as cold" with scenarios {
   with_tool(() => {
     assign_rooms()
-    expect run_command("incidents - {times}", input: calm_night())
+    expect run_command("incidents - {judged_at("00:20")}", input: calm_night())
       == CommandResult { stdout: "No incidents.\n" }
-    chilly = run_command("incidents - {times} --cold-below 13", input: calm_night())
+    chilly = run_command("incidents - {judged_at("00:20")} --cold-below 13", input: calm_night())
     expect chilly.stdout.ends_with("COLD, 12.0 °C  2027-01-05T00:01:00Z  ongoing  18m 59s\n")
   })
 }
@@ -898,34 +907,36 @@ test "incidents warns and refuses as status does" with scenarios {
       (recording)  damage  1 damaged line  2027-01-05T00:03:00Z  2027-01-05T00:03:00Z  0m 0s
 
       """
-    expect run_command("incidents - {times}", input: "0 180000000\noops\n") == CommandResult {
-      exit_code: 1,
-      stdout,
-      stderr: "pulses: skipped 1 damaged line, starting at line 2, so later times may be too early\n",
-    }
+    expect run_command("incidents - {judged_at("00:20")}", input: "0 180000000\noops\n")
+      == CommandResult {
+        exit_code: 1,
+        stdout,
+        stderr: "pulses: skipped 1 damaged line, starting at line 2, so later times may be too early\n",
+      }
 
-    expect run_command("incidents - {times}", input: "0 {2h.micros()}\n")
+    expect run_command("incidents - {judged_at("00:20")}", input: "0 {2h.micros()}\n")
       == refused("the recording ends 1h 40m in the future; check --start and its lengths")
   })
 }
 
-fn acknowledge(name: Str, time: Str) -> Text {
+fn acknowledge_command(name: Str, time: Str) -> Text {
   "acknowledge {name} --until 2027-01-05T{time}Z --now 2027-01-05T06:00:00Z"
 }
 
 test "an acknowledged incident is marked, and a time to come is refused" with scenarios {
   with_tool(() => {
     write_troubled_night()
-    expect run_command(acknowledge("L-0002", "01:01:00"))
+    expect run_command(acknowledge_command("L-0002", "01:01:00"))
       == CommandResult { stdout: "Acknowledged L-0002 until 2027-01-05T01:01:00Z.\n" }
 
     saved = read_file("rooms.json")
-    expect run_command(acknowledge("T-0001", each("06:00:01", "06:00:00.001")))
+    expect run_command(acknowledge_command("T-0001", each("06:00:01", "06:00:00.001")))
       == refused("--until is in the future; it's only 2027-01-05T06:00:00Z")
     expect read_file("rooms.json") == saved
 
     stdout = troubled_incidents.replace("30m 0s", "30m 0s  acknowledged")
-    expect run_command("incidents r.txt {six_hours}") == CommandResult { exit_code: 1, stdout }
+    expect run_command("incidents {troubled_night_at_06_00}")
+      == CommandResult { exit_code: 1, stdout }
   })
 }
 
@@ -940,8 +951,11 @@ test "without --now, a time can be acknowledged once the clock reaches it" with 
 
 test "a bad name or time isn't acknowledged" with scenarios {
   with_tool(() => {
-    command =
-      each(acknowledge("Loft", "01:00:00"), acknowledge("damage", "1"), "acknowledge damage")
+    command = each(
+      acknowledge_command("Loft", "01:00:00"),
+      acknowledge_command("damage", "1"),
+      "acknowledge damage",
+    )
     expect run_command(command).exit_code == 2 and read_file("rooms.json") is none
   })
 }
@@ -961,26 +975,29 @@ test "an acknowledgment is worded in UTC, and can be read back whatever its year
 
 // Whether each of the troubled night's incidents is marked as acknowledged.
 fn marks() -> List<Bool> {
-  page = run_command("incidents r.txt {six_hours}").stdout
+  page = run_command("incidents {troubled_night_at_06_00}").stdout
   page.lines()[1..].map(line => line.ends_with("  acknowledged"))
 }
 
 test "an acknowledgment covers what its name had over by then, until it's replaced" with scenarios {
   with_tool(() => {
     write_troubled_night()
-    for name in ["T-0003", "T-0002", "L-0001", "damage"] { succeed(acknowledge(name, "06:00:00")) }
+    for name in ["T-0003", "T-0002", "L-0001", "damage"] {
+      succeed(acknowledge_command(name, "06:00:00"))
+    }
+
     expect marks() == [false, false, false, false, false]
-    succeed(acknowledge("L-0002", "05:31:00"))
+    succeed(acknowledge_command("L-0002", "05:31:00"))
     expect marks() == [true, false, true, true, false]
-    succeed(acknowledge("L-0002", "05:30:59.999"))
+    succeed(acknowledge_command("L-0002", "05:30:59.999"))
     expect marks() == [true, false, false, false, false]
   })
 }
 
 test "assign, confirm and forget leave acknowledgments alone" with scenarios {
   with_tool(() => {
-    succeed(acknowledge("T-0001", "01:00:00"))
-    succeed(acknowledge("T-0009", "02:00:00"))
+    succeed(acknowledge_command("T-0001", "01:00:00"))
+    succeed(acknowledge_command("T-0009", "02:00:00"))
     replace_loft()
     succeed("forget T-0009")
     expect saved_in("rooms.json")
@@ -1014,7 +1031,7 @@ test "status lists the incidents that are over, with a command for each name" wi
       NEEDS ATTENTION: Loft (T-0001), Cellar (L-0002), Porch (T-0003)
 
       """
-    expect run_command("status r.txt {six_hours}") == CommandResult { exit_code: 1, stdout }
+    expect run_command("status {troubled_night_at_06_00}") == CommandResult { exit_code: 1, stdout }
   })
 }
 
@@ -1027,7 +1044,7 @@ test "acknowledging damage and a drowned stranger makes all well, but the warnin
     + recording_text([said(5m, thermometer(1), 85), said(10m, thermometer(7), 60)], 15m)
   with_tool(() => {
     write_file("cabin.json", `{"rooms": {"T-0001": "Loft"}, "replaced_by": {}}`)
-    arguments = "- {an_hour} --rooms cabin.json"
+    arguments = "- {judged_at("01:00")} --rooms cabin.json"
     stdout = """
       Status at 2027-01-05T01:00:00Z
 
@@ -1067,7 +1084,7 @@ test "acknowledging damage and a drowned stranger makes all well, but the warnin
 test "an alarm that reopens needs acknowledging again" with scenarios {
   with_tool(() => {
     succeed("assign L-0C21 Cellar")
-    succeed(acknowledge("L-0C21", "00:40:00"))
+    succeed(acknowledge_command("L-0C21", "00:40:00"))
     sent = [said(5m, cellar, 1), said(10m, cellar, 0), said(35m, cellar, 0)]
     expect status_after_an_hour(sent).exit_code == 0
     again = status_after_an_hour(sent + [said(45m, cellar, 1), said(50m, cellar, 0)])
@@ -1076,7 +1093,8 @@ test "an alarm that reopens needs acknowledging again" with scenarios {
   })
 }
 
-test "a name's command has its latest end, even if that isn't in its last row" with scenarios {
+test "the acknowledge that status suggests has a name's latest end, and not its last row's"
+    with scenarios {
   with_tool(() => {
     succeed("assign L-0C21 Cellar")
     page = status_after_an_hour([said(1m, cellar, 1), said(40m, cellar, 1), said(50m, cellar, 0)])
@@ -1085,8 +1103,6 @@ test "a name's command has its latest end, even if that isn't in its last row" w
     )
   })
 }
-
-const that_evening = start + " --now 2027-01-05T18:20:00Z"
 
 // The loft goes unheard for eighteen hours, and then gets a new battery.
 fn write_long_silence() {
@@ -1119,20 +1135,22 @@ test "a confirm keeps the old identifier's silence until it's acknowledged" with
       NEEDS ATTENTION: T-0001
 
       """
-    expect run_command("status r.txt {that_evening}") == CommandResult { exit_code: 1, stdout }
+    expect run_command("status r.txt {judged_at("18:20")}")
+      == CommandResult { exit_code: 1, stdout }
     expect run_command("acknowledge T-0001 --until 2027-01-05T18:01:00Z --now 2027-01-05T18:20:00Z")
       == CommandResult { stdout: "Acknowledged T-0001 until 2027-01-05T18:01:00Z.\n" }
-    expect run_command("status r.txt {that_evening}") == well_after(stdout)
-    expect run_command("status r.txt {that_evening} --brief")
+    expect run_command("status r.txt {judged_at("18:20")}") == well_after(stdout)
+    expect run_command("status r.txt {judged_at("18:20")} --brief")
       == CommandResult { stdout: "OK: Loft warm, 8.9 °C\n" }
   })
 }
 
-test "that silence outlasts the old identifier's row, and a second confirm" with scenarios {
+test "a replaced identifier's silence outlasts its row in the table, and a second confirm"
+    with scenarios {
   with_tool(() => {
     write_long_silence()
     replace_loft()
-    command = "status r.txt {that_evening} --silent-after 15m"
+    command = "status r.txt {judged_at("18:20")} --silent-after 15m"
     page = run_command(command)
     expect page.exit_code == 1 and page.stdout.ends_with("\nNEEDS ATTENTION: T-0001\n")
     expect not page.stdout.cut_text("Over, but not acknowledged:").0.contains("T-0001")
@@ -1141,8 +1159,6 @@ test "that silence outlasts the old identifier's row, and a second confirm" with
     expect run_command(command).stdout.ends_with("\nNEEDS ATTENTION: Loft (T-0005), T-0001\n")
   })
 }
-
-const in_brief = start + " --now 2027-01-05T00:25:00Z --brief"
 
 fn attention(items: Str) -> CommandResult {
   CommandResult { exit_code: 1, stdout: "ATTENTION: {items}\n" }
@@ -1153,14 +1169,14 @@ test "status --brief prints one line, by status's other options" with scenarios 
     assign_rooms()
     sent = [said(1m, cellar, 0), said(2m, loft, 85), said(20m, loft, 90), said(21m, cellar, 0)]
     write_file("r.txt", recording_text(sent, 25m))
-    expect run_command("status r.txt {in_brief}")
+    expect run_command("status r.txt {judged_at("00:25")} --brief")
       == CommandResult { stdout: "OK: Loft warm, 9.0 °C; Cellar dry\n" }
-    expect run_command("status r.txt {in_brief} --cold-below 10")
+    expect run_command("status r.txt {judged_at("00:25")} --brief --cold-below 10")
       == attention("Loft COLD, 9.0 °C; Cellar dry; 1 unacknowledged incident")
   })
 }
 
-test "the line has an item for each of a room's sensors, and status's warnings" with scenarios {
+test "--brief has an item for each of a room's sensors, and status's warnings" with scenarios {
   heard = recording_text([said(1m, leak_sensor(2), 1), said(10m, leak_sensor(2), 0)], 11m)
     + recording_text([said(0m, thermometer(3), 120)], 1m)
     + "5x0 1440\n"
@@ -1168,38 +1184,40 @@ test "the line has an item for each of a room's sensors, and status's warnings" 
   with_tool(() => {
     rooms = `{"T-0001": "Loft", "L-0002": "Utility room", "T-0003": "Utility room"}`
     write_file("cabin.json", "\{\"rooms\": {rooms}, \"replaced_by\": \{}}")
-    expect run_command("status - {in_brief} --rooms cabin.json", input: heard) == CommandResult {
-      exit_code: 1,
-      stdout: "ATTENTION: Loft FREEZING, -1.5 °C, battery low; Utility room dry; "
-        + "Utility room warm, 12.0 °C; 3 unacknowledged incidents\n",
-      stderr: "pulses: skipped 1 damaged line, starting at line 324, so later times may be too early\n",
-    }
+    expect run_command("status - {judged_at("00:25")} --brief --rooms cabin.json", input: heard)
+      == CommandResult {
+        exit_code: 1,
+        stdout: "ATTENTION: Loft FREEZING, -1.5 °C, battery low; Utility room dry; "
+          + "Utility room warm, 12.0 °C; 3 unacknowledged incidents\n",
+        stderr: "pulses: skipped 1 damaged line, starting at line 324, so later times may be too early\n",
+      }
   })
 }
 
-test "the line says if there are no rooms" with scenarios {
+test "--brief says if there are no rooms" with scenarios {
   with_tool(() => {
-    expect run_command("status - {in_brief}", input: calm_night()) == attention("no rooms")
+    expect run_command("status - {judged_at("00:25")} --brief", input: calm_night())
+      == attention("no rooms")
     flood = recording_text([said(1m, leak_sensor(5), 1)], 10m)
-    expect run_command("status - {in_brief}", input: flood)
+    expect run_command("status - {judged_at("00:25")} --brief", input: flood)
       == attention("no rooms; 1 unacknowledged incident")
   })
 }
 
-test "a sensor is never heard even if the identifier that it replaced was" with scenarios {
+test "--brief says that a sensor is never heard even if the identifier that it replaced was"
+    with scenarios {
   with_tool(() => {
     assign_rooms()
     succeed("confirm L-0001 --replaces L-0C21")
-    expect run_command("status - {in_brief}", input: calm_night())
+    expect run_command("status - {judged_at("00:25")} --brief", input: calm_night())
       == attention("Loft warm, 12.0 °C; Cellar never heard")
   })
 }
 
-test "the line never shows a silent sensor as dry or warm, but keeps its last alarm"
-    with scenarios {
+test "--brief never shows a silent sensor as dry or warm, but keeps its last alarm" with scenarios {
   with_tool(() => {
     assign_rooms()
-    command = "status - {an_hour} --brief"
+    command = "status - {judged_at("01:00")} --brief"
     expect run_command(command, input: calm_night())
       == attention("Loft SILENT for 58m 59s; Cellar SILENT for 57m 59s; 2 unacknowledged incidents")
     expect run_command(command, input: bad_night()) == attention(
@@ -1216,7 +1234,7 @@ test "the line never shows a silent sensor as dry or warm, but keeps its last al
   })
 }
 
-test "the line says how long a sensor has been silent before it gives an old alarm" with scenarios {
+test "--brief says how long a sensor has been silent before it gives an old alarm" with scenarios {
   nine_days = 9 * 24h
   sent = [
     said(1m, thermometer(0xA), 45),
@@ -1229,7 +1247,7 @@ test "the line says how long a sensor has been silent before it gives an old ala
       succeed("assign {place}")
     }
 
-    command = "status - {start} --now 2027-01-14T00:10:00Z --brief"
+    command = "status - {from_midnight} --now 2027-01-14T00:10:00Z --brief"
     items = "Loft SILENT for 9d 0h, was COLD, 4.5 °C; "
       + "Cellar SILENT for 9d 0h, was WET, battery low; "
       + "Kitchen SILENT for 9d 0h; Porch FREEZING, -1.5 °C; 7 unacknowledged incidents"
@@ -1241,8 +1259,12 @@ test "status refuses the same things with --brief" with scenarios {
   with_tool(() => {
     write_file("bad.json", "oops")
     write_file("long", "0 {2h.micros()}\n")
-    command =
-      "status " + each("x {times}", "long {times}", "night", "night {times} --rooms bad.json")
+    command = "status " + each(
+      "x {judged_at("00:20")}",
+      "long {judged_at("00:20")}",
+      "night",
+      "night {judged_at("00:20")} --rooms bad.json",
+    )
     refusal = run_command(command)
     expect refusal.exit_code == 2 and run_command("{command} --brief") == refusal
   })
@@ -1252,7 +1274,11 @@ test "the other commands refuse --brief" with scenarios {
   with_tool(() => {
     succeed("assign T-3A7F Loft")
     saved = read_file("rooms.json")
-    command: Text = each("log night {times}", "incidents night {times}", each(Change.all).arguments)
+    command: Text = each(
+      "log night {judged_at("00:20")}",
+      "incidents night {judged_at("00:20")}",
+      each(Change.all).arguments,
+    )
     outcome = run_command("{command} --brief")
     expect outcome.exit_code == 2 and outcome.stdout == ""
     expect outcome.stderr.contains("unknown option --brief") and read_file("rooms.json") == saved
@@ -1284,7 +1310,8 @@ test "bursts with noise between them are each read" with scenarios {
       2027-01-05T00:03:10Z  L-0C21  Cellar  WET
 
       """
-    expect run_command("log - {times}", input: text_of(heard)) == CommandResult { stdout }
+    expect run_command("log - {judged_at("00:20")}", input: text_of(heard))
+      == CommandResult { stdout }
   })
 }
 
@@ -1304,7 +1331,7 @@ test "a preamble from ten minutes before doesn't spoil a burst" with scenarios {
       2027-01-05T00:22:00Z  L-0C21  Cellar  WET
 
       """
-    expect run_command("log - {start} --now 2027-01-05T00:25:00Z", input: text_of(heard))
+    expect run_command("log - {judged_at("00:25")}", input: text_of(heard))
       == CommandResult { stdout }
   })
 }
@@ -1321,7 +1348,7 @@ test "a damaged burst in the middle of another leaves one reading, and a warning
       2027-01-05T00:10:00Z  T-000A  Loft  warm, 9.0 °C
 
       """
-    expect run_command("log - {start} --now 2027-01-05T00:25:00Z", input: text_of(heard))
+    expect run_command("log - {judged_at("00:25")}", input: text_of(heard))
       == CommandResult { stdout, stderr: "pulses: 1 burst gave no valid reading\n" }
   })
 }
@@ -1350,7 +1377,7 @@ test "log gives one reading for each burst whose copies can be agreed or repaire
       2027-01-05T00:05:00Z  T-000A  Loft  warm, 9.0 °C
 
       """
-    command = "log - {start} --now 2027-01-05T00:10:00Z"
+    command = "log - {judged_at("00:10")}"
     expect run_command(command, input: text_of(heard + quiet(4m)))
       == CommandResult { stdout, stderr: "pulses: 1 burst gave no valid reading\n" }
   })
@@ -1404,7 +1431,7 @@ test "status says when the recording stopped, if that was long ago" with scenari
       NEEDS ATTENTION: Loft (T-0001), Cellar (L-0002)
 
       """
-    expect run_command("status - {start} --now 2027-01-05T03:00:00Z", input: heard)
+    expect run_command("status - {judged_at("03:00")}", input: heard)
       == CommandResult { exit_code: 1, stdout }
   })
 }
@@ -1433,7 +1460,7 @@ test "an identifier that was replaced earlier can be confirmed again" with scena
       2027-01-05T01:20:00Z  L-0002  Cellar  still SILENT for 1h 17m, since 2027-01-05T00:02:00Z
 
       """
-    expect run_command("log - {later}", input: recording_text(sent, 80m))
+    expect run_command("log - {judged_at("01:20")}", input: recording_text(sent, 80m))
       == CommandResult { stdout }
   })
 }
@@ -1451,7 +1478,7 @@ fn night_at_the_limits() -> Text {
 test "a room that's just at the limits, and a stranger's frost, are no incidents" with scenarios {
   with_tool(() => {
     succeed("assign T-0001 Loft")
-    command = "incidents - {start} --now 2027-01-05T00:45:00Z"
+    command = "incidents - {judged_at("00:45")}"
     expect run_command(command, input: night_at_the_limits())
       == CommandResult { stdout: "No incidents.\n" }
   })
@@ -1460,7 +1487,7 @@ test "a room that's just at the limits, and a stranger's frost, are no incidents
 test "a recording that's a minute further ahead than --silent-after is refused" with scenarios {
   with_tool(() => {
     succeed("assign T-0001 Loft")
-    expect run_command("status - {start} --now 2027-01-05T00:14:00Z", input: night_at_the_limits())
+    expect run_command("status - {judged_at("00:14")}", input: night_at_the_limits())
       == refused("the recording ends 31m 0s in the future; check --start and its lengths")
   })
 }
