@@ -1,9 +1,15 @@
-// These tests run the real main on a simulated machine.
+// Runs the real main on a simulated machine.
 import shlex
 import tasks
 import server/scenarios {
   CommandResult, check_all_or_nothing, check_concurrent, read_file, run_command, start_command,
   write_file,
+}
+import ./end_to_end/helpers {
+  Change, acknowledge_all, acknowledge_command, assign_rooms, bad_night, battery_change, calm_night,
+  cellar, from_midnight, judged_at, loft, night_at_the_limits, night_log, refused, replace_loft,
+  saved_in, status_after_an_hour, succeed, troubled_night_at_06_00, well_after,
+  write_troubled_night,
 }
 import ./interference { false_start, noise, short_dropout, with_glitch }
 import ./timing { Pulse }
@@ -12,36 +18,11 @@ import ./transmitter {
   said, text_of, thermometer,
 }
 
-const loft = thermometer(0x3A7F)
-const cellar = leak_sensor(0x0C21)
-
-// Twenty minutes in which the loft freezes and the cellar floods.
-fn bad_night() -> Text {
-  sent = [
-    said(1m, loft, 61),
-    said(2m, cellar, 0, unit: 320),
-    said(11m, loft, -4, has_low_battery: true),
-    said(12m, cellar, 1, unit: 320),
-  ]
-  recording_text(sent, 20m)
-}
-
-const from_midnight = "--start 2027-01-05T00:00:00Z"
-
-fn judged_at(time_of_day: Str) -> Text { "{from_midnight} --now 2027-01-05T{time_of_day}:00Z" }
-
-fn with_tool(scene: fn()) {
+// The machine begins with one file, `night`, which holds the bad night.
+pub fn with_tool(scene: fn()) {
   night = bad_night()
   scenarios.run(main, autostart: false, files: [("night", night.bytes)], scene)
 }
-
-const night_log = """
-  2027-01-05T00:01:00Z  T-3A7F  (no room)  warm, 6.1 °C
-  2027-01-05T00:02:00Z  L-0C21  (no room)  dry
-  2027-01-05T00:11:00Z  T-3A7F  (no room)  FREEZING, -0.4 °C, battery low
-  2027-01-05T00:12:00Z  L-0C21  (no room)  WET
-
-  """
 
 test "log prints each reading, from a file or from standard input" with scenarios {
   with_tool(() => {
@@ -87,12 +68,6 @@ test "a reader that goes away ends the tool with 141" with scenarios {
   })
 }
 
-fn succeed(arguments: Str) { expect run_command(arguments).exit_code == 0 }
-
-fn refused(message: Str) -> CommandResult {
-  CommandResult { exit_code: 2, stderr: "pulses: {message}\n" }
-}
-
 test "a sensor is in a room from when it's assigned until it's forgotten" with scenarios {
   with_tool(() => {
     expect run_command("assign t-3a7f 'North loft'")
@@ -108,8 +83,6 @@ test "a sensor is in a room from when it's assigned until it's forgotten" with s
     expect run_command("log night {judged_at("00:20")}").stdout == night_log
   })
 }
-
-fn saved_in(file: Str) -> Text? { (try read_file(file)).words().list().join("") }
 
 test "each command saves just its own change, in just the file that's named" with scenarios {
   with_tool(() => {
@@ -156,16 +129,6 @@ test "a damaged file of rooms is neither used nor overwritten" with scenarios {
   })
 }
 
-// These run in a house that has the loft's thermometer, and an acknowledgment.
-table Change     | arguments: Str {
-  assign_cellar  | "assign L-0C21 Cellar"
-  assign_kitchen | "assign L-0C21 Kitchen"
-  confirm_loft   | "confirm T-91C2 --replaces T-3A7F"
-  forget_loft    | "forget T-3A7F"
-  seen_loft      | "acknowledge T-3A7F --until 2027-01-05T01:00:00Z --now 2027-01-05T06:00:00Z"
-  seen_damage    | "acknowledge damage --until 2027-01-05T02:00:00Z --now 2027-01-05T06:00:00Z"
-}
-
 test "two commands at once act as if one ran after the other" with scenarios {
   with_tool(() => {
     succeed("assign T-3A7F Loft")
@@ -180,16 +143,6 @@ test "whatever fails, the rooms are the old ones or the new ones" with scenarios
     succeed(acknowledge_command("T-3A7F", "00:00:00"))
     check_all_or_nothing(each(Change.all).arguments)
   })
-}
-
-fn assign_rooms() {
-  succeed("assign T-3A7F Loft")
-  succeed("assign L-0C21 Cellar")
-}
-
-fn calm_night() -> Text {
-  sent = [said(1m, loft, 120), said(2m, cellar, 0)]
-  recording_text(sent, 3m)
 }
 
 test "status shows each room's last reading, and who needs attention" with scenarios {
@@ -306,18 +259,6 @@ test "a recording that runs into the future can't make old readings look new" wi
   })
 }
 
-// Runs the acknowledgments that a page of status suggests.
-fn acknowledge_all(page: Str) {
-  for line in page.lines() {
-    if line.strip_prefix("  pulses ") is some(arguments) { succeed(arguments) }
-  }
-}
-
-// What status gives once this page's incidents are acknowledged, if nothing else is wrong.
-fn well_after(page: Str) -> CommandResult {
-  CommandResult { stdout: page.cut_text("Over, but not acknowledged:").0 + "All is well now.\n" }
-}
-
 table Event | message: Message                 | words: Str {
   warm      | Message { id: loft, value: 50 }  | "warm, 5.0 °C"
   cold      | Message { id: loft, value: 49 }  | "COLD, 4.9 °C"
@@ -393,17 +334,6 @@ test "status and log agree with a plain list of events" (events: Events, dead_fo
     expect page.stdout.contains("All is well") == is_well
     expect page.exit_code == (if is_well { 0 } else { 1 }) and log.exit_code == 0
   })
-}
-
-// The loft's thermometer runs down, and comes back an hour later as T-91C2.
-fn battery_change() -> Text {
-  sent = [
-    said(1m, loft, 120, has_low_battery: true),
-    said(6m, loft, 120, has_low_battery: true),
-    said(70m, thermometer(0x91C2), 125),
-    said(75m, thermometer(0x91C2), 125),
-  ]
-  recording_text(sent, 80m)
 }
 
 test "a new identifier is suggested, and its room stays silent meanwhile" with scenarios {
@@ -489,15 +419,6 @@ test "log shows silent periods, and follows a sensor across its identifiers" wit
     expect run_command("log - {judged_at("01:20")}", input: battery_change())
       == CommandResult { stdout }
   })
-}
-
-fn status_after_an_hour(sent: [Sent]) -> CommandResult {
-  run_command("status - {judged_at("01:00")}", input: recording_text(sent, 1h))
-}
-
-fn replace_loft() {
-  succeed("assign T-0001 Loft")
-  succeed("confirm T-0009 --replaces T-0001")
 }
 
 // The loft's thermometer drops out, a neighbor's is heard, and then the loft's comes back.
@@ -843,33 +764,6 @@ test "whatever the file of rooms is called, pasting what status suggests makes a
   })
 }
 
-const troubled_night_at_06_00 = "r.txt {judged_at("06:00")} --silent-after 2h"
-
-// The loft is warm for exactly an hour, and the cellar is dry for a second more.
-fn write_troubled_night() {
-  sent = [
-    said(0m, thermometer(1), 90),
-    said(1m, leak_sensor(2), 0),
-    said(31m, leak_sensor(2), 1),
-    said(60m, thermometer(1), 40),
-    said(61m, leak_sensor(2), 0),
-    said(90m, thermometer(1), -60, has_low_battery: true),
-    said(100m, thermometer(3), 70),
-    said(120m, thermometer(1), 60),
-    said(121m + 1s, leak_sensor(2), 1),
-    said(151m, leak_sensor(2), 1),
-    said(180m, thermometer(1), 49),
-    said(200m, thermometer(3), -10),
-    said(210m, thermometer(1), 70),
-    said(300m, thermometer(1), 80),
-    said(310m, thermometer(3), 30),
-    said(331m, leak_sensor(2), 0),
-  ]
-  write_file("r.txt", recording_text(sent, 6h))
-  rooms = `{"rooms": {"T-0001": "Loft", "L-0002": "Cellar", "T-0003": "Porch"}, "replaced_by": {}}`
-  write_file("rooms.json", rooms)
-}
-
 const troubled_incidents = """
   ROOM    SENSOR  WORST              FROM                  UNTIL                 LASTED  NOTE
   Cellar  L-0002  WET                2027-01-05T00:31:00Z  2027-01-05T01:01:00Z  30m 0s
@@ -917,10 +811,6 @@ test "incidents warns and refuses as status does" with scenarios {
     expect run_command("incidents - {judged_at("00:20")}", input: "0 {2h.micros()}\n")
       == refused("the recording ends 1h 40m in the future; check --start and its lengths")
   })
-}
-
-fn acknowledge_command(name: Str, time: Str) -> Text {
-  "acknowledge {name} --until 2027-01-05T{time}Z --now 2027-01-05T06:00:00Z"
 }
 
 test "an acknowledged incident is marked, and a time to come is refused" with scenarios {
@@ -1463,16 +1353,6 @@ test "an identifier that was replaced earlier can be confirmed again" with scena
     expect run_command("log - {judged_at("01:20")}", input: recording_text(sent, 80m))
       == CommandResult { stdout }
   })
-}
-
-// The loft is at exactly 5 °C, and unheard for exactly half an hour. The frost is a stranger's.
-fn night_at_the_limits() -> Text {
-  sent = [
-    said(1m, thermometer(1), 50),
-    said(31m, thermometer(1), 50),
-    said(40m, thermometer(7), -80),
-  ]
-  recording_text(sent, 45m)
 }
 
 test "a room that's just at the limits, and a stranger's frost, are no incidents" with scenarios {
