@@ -19,6 +19,8 @@ pub type Glitch =
 // The three that README.md says a preamble survives.
 pub type PreambleGlitch = Glitch where it is :spike(_, _) | :dropout(_, _) | :missing
 
+pub type PreambleIndex = Int where 0 <= it < 8
+
 // These leave the pulse before alone, so one in a first start pulse doesn't damage the preamble.
 pub type ContainedGlitch = Glitch where it != :missing
 
