@@ -220,6 +220,7 @@ fn hear_start(edit decoder: Decoder, sender: Sender, frame: Frame, count: Size, 
     decoder.has_no_cut_off_with(frame)
   }
 
+  // The first start pulse opens the burst, and no later one opens another.
   proof if count == 0 {
     preamble_opens(decoder, sender, pulse)
   } else {
